@@ -1,0 +1,16 @@
+# Notes
+
+## Open questions
+- **Is an operation "common" if it's often written, or often run?** Taken as often written, since the aim is the smallest program. A rare opcode in a hot loop keeps its long code.
+- **How wide is the fixed-width form?** Taken as the narrowest word that holds every instruction of that program, so that the comparison doesn't flatter the coded form.
+- **What does a table's saving count?** Taken as the whole image, against the image with that one table left out and the others kept. So it includes the changes to the base table and to jump distances.
+- **What is a stall?** SPEC.md gives no instruction set and no timing, so both are invented. README.md describes them.
+
+## Rules that must always hold
+1. My program gives the same results coded as in fixed-width form, even when it faults.
+2. An instruction decodes the same way whether I jump to it, return to it or fall into it.
+3. I never pay for an extra table that doesn't save more bits than it occupies.
+4. The size that I'm told is all that the processor needs, tables included.
+5. My program runs from its bits, and is never expanded in memory.
+6. Within a table, a commoner opcode never has a longer code than a rarer one.
+7. The stalls that I'm told are those that the documented timing gives.
