@@ -1,0 +1,71 @@
+// Builds a program by calls, and resolves its labels.
+
+import ./instruction { Instruction }
+import ./number { zigzag }
+import ./opcode { Opcode }
+
+// A coded instruction takes under 128 bits, so at this size any jump's distance fits in an i32.
+pub const max_program_size = 1 << 24
+
+pub type BuildError = duplicate_label(Text) | unknown_label(Text) | too_long
+
+pub BuildError is Shown {
+  fn text(self) -> Text {
+    match self {
+      :duplicate_label(name) => "the label {name} is placed twice"
+      :unknown_label(name) => "the label {name} is used but never placed"
+      :too_long => "a program can have at most {max_program_size} instructions"
+    }
+  }
+}
+
+// The operand is a zigzagged constant, a memory address, the index of a target, or else 0.
+// `is_target` says that some jump or call leads here.
+pub data Operation { opcode: Opcode, operand: u32 = 0, is_target: Bool = false }
+
+// A finished program. Every target is one of its operations, and the last one doesn't continue.
+pub type Program { internal readonly operations: List<Operation> }
+
+// The number of instructions, including a final halt if `finish` added one.
+pub fn Program.instruction_count(self) -> Size { @operations.size }
+
+pub type Builder { instructions: List<Instruction> = [], labels: Map<Text, Size> = Map() }
+
+pub fn Builder.new() -> Builder { Builder {} }
+
+// Adds instructions to the end of the program.
+pub fn Builder.emit(edit self, instructions: [Instruction]) { @instructions.extend(instructions) }
+
+// Names the next instruction. Jumps and calls may use the name before it's placed.
+pub fn Builder.label(edit self, name: Str) fails BuildError {
+  if @labels.has(name) { fail :duplicate_label(name) }
+  @labels[name] = @instructions.size
+}
+
+// Returns the program so far, with a halt added if it could otherwise run past its end.
+pub fn Builder.finish(self) -> Program fails BuildError {
+  end = @instructions.size
+  if end > max_program_size { fail :too_long }
+
+  var operations =
+    @instructions.map(each => Operation { opcode: each.opcode(), operand: @operand(each) })
+  targets = operations.filter(each => each.opcode.operand is :target).map(each => each.operand)
+  if end == 0 or operations[end - 1].opcode.continues or targets.has(u32(end)) {
+    if end == max_program_size { fail :too_long }
+    operations.push(Operation { opcode: :halt })
+  }
+
+  for target in targets { operations[target].is_target = true }
+  Program { operations }
+}
+
+fn Builder.operand(self, instruction: Instruction) -> u32 fails BuildError {
+  match instruction {
+    :push(value) => zigzag(value)
+    :get(address) | :set(address) => address
+    :jump(name) | :jump_if_zero(name) | :jump_if_not_zero(name) | :call(name) => {
+      u32(@labels.get(name) else fail :unknown_label(name))
+    }
+    else => 0
+  }
+}
