@@ -1,11 +1,32 @@
 // A processor that runs frequency-coded instructions straight from a bit stream.
+//
+// Write a Program with a Builder, encode it as an Image, and run that on a Machine.
 
 pub module
 
+import ./src/image
 import ./src/instruction
+import ./src/machine
+import ./src/outcome
 import ./src/program
+
+pub type DecodeBits = machine.DecodeBits
+
+pub type BufferBits = machine.BufferBits
+
+pub type BusBits = machine.BusBits
 
 pub type Instruction = instruction.Instruction
 pub type Builder = program.Builder
 pub type BuildError = program.BuildError
 pub type Program = program.Program
+
+pub type Image = image.Image
+pub type Bits = image.Bits
+
+pub type Machine = machine.Machine
+pub type Stalls = machine.Stalls
+pub type Outcome = outcome.Outcome
+pub type Results = outcome.Results
+pub type Stopped = outcome.Stopped
+pub type Fault = outcome.Fault

@@ -1,0 +1,142 @@
+// The execution core, which every encoding shares.
+
+import ./machine { Machine, Stalls }
+import ./number { unzigzag }
+import ./opcode { Opcode }
+import ./outcome { Fault, Outcome, Results, Stopped }
+import ./stack { Stack }
+
+// Reads one encoding's instructions from program memory. After `opcode`, the core calls `operand`
+// or `target` if that opcode has one, so there's only one dispatch for each instruction.
+pub trait Decoder {
+  opcode(edit self) -> Opcode
+  operand(edit self, opcode: Opcode) -> u32
+
+  // Returns the bit address that a jump or a call leads to.
+  target(edit self, opcode: Opcode) -> Size
+
+  // The bit address that follows the instruction.
+  position(self) -> Size
+  jump_to(edit self, address: Size)
+  return_to(edit self, address: Size)
+  stalls(self) -> Stalls
+}
+
+pub inline fn run<D: Decoder>(
+  edit decoder: D,
+  arguments: [i32],
+  take memory: List<i32>,
+  machine: Machine,
+) -> Outcome fails Stopped {
+  var stack = Stack.new(machine.max_stack_depth)
+  var returns = List.filled(machine.max_call_depth, Size(0))
+  var budget = machine.max_instructions
+  var fault: Fault? = none
+  {
+    for argument in arguments { stack.push(argument) }
+    execute(edit decoder, edit stack, edit returns, edit memory, edit budget)
+  } catch reason {
+    fault = reason
+  }
+
+  results = Results {
+    stack: stack.words(),
+    memory,
+    instructions: machine.max_instructions - budget,
+  }
+
+  outcome = Outcome { results, stalls: decoder.stalls() }
+  if fault is some(reason) { fail Stopped { fault: reason, outcome } }
+  outcome
+}
+
+// Runs until a halt, and takes one from the budget for each instruction that completes.
+inline fn execute<D: Decoder>(
+  edit decoder: D,
+  edit stack: Stack,
+  edit returns: [Size],
+  edit memory: [i32],
+  edit budget: Size,
+) fails Fault {
+  // There's nowhere for an expanded copy of the program to go.
+  claim never allocates
+
+  var call_depth: Size = 0
+  while budget > 0 {
+    match decoder.opcode() {
+      :push => stack.push(unzigzag(decoder.operand(:push)))
+      :get => stack.push(memory[checked_address(decoder.operand(:get), memory.size)])
+      :set => {
+        address = checked_address(decoder.operand(:set), memory.size)
+        memory[address] = stack.pop()
+      }
+      :load => stack.apply(address => memory[checked_address(address, memory.size)])
+      :store => {
+        value = stack.second()
+        memory[checked_address(stack.first(), memory.size)] = value
+        stack.pop()
+        stack.pop()
+      }
+      :dup => stack.push(stack.first())
+      :drop => stack.pop()
+      :swap => stack.swap()
+      :over => stack.push(stack.second())
+      :rotate => stack.rotate()
+      :add => stack.combine((a, b) => a +% b)
+      :subtract => stack.combine((a, b) => a -% b)
+      :multiply => stack.combine((a, b) => a *% b)
+      :divide => stack.combine((a, b) => i32.wrap(Int(a) / checked_divisor(b)))
+      :remainder => stack.combine((a, b) => i32(Int(a) % checked_divisor(b)))
+      :negate => stack.apply(a => i32(0) -% a)
+      :bit_and => stack.combine((a, b) => a & b)
+      :bit_or => stack.combine((a, b) => a | b)
+      :bit_xor => stack.combine((a, b) => a ^ b)
+      :shift_left => stack.combine((a, b) => a <<% (b & 31))
+      :shift_right => stack.combine((a, b) => i32.wrap(u32.wrap(a) >> (b & 31)))
+      :shift_right_signed => stack.combine((a, b) => a >> (b & 31))
+      :equal => stack.combine((a, b) => i32(a == b))
+      :less => stack.combine((a, b) => i32(a < b))
+      :less_unsigned => stack.combine((a, b) => i32(u32.wrap(a) < u32.wrap(b)))
+      :jump => decoder.jump_to(decoder.target(:jump))
+      :jump_if_zero => {
+        target = decoder.target(:jump_if_zero)
+        if stack.pop() == 0 { decoder.jump_to(target) }
+      }
+      :jump_if_not_zero => {
+        target = decoder.target(:jump_if_not_zero)
+        if stack.pop() != 0 { decoder.jump_to(target) }
+      }
+      :call => {
+        target = decoder.target(:call)
+        if call_depth >= returns.size { fail :call_overflow }
+        returns[call_depth] = decoder.position()
+        call_depth += 1
+        decoder.jump_to(target)
+      }
+      :ret => {
+        if call_depth == 0 { fail :return_without_call }
+        call_depth -= 1
+        decoder.return_to(returns[call_depth])
+      }
+      :halt => {
+        budget -= 1
+        return
+      }
+      :rejoin => panic("a decoder handles its own markers")
+    }
+
+    budget -= 1
+  }
+
+  fail :instruction_limit
+}
+
+inline fn checked_address(address: Int, memory_size: Size) -> Size fails Fault {
+  if not 0 <= address < memory_size { fail :bad_address }
+  address
+}
+
+inline fn checked_divisor(divisor: i32) -> Int fails Fault {
+  if divisor == 0 { fail :division_by_zero }
+  divisor
+}
