@@ -1,0 +1,77 @@
+// Makes programs for the other tests. A source's labels are its instructions' indexes.
+
+import bitcore { Builder, Instruction, Program }
+import random
+
+pub fn build(source: [Instruction]) -> Program {
+  var code = Builder.new()
+  for index, instruction in source {
+    code.label("{index}")
+    code.emit([instruction])
+  }
+
+  code.finish()
+}
+
+pub const without_operands: List<Instruction> = [
+  :load,
+  :store,
+  :dup,
+  :drop,
+  :swap,
+  :over,
+  :rotate,
+  :add,
+  :subtract,
+  :multiply,
+  :divide,
+  :remainder,
+  :negate,
+  :bit_and,
+  :bit_or,
+  :bit_xor,
+  :shift_left,
+  :shift_right,
+  :shift_right_signed,
+  :equal,
+  :less,
+  :less_unsigned,
+  :ret,
+  :halt,
+]
+
+pub const memory_words = 8
+
+// Repeats a few random phrases, as real code does, so that an opcode says something about the next.
+// Jumps and calls lead anywhere, including the middle of a phrase and the place after a call.
+pub fn generate(edit rng: random.Rng, size: Int) -> List<Instruction> {
+  phrases =
+    List.filled_by(1 + rng.below(12), _ => List.filled_by(1 + rng.below(4), _ => rng.below(44)))
+  var kinds = List<Int>()
+  while kinds.size < size { kinds.extend(phrases[rng.below(phrases.size)]) }
+  kinds[..size - 1].map(kind => instruction_of(kind, edit rng, size)) + [:halt]
+}
+
+fn instruction_of(kind: Int, edit rng: random.Rng, size: Int) -> Instruction {
+  label = "{rng.below(size)}"
+  match kind {
+    0..=5 => :push(word(edit rng))
+    6..=7 => :get(u32(rng.below(memory_words)))
+    8..=9 => :set(u32(rng.below(memory_words)))
+    10 => :jump(label)
+    11..=13 => :jump_if_zero(label)
+    14..=15 => :jump_if_not_zero(label)
+    16..=18 => :call(label)
+    19 => :ret
+    else => without_operands[kind - 20]
+  }
+}
+
+// Half of the words are valid addresses, and the rest are of every width and either sign.
+pub fn word(edit rng: random.Rng) -> i32 {
+  if rng.below(2) == 0 {
+    i32(rng.below(memory_words))
+  } else {
+    i32.wrap(rng.below(1 << 32)) >> rng.below(32)
+  }
+}
