@@ -6,6 +6,7 @@ pub module
 
 import ./src/image
 import ./src/instruction
+import ./src/layout
 import ./src/machine
 import ./src/outcome
 import ./src/program
@@ -22,7 +23,7 @@ pub type BuildError = program.BuildError
 pub type Program = program.Program
 
 pub type Image = image.Image
-pub type Bits = image.Bits
+pub type Bits = layout.Bits
 
 pub type Machine = machine.Machine
 pub type Stalls = machine.Stalls

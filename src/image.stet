@@ -1,20 +1,20 @@
 // A program's encoded bytes, and how to run them.
 
 import ./bit_writer { FieldWidth }
+import ./coded { CodedDecoder, Header }
 import ./fixed { FixedDecoder }
+import ./layout { Bits, Coder }
 import ./machine { Machine }
 import ./opcode { opcode_bits }
 import ./outcome { Outcome, Stopped }
 import ./processor
 import ./program { Program }
 
-// How many of an image's bits go to each purpose.
-pub data Bits { tables: Int = 0, opcodes: Int = 0, operands: Int = 0, markers: Int = 0 }
-
-pub fn Bits.total(self) -> Int { @tables + @opcodes + @operands + @markers }
+// A fixed-width core has the width of its operands wired in, so the image doesn't store that.
+type Form = fixed(FieldWidth) | coded
 
 // `bytes` is the whole of program memory: `bits.total()` bits, padded to a byte.
-pub type Image { pub readonly bytes: List<u8>, pub readonly bits: Bits, operand_width: FieldWidth }
+pub type Image { pub readonly bytes: List<u8>, pub readonly bits: Bits, form: Form }
   where bytes.size == bits.total().ceil_div(8)
 
 // Encodes every instruction in the same number of bits, as a baseline.
@@ -24,8 +24,15 @@ pub fn Image.fixed_width(program: Program) -> Image {
   Image {
     bytes: fixed.encode(program.operations, width),
     bits: Bits { opcodes: count * opcode_bits, operands: count * width },
-    operand_width: width,
+    form: :fixed(width),
   }
+}
+
+// Gives the commonest opcodes the shortest codes, with one table for the whole program.
+pub fn Image.single_table(program: Program) -> Image {
+  coder = Coder.new(program.operations)
+  chosen = coder.lay_out()
+  Image { bytes: coder.encode(chosen), bits: chosen.bits, form: :coded }
 }
 
 // Runs from the first instruction to a halt. The stack starts with the arguments, the last on top.
@@ -36,6 +43,15 @@ pub fn Image.run(
   take memory: List<i32> = [],
   machine: Machine = Machine {},
 ) -> Outcome fails Stopped {
-  var decoder = FixedDecoder.new(@bytes, @operand_width, machine)
-  processor.run(edit decoder, arguments, memory, machine)
+  match @form {
+    :fixed(width) => {
+      var decoder = FixedDecoder.new(@bytes, width, machine)
+      processor.run(edit decoder, arguments, memory, machine)
+    }
+    :coded => {
+      header = Header.read(@bytes)
+      var decoder = CodedDecoder.new(@bytes, header, machine)
+      processor.run(edit decoder, arguments, memory, machine)
+    }
+  }
 }
