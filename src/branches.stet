@@ -23,9 +23,12 @@ pub fn find(operations: [Operation]) -> List<Branch> {
   })
 }
 
-// Returns each branch's zigzagged distance. `starts` has the address that each operation, and then
-// the program's end, would have if distances took no room.
-pub fn distances(branches: [Branch], starts: [Int], orders: Orders) -> List<u32> {
+// Where an operation would start and end if distances took no room. A marker lies between the end
+// of one operation and the start of the next.
+pub data Extent { start: Int, end: Int }
+
+// Returns each branch's zigzagged distance.
+pub fn distances(branches: [Branch], extents: [Extent], orders: Orders) -> List<u32> {
   var found = List.filled(branches.size, u32(0)), sizes = List.filled(branches.size, 0)
 
   // The difference of two offsets is the size of the codes between them, once a sweep has passed
@@ -36,7 +39,7 @@ pub fn distances(branches: [Branch], starts: [Int], orders: Orders) -> List<u32>
     total_before = sizes.sum()
     for rank, branch in branches {
       if branch.target <= branch.index {
-        found[rank] = branch.distance(starts, offsets, offsets[rank] + sizes[rank])
+        found[rank] = branch.distance(extents, offsets, offsets[rank] + sizes[rank])
         sizes[rank] = number.size(found[rank], orders[Int(branch.opcode)])
       }
 
@@ -45,7 +48,7 @@ pub fn distances(branches: [Branch], starts: [Int], orders: Orders) -> List<u32>
 
     for rank, branch in reverse branches {
       if branch.target > branch.index {
-        found[rank] = branch.distance(starts, offsets, offsets[rank + 1])
+        found[rank] = branch.distance(extents, offsets, offsets[rank + 1])
         sizes[rank] = number.size(found[rank], orders[Int(branch.opcode)])
       }
 
@@ -56,6 +59,8 @@ pub fn distances(branches: [Branch], starts: [Int], orders: Orders) -> List<u32>
   }
 }
 
-fn Branch.distance(self, starts: [Int], offsets: [Int], end_offset: Int) -> u32 {
-  zigzag(i32((starts[@target] + offsets[@target_rank]) - (starts[@index + 1] + end_offset)))
+fn Branch.distance(self, extents: [Extent], offsets: [Int], end_offset: Int) -> u32 {
+  from = extents[@index].end + end_offset
+  to = extents[@target].start + offsets[@target_rank]
+  zigzag(i32(to - from))
 }

@@ -6,7 +6,8 @@ fn expect_exact_distances(jumps: [(Int, Int)], order: Order) {
   operations = jumps.map(((target, _)) => Operation { opcode: :jump, operand: u32(target) })
   var starts: List<Int> = [0]
   for index, (_, size) in jumps { starts.push(starts[index] + size) }
-  found = distances(find(operations), starts, [order; opcode_count])
+  extents = List.filled_by(jumps.size, i => Extent { start: starts[i], end: starts[i + 1] })
+  found = distances(find(operations), extents, [order; opcode_count])
 
   var addresses: List<Int> = [0]
   for index, (_, size) in jumps {

@@ -2,14 +2,20 @@
 
 import ./buffer { Buffer }
 import ./code_table { Lookup }
+import ./context { base }
 import ./layout { header_order, opcodes_with_operands }
 import ./machine { DecodeBits, Machine, Stalls }
 import ./number { Order, Orders, unzigzag }
-import ./opcode { Opcode, opcode_count }
+import ./opcode { Opcode, opcode_bits, opcode_count }
 import ./processor { Decoder }
 
 // What the decoder loads before a run. It has the same size for every program.
-pub type Header { orders: Orders, lookup: Lookup, code_start: Size }
+pub type Header {
+  orders: Orders,
+  // The lookup to use after each opcode. One that owns no table has a copy of the base table's.
+  lookups: [Lookup; opcode_count],
+  code_start: Size,
+}
 
 pub fn Header.read(image: [u8]) -> Header {
   claim never allocates
@@ -20,15 +26,23 @@ pub fn Header.read(image: [u8]) -> Header {
     orders[Int(opcode)] = number.read(edit buffer, header_order)
   }
 
-  lookup = code_table.read(edit buffer)
-  Header { orders, lookup, code_start: buffer.position() }
+  base_lookup = code_table.read(edit buffer)
+  var lookups = [base_lookup; opcode_count]
+  while buffer.read(1) == 1 {
+    owner = buffer.read(opcode_bits)
+    lookups[owner] = code_table.read(edit buffer)
+  }
+
+  Header { orders, lookups, code_start: buffer.position() }
 }
 
 pub type CodedDecoder {
   header: read Header,
   buffer: Buffer,
   decode_bits: DecodeBits,
+  previous: Opcode = base,
   long_code_stalls: Int = 0,
+  rejoin_stalls: Int = 0,
 }
 
 pub inline fn CodedDecoder.new(image: [u8], header: Header, machine: Machine) -> CodedDecoder {
@@ -37,18 +51,28 @@ pub inline fn CodedDecoder.new(image: [u8], header: Header, machine: Machine) ->
   CodedDecoder { header, buffer, decode_bits: machine.decode_bits }
 }
 
+// Decodes an opcode or a marker, which selects the table for the next one.
+inline fn CodedDecoder.next_code(edit self) -> Opcode {
+  @buffer.tick()
+  entry = code_table.decode(edit @buffer, @header.lookups[Int(@previous)])
+  var unresolved = Int(entry.length) - @decode_bits
+  while unresolved > 0 {
+    @buffer.tick()
+    @long_code_stalls += 1
+    unresolved -= @decode_bits
+  }
+
+  @previous = entry.opcode
+  entry.opcode
+}
+
 pub CodedDecoder is Decoder {
   inline fn opcode(edit self) -> Opcode {
-    @buffer.tick()
-    entry = code_table.decode(edit @buffer, @header.lookup)
-    var unresolved = Int(entry.length) - @decode_bits
-    while unresolved > 0 {
-      @buffer.tick()
-      @long_code_stalls += 1
-      unresolved -= @decode_bits
+    loop {
+      opcode = @next_code()
+      if opcode is not :rejoin { return opcode }
+      @rejoin_stalls += 1
     }
-
-    entry.opcode
   }
 
   inline fn operand(edit self, opcode: Opcode) -> u32 {
@@ -61,14 +85,23 @@ pub CodedDecoder is Decoder {
   }
 
   inline fn position(self) -> Size { @buffer.position() }
-  inline fn jump_to(edit self, address: Size) { @buffer.jump(address) }
-  inline fn return_to(edit self, address: Size) { @buffer.jump(address) }
+
+  inline fn jump_to(edit self, address: Size) {
+    @buffer.jump(address)
+    @previous = base
+  }
+
+  inline fn return_to(edit self, address: Size) {
+    @buffer.jump(address)
+    @previous = :call
+  }
 
   inline fn stalls(self) -> Stalls {
     Stalls {
       refill: @buffer.refill_stalls,
       jump: @buffer.jump_stalls,
       long_code: @long_code_stalls,
+      rejoin: @rejoin_stalls,
     }
   }
 }

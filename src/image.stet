@@ -2,6 +2,7 @@
 
 import ./bit_writer { FieldWidth }
 import ./coded { CodedDecoder, Header }
+import ./context { no_owners }
 import ./fixed { FixedDecoder }
 import ./layout { Bits, Coder }
 import ./machine { Machine }
@@ -31,7 +32,7 @@ pub fn Image.fixed_width(program: Program) -> Image {
 // Gives the commonest opcodes the shortest codes, with one table for the whole program.
 pub fn Image.single_table(program: Program) -> Image {
   coder = Coder.new(program.operations)
-  chosen = coder.lay_out()
+  chosen = coder.lay_out(no_owners)
   Image { bytes: coder.encode(chosen), bits: chosen.bits, form: :coded }
 }
 

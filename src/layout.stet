@@ -2,15 +2,18 @@
 //
 //   the order of the operands of each opcode that has them, as a number (number.stet)
 //   the base table (code_table.stet)
-//   the instructions, each an opcode's code and then its operand, if it has one
+//   for each extra table, a one, the opcode that owns it, and the table
+//   a zero
+//   the instructions, each an opcode's code and any operand, with markers among them (context.stet)
 //
 // A branch's operand is its distance (branches.stet).
 
 import ./bit_writer { BitWriter }
-import ./branches { Branch }
+import ./branches { Branch, Extent }
 import ./code_table { Code }
+import ./context { Context, Owners, base, context_of, no_owners }
 import ./number { Order, Orders }
-import ./opcode { Opcode, opcode_count }
+import ./opcode { Opcode, opcode_bits, opcode_count }
 import ./program { Operation }
 
 // The order with which the orders themselves are coded.
@@ -30,7 +33,8 @@ pub fn Bits.total(self) -> Int { @tables + @opcodes + @operands + @markers }
 // A program, with the parts of its coding that don't depend on its tables.
 pub type Coder { operations: [Operation], branches: List<Branch>, orders: Orders }
 
-pub data Layout { codes: List<Code>, distances: List<u32>, bits: Bits }
+// `tables` has the codes that follow each opcode, and is empty for one that owns no table.
+pub data Layout { owners: Owners, tables: List<List<Code>>, distances: List<u32>, bits: Bits }
 
 pub fn Coder.new(operations: [Operation]) -> Coder {
   var orders = [Order(trial_order); opcode_count]
@@ -40,7 +44,7 @@ pub fn Coder.new(operations: [Operation]) -> Coder {
   }
 
   var coder = Coder { operations, branches: branches.find(operations), orders }
-  trial = coder.lay_out()
+  trial = coder.lay_out(no_owners)
   for opcode in Opcode.all.filter(each => each.operand is :target) {
     var distances = List<u32>()
     for rank, branch in coder.branches {
@@ -54,37 +58,50 @@ pub fn Coder.new(operations: [Operation]) -> Coder {
 }
 
 // Derives the codes and measures the image, without writing it.
-pub fn Coder.lay_out(self) -> Layout {
-  var counts = [0; opcode_count]
-  for operation in @operations { counts[Int(operation.opcode)] += 1 }
-  codes = code_table.derive(counts)
-  code_of = by_opcode(codes)
-
-  var bits = Bits { tables: @header(codes).bit_count }
-  var starts = List.filled(@operations.size + 1, bits.tables)
+pub fn Coder.lay_out(self, owners: Owners) -> Layout {
+  tables = @derive_tables(owners)
+  codebook = Codebook.new(tables)
+  var bits = Bits { tables: @header(tables).bit_count }
+  var extents = List<Extent>()
+  extents.reserve(@operations.size)
   for index, operation in @operations {
-    bits.opcodes += code_of[Int(operation.opcode)].length
+    Context { table, marker_table } = context_of(@operations, index, owners)
+    if marker_table is some(previous) { bits.markers += codebook.code(previous, :rejoin).length }
+    start = bits.total()
+    bits.opcodes += codebook.code(table, operation.opcode).length
     if operation.opcode.operand is :constant | :address {
       bits.operands += number.size(operation.operand, @orders[Int(operation.opcode)])
     }
 
-    starts[index + 1] = bits.total()
+    extents.push(Extent { start, end: bits.total() })
   }
 
-  distances = branches.distances(@branches, starts, @orders)
+  distances = branches.distances(@branches, extents, @orders)
   for rank, branch in @branches {
     bits.operands += number.size(distances[rank], @orders[Int(branch.opcode)])
   }
 
-  Layout { codes, distances, bits }
+  Layout { owners, tables, distances, bits }
+}
+
+fn Coder.derive_tables(self, owners: Owners) -> List<List<Code>> {
+  var counts = [[0; opcode_count]; opcode_count]
+  for index, operation in @operations {
+    Context { table, marker_table } = context_of(@operations, index, owners)
+    if marker_table is some(previous) { counts[Int(previous)][Int(Opcode.rejoin)] += 1 }
+    counts[Int(table)][Int(operation.opcode)] += 1
+  }
+
+  counts.map(row => if row.any(count => count > 0) { code_table.derive(row) } else { List<Code>() })
 }
 
 pub fn Coder.encode(self, layout: Layout) -> List<u8> {
-  code_of = by_opcode(layout.codes)
-  var writer = @header(layout.codes), rank = 0
-  for operation in @operations {
-    code = code_of[Int(operation.opcode)]
-    writer.write(code.bits, code.length)
+  codebook = Codebook.new(layout.tables)
+  var writer = @header(layout.tables), rank = 0
+  for index, operation in @operations {
+    Context { table, marker_table } = context_of(@operations, index, layout.owners)
+    if marker_table is some(previous) { codebook.write(edit writer, previous, :rejoin) }
+    codebook.write(edit writer, table, operation.opcode)
     order = @orders[Int(operation.opcode)]
     match operation.opcode.operand {
       :absent => {}
@@ -100,18 +117,44 @@ pub fn Coder.encode(self, layout: Layout) -> List<u8> {
   writer.bytes
 }
 
-fn Coder.header(self, codes: [Code]) -> BitWriter {
+fn Coder.header(self, tables: [List<Code>]) -> BitWriter {
   var writer = BitWriter.new()
   for opcode in opcodes_with_operands {
     number.write(edit writer, u32(@orders[Int(opcode)]), header_order)
   }
 
-  code_table.write(edit writer, codes)
+  code_table.write(edit writer, tables[Int(base)])
+  for owner in extra_tables(tables) {
+    writer.write(1, 1)
+    writer.write(u32(Int(owner)), opcode_bits)
+    code_table.write(edit writer, tables[Int(owner)])
+  }
+
+  writer.write(0, 1)
   writer
 }
 
-fn by_opcode(codes: [Code]) -> [Code; opcode_count] {
-  var code_of = [codes[0]; opcode_count]
-  for code in codes { code_of[Int(code.opcode)] = code }
-  code_of
+fn extra_tables(tables: [List<Code>]) -> List<Opcode> {
+  Opcode.all.filter(owner => owner != base and not tables[Int(owner)].is_empty())
+}
+
+// Finds a code by its table and opcode.
+type Codebook { codes: [[Code?; opcode_count]; opcode_count] }
+
+fn Codebook.new(tables: [List<Code>]) -> Codebook {
+  var codebook = Codebook { codes: [[none; opcode_count]; opcode_count] }
+  for table, codes in tables {
+    for code in codes { codebook.codes[table][Int(code.opcode)] = code }
+  }
+
+  codebook
+}
+
+fn Codebook.code(self, table: Opcode, opcode: Opcode) -> Code {
+  @codes[Int(table)][Int(opcode)] else panic("a table has a code for all that was counted for it")
+}
+
+fn Codebook.write(self, edit writer: BitWriter, table: Opcode, opcode: Opcode) {
+  code = @code(table, opcode)
+  writer.write(code.bits, code.length)
 }
