@@ -4,12 +4,17 @@
 
 pub module
 
+import ./src/code_table
 import ./src/image
 import ./src/instruction
 import ./src/layout
 import ./src/machine
+import ./src/opcode
 import ./src/outcome
 import ./src/program
+import ./src/selection
+
+pub type OperandKind = opcode.OperandKind
 
 pub type DecodeBits = machine.DecodeBits
 
@@ -24,6 +29,10 @@ pub type Program = program.Program
 
 pub type Image = image.Image
 pub type Bits = layout.Bits
+pub type ExtraTable = selection.ExtraTable
+pub type Code = code_table.Code
+pub type CodeLength = code_table.CodeLength
+pub type Opcode = opcode.Opcode
 
 pub type Machine = machine.Machine
 pub type Stalls = machine.Stalls

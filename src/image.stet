@@ -1,8 +1,9 @@
 // A program's encoded bytes, and how to run them.
 
 import ./bit_writer { FieldWidth }
+import ./code_table { Code }
 import ./coded { CodedDecoder, Header }
-import ./context { no_owners }
+import ./context { Owners, base, no_owners }
 import ./fixed { FixedDecoder }
 import ./layout { Bits, Coder }
 import ./machine { Machine }
@@ -10,13 +11,20 @@ import ./opcode { opcode_bits }
 import ./outcome { Outcome, Stopped }
 import ./processor
 import ./program { Program }
+import ./selection { ExtraTable }
 
 // A fixed-width core has the width of its operands wired in, so the image doesn't store that.
 type Form = fixed(FieldWidth) | coded
 
-// `bytes` is the whole of program memory: `bits.total()` bits, padded to a byte.
-pub type Image { pub readonly bytes: List<u8>, pub readonly bits: Bits, form: Form }
-  where bytes.size == bits.total().ceil_div(8)
+pub type Image {
+  // The whole of program memory, tables included.
+  pub readonly bytes: List<u8>,
+  pub readonly bits: Bits,
+  // These describe the tables for the caller. A run reads them from `bytes`.
+  pub readonly base_table: List<Code> = [],
+  pub readonly extra_tables: List<ExtraTable> = [],
+  form: Form,
+} where bytes.size == bits.total().ceil_div(8)
 
 // Encodes every instruction in the same number of bits, as a baseline.
 pub fn Image.fixed_width(program: Program) -> Image {
@@ -31,9 +39,25 @@ pub fn Image.fixed_width(program: Program) -> Image {
 
 // Gives the commonest opcodes the shortest codes, with one table for the whole program.
 pub fn Image.single_table(program: Program) -> Image {
+  coded_image(Coder.new(program.operations), no_owners)
+}
+
+// The densest form. It adds a table for what follows an opcode, wherever that saves more bits than
+// the table occupies.
+pub fn Image.dense(program: Program) -> Image {
   coder = Coder.new(program.operations)
-  chosen = coder.lay_out(no_owners)
-  Image { bytes: coder.encode(chosen), bits: chosen.bits, form: :coded }
+  coded_image(coder, selection.choose(coder))
+}
+
+fn coded_image(coder: Coder, owners: Owners) -> Image {
+  chosen = coder.lay_out(owners)
+  Image {
+    bytes: coder.encode(chosen),
+    bits: chosen.bits,
+    base_table: chosen.tables[Int(base)],
+    extra_tables: selection.describe(coder, chosen),
+    form: :coded,
+  }
 }
 
 // Runs from the first instruction to a halt. The stack starts with the arguments, the last on top.

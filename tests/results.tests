@@ -7,7 +7,7 @@ import ./sources
 
 fn images_of(source: [Instruction]) -> List<Image> {
   program = sources.build(source)
-  [Image.fixed_width(program), Image.single_table(program)]
+  [Image.fixed_width(program), Image.single_table(program), Image.dense(program)]
 }
 
 fn ending_of(image: Image, arguments: [i32], memory: [i32], machine: Machine) -> Ending {

@@ -1,0 +1,71 @@
+// Chooses which opcodes get a table of their own.
+
+import ./code_table { Code }
+import ./context { Owners, no_owners }
+import ./layout { Coder, Layout }
+import ./opcode { Opcode, opcode_bits, opcode_count }
+
+// Adds and removes tables one at a time, until no such change helps. Tables affect each other
+// through the base table, so one that paid when it was added may stop paying. Each choice is judged
+// by the exact size of the whole image.
+pub fn choose(coder: Coder) -> Owners {
+  // Without any one of the chosen tables the image would be larger, and no other would shrink it.
+  claim every owner in 0..opcode_count {
+    if result[owner] {
+      image_bits(coder, toggled(result, owner)) > image_bits(coder, result)
+    } else {
+      image_bits(coder, toggled(result, owner)) >= image_bits(coder, result)
+    }
+  }
+
+  // Asking for extra tables never costs memory.
+  claim image_bits(coder, result) <= image_bits(coder, no_owners)
+
+  var owners = no_owners, best = image_bits(coder, no_owners)
+  loop {
+    invariant best == image_bits(coder, owners) and best <= image_bits(coder, no_owners)
+
+    var has_changed = false
+    for owner in 0..opcode_count {
+      invariant best == image_bits(coder, owners) and best <= image_bits(coder, no_owners)
+      invariant has_changed or every tried in 0..owner {
+        image_bits(coder, toggled(owners, tried)) >= best + Int(owners[tried])
+      }
+
+      candidate = toggled(owners, owner)
+      bits = image_bits(coder, candidate)
+      if bits < best or (bits == best and owners[owner]) {
+        (owners, best) = (candidate, bits)
+        has_changed = true
+      }
+    }
+
+    if not has_changed { return owners }
+  }
+}
+
+fn toggled(owners: Owners, owner: Size) -> Owners {
+  require owner < opcode_count
+  claim every other in 0..opcode_count { (result[other] != owners[other]) == (other == owner) }
+
+  var changed = owners
+  changed[owner] = not owners[owner]
+  changed
+}
+
+fn image_bits(coder: Coder, owners: Owners) -> Int { coder.lay_out(owners).bits.total() }
+
+// The table that decodes whatever follows the opcode `after`. Without it, the rest of the image
+// would be `saved_bits` longer.
+pub data ExtraTable { after: Opcode, codes: List<Code>, occupied_bits: Int, saved_bits: Int }
+  where saved_bits > occupied_bits
+
+pub fn describe(coder: Coder, chosen: Layout) -> List<ExtraTable> {
+  Opcode.all.filter(opcode => chosen.owners[Int(opcode)]).map(after => {
+    codes = chosen.tables[Int(after)]
+    occupied_bits = 1 + opcode_bits + code_table.size(codes)
+    bits_without = image_bits(coder, toggled(chosen.owners, Int(after)))
+    saved_bits = bits_without - (chosen.bits.total() - occupied_bits)
+    ExtraTable { after, codes, occupied_bits, saved_bits }
+  })
+}
