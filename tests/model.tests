@@ -7,11 +7,31 @@ const word_count = 1 << 32
 pub data Ending { results: Results, fault: Fault? }
 
 // Each label is the index of its instruction, written in decimal.
-pub fn index_of(label: Str) -> Int { label.to_int() else panic("a test's labels are numbers") }
+fn index_of(label: Str) -> Int { label.to_int() else panic("a test's labels are numbers") }
 
-type State { stack: List<Int>, memory: List<Int>, returns: List<Int> = [], next: Int? = 0 }
+type State {
+  stack: List<Int>,
+  memory: List<Int>,
+  returns: List<Int> = [],
+  next: Int? = 0,
+  has_jumped: Bool = false,
+}
+
+// An instruction that was begun, and whether it then jumped, called or returned.
+pub data Step { instruction: Instruction, has_jumped: Bool = false }
 
 pub fn run(source: [Instruction], arguments: [i32], memory: [i32], machine: Machine) -> Ending {
+  var steps = List<Step>()
+  run_recording(source, arguments, memory, machine, edit steps)
+}
+
+pub fn run_recording(
+  source: [Instruction],
+  arguments: [i32],
+  memory: [i32],
+  machine: Machine,
+  edit steps: List<Step>,
+) -> Ending {
   var state = State { stack: arguments.map(n => Int(n)), memory: memory.map(n => Int(n)) }
   var instructions = 0
   var fault: Fault? = none
@@ -21,11 +41,13 @@ pub fn run(source: [Instruction], arguments: [i32], memory: [i32], machine: Mach
       break
     }
 
+    steps.push(Step { instruction: source[index] })
     state = after(state, source[index], index, machine) catch reason {
       fault = reason
       break
     }
 
+    steps[instructions].has_jumped = state.has_jumped
     instructions += 1
   }
 
@@ -36,6 +58,7 @@ pub fn run(source: [Instruction], arguments: [i32], memory: [i32], machine: Mach
 fn after(take state: State, instruction: Instruction, index: Int, machine: Machine) -> State
     fails Fault {
   state.next = index + 1
+  state.has_jumped = false
   match instruction {
     :push(value) => state.push([Int(value)])
     :get(address) => state.push([state.memory[state.checked(address)]])
@@ -61,14 +84,17 @@ fn after(take state: State, instruction: Instruction, index: Int, machine: Machi
       (c, b, a) = (state.pop(), state.pop(), state.pop())
       state.push([b, c, a])
     }
-    :jump(label) => state.next = index_of(label)
-    :jump_if_zero(label) => if state.pop() == 0 { state.next = index_of(label) }
-    :jump_if_not_zero(label) => if state.pop() != 0 { state.next = index_of(label) }
+    :jump(label) => state.jump(index_of(label))
+    :jump_if_zero(label) => if state.pop() == 0 { state.jump(index_of(label)) }
+    :jump_if_not_zero(label) => if state.pop() != 0 { state.jump(index_of(label)) }
     :call(label) => {
       state.returns.push(index + 1)
-      state.next = index_of(label)
+      state.jump(index_of(label))
     }
-    :ret => state.next = state.returns.pop() else fail :return_without_call
+    :ret => {
+      caller = state.returns.pop() else fail :return_without_call
+      state.jump(caller)
+    }
     :halt => state.next = none
     else => {
       (b, a) = (state.pop(), state.pop())
@@ -109,6 +135,11 @@ fn State.push(edit self, values: [Int]) {
   for value in values {
     @stack.push((value + word_count / 2).floor_mod(word_count) - word_count / 2)
   }
+}
+
+fn State.jump(edit self, index: Int) {
+  @next = index
+  @has_jumped = true
 }
 
 fn State.pop(edit self) -> Int fails Fault { @stack.pop() else fail :stack_underflow }

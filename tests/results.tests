@@ -67,14 +67,7 @@ test "generated programs agree with the model on any machine" (seed: u64) {
   var rng = random.new(seed)
   size = 1 + rng.below(400)
   source = sources.generate(edit rng, size)
-  bus_bits = 8 << rng.below(3)
-  machine = Machine {
-    bus_bits,
-    buffer_bits: bus_bits + rng.below(65 - bus_bits),
-    decode_bits: 1 + rng.below(8),
-    max_instructions: 500,
-  }
-
+  machine = sources.machine(edit rng)
   _ = agreed_ending(source, List.filled_by(100, _ => sources.word(edit rng)), machine)
 }
 

@@ -1,6 +1,6 @@
 // Makes programs for the other tests. A source's labels are its instructions' indexes.
 
-import bitcore { Builder, Instruction, Program }
+import bitcore { Builder, Instruction, Machine, Program }
 import random
 
 pub fn build(source: [Instruction]) -> Program {
@@ -47,9 +47,21 @@ pub const memory_words = 8
 pub fn generate(edit rng: random.Rng, size: Int) -> List<Instruction> {
   phrases =
     List.filled_by(1 + rng.below(12), _ => List.filled_by(1 + rng.below(4), _ => rng.below(44)))
-  var kinds = List<Int>()
-  while kinds.size < size { kinds.extend(phrases[rng.below(phrases.size)]) }
-  kinds[..size - 1].map(kind => instruction_of(kind, edit rng, size)) + [:halt]
+
+  // Most runs would fault at once without a call to return from, and sound addresses and divisors.
+  var source: List<Instruction> = [:call("{min(2, size - 1)}"), :call("{rng.below(size)}")]
+  while source.size < size {
+    for kind in phrases[rng.below(phrases.size)] {
+      instruction = instruction_of(kind, edit rng, size)
+      if instruction is :load | :store | :divide | :remainder {
+        source.push(:push(i32(1 + rng.below(memory_words - 1))))
+      }
+
+      source.push(instruction)
+    }
+  }
+
+  source[..size - 1] + [:halt]
 }
 
 fn instruction_of(kind: Int, edit rng: random.Rng, size: Int) -> Instruction {
@@ -73,5 +85,15 @@ pub fn word(edit rng: random.Rng) -> i32 {
     i32(rng.below(memory_words))
   } else {
     i32.wrap(rng.below(1 << 32)) >> rng.below(32)
+  }
+}
+
+pub fn machine(edit rng: random.Rng) -> Machine {
+  bus_bits = 8 << rng.below(3)
+  Machine {
+    bus_bits,
+    buffer_bits: bus_bits + rng.below(65 - bus_bits),
+    decode_bits: 1 + rng.below(8),
+    max_instructions: 500,
   }
 }
