@@ -1,13 +1,14 @@
 // The refill buffer, which is the processor's only way to read program memory.
 
+import hint
 import ./bit_writer { FieldWidth }
 import ./machine { Machine }
 
 pub type Buffer {
   image: [u8],
   bus_bits: Int where 8 <= it <= 32,
-  // Keeps one bus word at the top of a u64.
-  bus_mask: u64,
+  // Keeps one bus word at the top of a u32.
+  bus_mask: u32,
   // Another word fits if no more than this many bits are held.
   refill_level: Int where 0 <= it <= 56,
   // The next bit is the highest, and all those below the held ones are zero.
@@ -24,7 +25,7 @@ pub inline fn Buffer.new(image: [u8], machine: Machine) -> Buffer {
   Buffer {
     image,
     bus_bits: machine.bus_bits,
-    bus_mask: ~(u64.max_value() >> machine.bus_bits),
+    bus_mask: u32.max_value() <<% (32 - machine.bus_bits),
     refill_level: machine.buffer_bits - machine.bus_bits,
   }
 }
@@ -75,13 +76,16 @@ pub inline fn Buffer.jump(edit self, address: Size) {
 }
 
 inline fn Buffer.fetch(edit self) {
-  word = @image.be64(@next_byte) else padded_word(@image, @next_byte)
-  @bits |= (word & @bus_mask) >> @held
+  word = @image.be32(@next_byte) else padded_word(@image, @next_byte)
+  @bits |= (u64(word & @bus_mask) << 32) >> @held
   @held += @bus_bits
   @next_byte += @bus_bits >> 3
 }
 
 // The buffer reads ahead, so it can pass the end of the image. Memory there holds zeros.
-fn padded_word(image: [u8], start: Size) -> u64 {
-  if start < image.size { image[start..].load_le64_padded().swap_bytes() } else { 0 }
+inline fn padded_word(image: [u8], start: Size) -> u32 {
+  hint.cold_path()
+  var word = u32(0)
+  for i in 0..4 { word = (word <<% 8) | u32(image.get(start + i) else 0) }
+  word
 }

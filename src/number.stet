@@ -3,6 +3,7 @@
 // A coded image uses exponential-Golomb codes. A code of order k is the number plus 2^k, in binary,
 // after one zero for each digit that this has beyond k + 1. A higher order suits larger numbers.
 
+import hint
 import ./bit_writer { BitWriter }
 import ./buffer { Buffer }
 import ./opcode { opcode_count }
@@ -43,6 +44,14 @@ pub fn write(edit writer: BitWriter, number: u32, order: Order) {
 }
 
 pub inline fn read(edit buffer: Buffer, order: Order) -> u32 {
+  length = 2 * buffer.peek().leading_zeros() + order + 1
+  if length > min(buffer.held, 32) { return read_in_parts(edit buffer, order) }
+  buffer.read(length) - (u32(1) << order)
+}
+
+// Reads a code that's very long, or that hasn't all arrived.
+inline fn read_in_parts(edit buffer: Buffer, order: Order) -> u32 {
+  hint.cold_path()
   while buffer.peek() == 0 { buffer.wait() }
   zeros = buffer.peek().leading_zeros()
   buffer.skip(zeros + 1)
