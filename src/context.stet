@@ -26,6 +26,20 @@ pub data Context { table: Opcode, marker_table: Opcode? }
 pub inline fn context_of(operations: [Operation], index: Size, owners: Owners) -> Context {
   require index < operations.size
 
+  // A jump or a call arrives with the base table, and so does the start of a run.
+  claim if index == 0 or operations[index].is_target { result.table == base }
+  claim if index == 0 { result.marker_table is none }
+
+  // Falling through or returning arrives with the previous opcode's table.
+  claim if index > 0 {
+    previous = operations[index - 1].opcode
+    arriving = if owners[Int(previous)] { previous } else { base }
+    match result.marker_table {
+      some(marker_table) => marker_table == arriving and result.table == base
+      none => result.table == arriving
+    }
+  }
+
   inherited = if index == 0 { base } else { table_after(operations[index - 1].opcode, owners) }
   if operations[index].is_target and inherited != base {
     Context { table: base, marker_table: inherited }
