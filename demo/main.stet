@@ -25,8 +25,8 @@ fn compare(title: Str, program: Program, argument: i32, memory: [i32]) {
   ]
 
   for (name, image) in images {
-    outcome = image.run([argument], memory)
-    narrow = image.run([argument], memory, Machine { bus_bits: 8 })
+    outcome = image.run([argument], copy memory)
+    narrow = image.run([argument], copy memory, Machine { bus_bits: 8 })
     stalls = outcome.stalls
     numbers = [
       image.bytes.size,

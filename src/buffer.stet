@@ -1,6 +1,5 @@
 // The refill buffer, which is the processor's only way to read program memory.
 
-import hint
 import ./bit_writer { FieldWidth }
 import ./machine { Machine }
 
@@ -84,7 +83,6 @@ inline fn Buffer.fetch(edit self) {
 
 // The buffer reads ahead, so it can pass the end of the image. Memory there holds zeros.
 inline fn padded_word(image: [u8], start: Size) -> u32 {
-  hint.cold_path()
   var word = u32(0)
   for i in 0..4 { word = (word <<% 8) | u32(image.get(start + i) else 0) }
   word

@@ -3,7 +3,6 @@
 // A coded image uses exponential-Golomb codes. A code of order k is the number plus 2^k, in binary,
 // after one zero for each digit that this has beyond k + 1. A higher order suits larger numbers.
 
-import hint
 import ./bit_writer { BitWriter }
 import ./buffer { Buffer }
 import ./opcode { opcode_count }
@@ -51,7 +50,6 @@ pub inline fn read(edit buffer: Buffer, order: Order) -> u32 {
 
 // Reads a code that's very long, or that hasn't all arrived.
 inline fn read_in_parts(edit buffer: Buffer, order: Order) -> u32 {
-  hint.cold_path()
   while buffer.peek() == 0 { buffer.wait() }
   zeros = buffer.peek().leading_zeros()
   buffer.skip(zeros + 1)
