@@ -14,3 +14,12 @@
 5. My program runs from its bits, and is never expanded in memory.
 6. Within a table, a commoner opcode never has a longer code than a rarer one.
 7. The stalls that I'm told are those that the documented timing gives.
+
+## Other rules
+- No opcode's code is longer than 8 bits. The only opcode in a table takes none.
+- A table that exactly breaks even is left out.
+- Tables are added and removed one at a time, so a smaller image that needs two changes at once can be missed.
+- A label that nothing jumps to or calls costs no bits. Unreachable code is kept.
+- Dividing the lowest word by -1 wraps, and its remainder is 0.
+- A halt counts as an instruction. One that faults doesn't, but the stalls of decoding it do.
+- Arguments that don't fit on the stack stop the run with `:stack_overflow`.

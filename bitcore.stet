@@ -14,14 +14,6 @@ import ./src/outcome
 import ./src/program
 import ./src/selection
 
-pub type OperandKind = opcode.OperandKind
-
-pub type DecodeBits = machine.DecodeBits
-
-pub type BufferBits = machine.BufferBits
-
-pub type BusBits = machine.BusBits
-
 pub type Instruction = instruction.Instruction
 pub type Builder = program.Builder
 pub type BuildError = program.BuildError
@@ -33,8 +25,13 @@ pub type ExtraTable = selection.ExtraTable
 pub type Code = code_table.Code
 pub type CodeLength = code_table.CodeLength
 pub type Opcode = opcode.Opcode
+pub type OperandKind = opcode.OperandKind
 
 pub type Machine = machine.Machine
+pub type BusBits = machine.BusBits
+pub type BufferBits = machine.BufferBits
+pub type DecodeBits = machine.DecodeBits
+
 pub type Stalls = machine.Stalls
 pub type Outcome = outcome.Outcome
 pub type Results = outcome.Results

@@ -11,6 +11,7 @@ pub data Machine {
   buffer_bits: BufferBits = 32,
   // How many bits of an opcode's code the decoder resolves in a cycle. At 8, no code stalls it.
   decode_bits: DecodeBits = 4,
+  // A run allocates both stacks in full before it starts.
   max_stack_depth: Size = 256,
   max_call_depth: Size = 256,
   // A run that hasn't halted after this many instructions is stopped.
