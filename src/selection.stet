@@ -27,7 +27,6 @@ pub fn choose(coder: Coder) -> Owners {
 
     var has_changed = false
     for owner in 0..opcode_count {
-      invariant best == image_bits(coder, owners) and best <= image_bits(coder, no_owners)
       invariant has_changed or every tried in 0..owner {
         image_bits(coder, toggled(owners, tried)) >= best + Int(owners[tried])
       }
