@@ -23,3 +23,4 @@
 - Dividing the lowest word by -1 wraps, and its remainder is 0.
 - A halt counts as an instruction. One that faults doesn't, but the stalls of decoding it do.
 - Arguments that don't fit on the stack stop the run with `:stack_overflow`.
+- An image can only be made from a program. Its bytes can be read, but not changed or loaded back.

@@ -16,7 +16,7 @@ fn main() {
 
   image = Image.dense(code.finish())
   outcome = image.run([100], memory: [0], machine: Machine { bus_bits: 8 })
-  Console.print("sum {outcome.results.memory[0]}, {image.bytes.size} bytes")
+  Console.print("sum {outcome.results.memory[0]}, {image.bytes().size} bytes")
   Console.print("{outcome.cycles()} cycles, {outcome.stalls.total()} of them stalls")
 }
 ```
@@ -28,7 +28,7 @@ fn main() {
 | `Image.dense(program)` | Codes it with every extra table that pays for itself. |
 | `Image.single_table(program)` | Codes it with only the base table. |
 | `Image.fixed_width(program)` | Gives each instruction 5 bits of opcode, and room for the program's widest operand. |
-| `image.bytes`, `image.bits` | The whole image, and how many bits go to tables, opcodes, operands and markers. |
+| `image.bytes()`, `image.bits` | The whole image, and how many bits go to tables, opcodes, operands and markers. |
 | `image.base_table`, `image.extra_tables` | The codes, and what each extra table occupies and saves. |
 | `image.run(arguments, memory, machine)` | Runs to a halt, and returns the stack, memory, instruction count and stalls. On a fault it fails with `Stopped`, which has the same so far. |
 

@@ -8,7 +8,7 @@ fn countdown() -> Program {
 test "the fixed-width form, worked by hand" {
   // The words are 00000_10, 01011_00, 00101_00, 11011_00 and 11110_00.
   fixed = Image.fixed_width(countdown())
-  expect fixed.bytes == [0b0000010_0, 0b101100_00, 0b10100_110, 0b1100_1111, 0b000_00000]
+  expect fixed.bytes() == [0b0000010_0, 0b101100_00, 0b10100_110, 0b1100_1111, 0b000_00000]
   expect fixed.bits == Bits { opcodes: 25, operands: 10 }
 
   run = fixed.run([3])

@@ -33,6 +33,6 @@ fn measure(name: Str, scans: i32, encode: fn() -> Image) {
   outcome = image.run([scans], List.filled_by(firmware.controller_signals, i => i32(i)))
   seconds = (Clock.monotonic() - encoded).float_seconds()
   rate = (F64(outcome.results.instructions) / seconds / 1e6).to_fixed(0)
-  size = image.bytes.size.with_commas()
+  size = image.bytes().size.with_commas()
   Console.print("{name}: {size} bytes in {encoded - start}, {rate} million instructions a second")
 }

@@ -17,7 +17,7 @@ test "CRC-32's published check value" {
 
 test "each encoding shrinks the controller, and keeps its results" {
   [fixed, single, dense] = images_of(controller(300)) else panic("there are three encodings")
-  expect dense.bytes.size < single.bytes.size < fixed.bytes.size
+  expect dense.bytes().size < single.bytes().size < fixed.bytes().size
 
   memory = List.filled_by(controller_signals, i => i32(i))
   expected = fixed.run([20], memory).results

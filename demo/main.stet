@@ -29,7 +29,7 @@ fn compare(title: Str, program: Program, argument: i32, memory: [i32]) {
     narrow = image.run([argument], copy memory, Machine { bus_bits: 8 })
     stalls = outcome.stalls
     numbers = [
-      image.bytes.size,
+      image.bytes().size,
       stalls.refill,
       stalls.jump,
       stalls.long_code,

@@ -3,7 +3,7 @@
 import ./buffer { Buffer }
 import ./code_table { Lookup }
 import ./context { base }
-import ./layout { header_order, opcodes_with_operands }
+import ./layout { CodedImage, header_order, opcodes_with_operands }
 import ./machine { DecodeBits, Machine, Stalls }
 import ./number { Order, Orders, unzigzag }
 import ./opcode { Opcode, opcode_bits, opcode_count }
@@ -17,10 +17,10 @@ pub type Header {
   code_start: Size,
 }
 
-pub fn Header.read(image: [u8]) -> Header {
+pub fn Header.read(image: CodedImage) -> Header {
   claim never allocates
 
-  var buffer = Buffer.new(image, Machine {})
+  var buffer = Buffer.new(image.bytes, Machine {})
   var orders = [Order(0); opcode_count]
   for opcode in opcodes_with_operands {
     orders[Int(opcode)] = number.read(edit buffer, header_order)
@@ -45,8 +45,12 @@ pub type CodedDecoder {
   rejoin_stalls: Int = 0,
 }
 
-pub inline fn CodedDecoder.new(image: [u8], header: Header, machine: Machine) -> CodedDecoder {
-  var buffer = Buffer.new(image, machine)
+pub inline fn CodedDecoder.new(
+  image: CodedImage,
+  header: Header,
+  machine: Machine,
+) -> CodedDecoder {
+  var buffer = Buffer.new(image.bytes, machine)
   buffer.jump(header.code_start)
   CodedDecoder { header, buffer, decode_bits: machine.decode_bits }
 }

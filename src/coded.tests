@@ -28,7 +28,7 @@ fn expect_one_decoding(operations: [Operation], owners: Owners) {
   header = Header.read(image)
   var decoder = CodedDecoder.new(image, header, Machine {})
   in_order = operations.map(_ => decode_next(edit decoder))
-  expect decoder.position().ceil_div(8) == image.size
+  expect decoder.position().ceil_div(8) == image.bytes.size
 
   for index, operation in operations {
     decoded = in_order[index]

@@ -5,7 +5,7 @@ import ./code_table { Code }
 import ./coded { CodedDecoder, Header }
 import ./context { Owners, base, no_owners }
 import ./fixed { FixedDecoder }
-import ./layout { Bits, Coder }
+import ./layout { Bits, CodedImage, Coder }
 import ./machine { Machine }
 import ./opcode { opcode_bits }
 import ./outcome { Outcome, Stopped }
@@ -14,26 +14,33 @@ import ./program { Program }
 import ./selection { ExtraTable }
 
 // A fixed-width core has the width of its operands wired in, so the image doesn't store that.
-type Form = fixed(FieldWidth) | coded
+type Form = fixed(List<u8>, FieldWidth) | coded(CodedImage)
+
+fn Form.bytes(self) -> [u8] {
+  match self {
+    :fixed(bytes, _) => bytes
+    :coded(image) => image.bytes
+  }
+}
 
 pub type Image {
-  // The whole of program memory, tables included.
-  pub readonly bytes: List<u8>,
   pub readonly bits: Bits,
-  // These describe the tables for the caller. A run reads them from `bytes`.
+  // These describe the tables for the caller. A run reads them from the bytes.
   pub readonly base_table: List<Code> = [],
   pub readonly extra_tables: List<ExtraTable> = [],
   form: Form,
-} where bytes.size == bits.total().ceil_div(8)
+} where form.bytes().size == bits.total().ceil_div(8)
+
+// The whole of program memory, tables included.
+pub fn Image.bytes(self) -> [u8] { @form.bytes() }
 
 // Encodes every instruction in the same number of bits, as a baseline.
 pub fn Image.fixed_width(program: Program) -> Image {
   count = program.instruction_count()
   width = fixed.operand_width(program.operations)
   Image {
-    bytes: fixed.encode(program.operations, width),
     bits: Bits { opcodes: count * opcode_bits, operands: count * width },
-    form: :fixed(width),
+    form: :fixed(fixed.encode(program.operations, width), width),
   }
 }
 
@@ -52,11 +59,10 @@ pub fn Image.dense(program: Program) -> Image {
 fn coded_image(coder: Coder, owners: Owners) -> Image {
   chosen = coder.lay_out(owners)
   Image {
-    bytes: coder.encode(chosen),
     bits: chosen.bits,
     base_table: chosen.tables[Int(base)],
     extra_tables: selection.describe(coder, chosen),
-    form: :coded,
+    form: :coded(coder.encode(chosen)),
   }
 }
 
@@ -69,13 +75,13 @@ pub fn Image.run(
   machine: Machine = Machine {},
 ) -> Outcome fails Stopped {
   match @form {
-    :fixed(width) => {
-      var decoder = FixedDecoder.new(@bytes, width, machine)
+    :fixed(bytes, width) => {
+      var decoder = FixedDecoder.new(bytes, width, machine)
       processor.run(edit decoder, arguments, memory, machine)
     }
-    :coded => {
-      header = Header.read(@bytes)
-      var decoder = CodedDecoder.new(@bytes, header, machine)
+    :coded(image) => {
+      header = Header.read(image)
+      var decoder = CodedDecoder.new(image, header, machine)
       processor.run(edit decoder, arguments, memory, machine)
     }
   }

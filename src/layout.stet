@@ -95,7 +95,10 @@ fn Coder.derive_tables(self, owners: Owners) -> List<List<Code>> {
   counts.map(row => if row.any(count => count > 0) { code_table.derive(row) } else { List<Code>() })
 }
 
-pub fn Coder.encode(self, layout: Layout) -> List<u8> {
+// Only `encode` can make one, so the decoder never meets a malformed image.
+pub type CodedImage { pub readonly bytes: List<u8> }
+
+pub fn Coder.encode(self, layout: Layout) -> CodedImage {
   codebook = Codebook.new(layout.tables)
   var writer = @header(layout.tables), rank = 0
   for index, operation in @operations {
@@ -114,7 +117,7 @@ pub fn Coder.encode(self, layout: Layout) -> List<u8> {
   }
 
   if writer.bit_count != layout.bits.total() { panic("an image has the size that was measured") }
-  writer.bytes
+  CodedImage { bytes: writer.bytes }
 }
 
 fn Coder.header(self, tables: [List<Code>]) -> BitWriter {

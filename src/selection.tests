@@ -27,7 +27,7 @@ test "an image written without a kept table is larger by what was reported" (see
   size = 1 + rng.below(200)
   program = sources.build(sources.generate(edit rng, size))
   dense = Image.dense(program)
-  expect dense.bytes.size <= Image.single_table(program).bytes.size
+  expect dense.bytes().size <= Image.single_table(program).bytes().size
 
   coder = Coder.new(program.operations)
   for left_out in dense.extra_tables {
@@ -35,6 +35,6 @@ test "an image written without a kept table is larger by what was reported" (see
     for other in dense.extra_tables { owners[Int(other.after)] = other != left_out }
     bits = dense.bits.total() - left_out.occupied_bits + left_out.saved_bits
     expect bits > dense.bits.total()
-    expect coder.encode(coder.lay_out(owners)).size == bits.ceil_div(8)
+    expect coder.encode(coder.lay_out(owners)).bytes.size == bits.ceil_div(8)
   }
 }

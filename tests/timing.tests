@@ -151,11 +151,11 @@ test "stalls agree with a plain front end on any machine" (seed: u64) {
   program = sources.build(source)
   for image in [Image.single_table(program), Image.dense(program)] {
     expect reported_stalls(image, arguments, memory, machine)
-      == coded_stalls(image.bytes, steps, machine)
+      == coded_stalls(image.bytes(), steps, machine)
   }
 
   fixed = Image.fixed_width(program)
-  expected = fixed_stalls(fixed.bytes, fixed.bits.total() / size, steps, machine)
+  expected = fixed_stalls(fixed.bytes(), fixed.bits.total() / size, steps, machine)
   expect reported_stalls(fixed, arguments, memory, machine) == expected
 }
 
