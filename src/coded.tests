@@ -1,6 +1,7 @@
 // These give tables to any opcodes, whether or not that saves bits.
 
 import random
+import /tests/firmware
 import /tests/sources
 import ./context { Owners, no_owners }
 import ./layout { Coder }
@@ -54,6 +55,12 @@ test "an instruction decodes the same however it's reached" (seed: u64) {
   for edit is_owner in owners { is_owner = rng.below(2) == 0 }
   size = 1 + rng.below(200)
   expect_one_decoding(sources.build(sources.generate(edit rng, size)).operations, owners)
+}
+
+test "every path through a program of firmware's size decodes the same" (seed: u64) {
+  var rng = random.new(seed), owners = no_owners
+  for edit is_owner in owners { is_owner = rng.below(2) == 0 }
+  expect_one_decoding(sources.build(firmware.generate(edit rng).source).operations, owners)
 }
 
 test "an instruction that's both returned to and jumped to, under each choice of tables" {

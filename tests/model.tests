@@ -18,7 +18,9 @@ type State {
 }
 
 // An instruction that was begun, and whether it then jumped, called or returned.
-pub data Step { instruction: Instruction, has_jumped: Bool = false }
+pub data Step { index: Int, instruction: Instruction, has_jumped: Bool = false }
+
+pub fn Step.opcode_name(self) -> Text { "{@instruction}".trim_prefix(":").cut('(').0 }
 
 pub fn run(source: [Instruction], arguments: [i32], memory: [i32], machine: Machine) -> Ending {
   var steps = List<Step>()
@@ -41,7 +43,7 @@ pub fn run_recording(
       break
     }
 
-    steps.push(Step { instruction: source[index] })
+    steps.push(Step { index, instruction: source[index] })
     state = after(state, source[index], index, machine) catch reason {
       fault = reason
       break

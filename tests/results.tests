@@ -2,6 +2,7 @@
 
 import bitcore { Image, Instruction, Machine }
 import random
+import ./firmware
 import ./model { Ending }
 import ./sources
 
@@ -69,6 +70,12 @@ test "generated programs agree with the model on any machine" (seed: u64) {
   source = sources.generate(edit rng, size)
   machine = sources.machine(edit rng)
   _ = agreed_ending(source, List.filled_by(100, _ => sources.word(edit rng)), machine)
+}
+
+test "programs of firmware's size agree with the model" (seed: u64) {
+  var rng = random.new(seed)
+  sample = firmware.generate(edit rng)
+  expect agreed_ending(sample.source, sample.arguments, sample.machine).fault is none
 }
 
 test "each limit allows just what it says" {

@@ -3,6 +3,7 @@
 
 import bitcore { Image, Instruction, Machine, Opcode, Stalls }
 import random
+import ./firmware
 import ./model { Step }
 import ./sources
 
@@ -78,6 +79,10 @@ fn FrontEnd.opcode(edit self, codes: Table) -> Opcode {
   codes.get((length, code)) else panic("the loop found this code")
 }
 
+fn signed(number: Int) -> Int {
+  if number % 2 == 0 { number / 2 } else { -(number + 1) / 2 }
+}
+
 fn coded_stalls(bytes: [u8], steps: [Step], machine: Machine) -> Stalls {
   var front = FrontEnd { bytes, machine }, orders = Map<Opcode, Int>(), extra = Map<Opcode, Table>()
   for opcode in [Opcode.push, :get, :set, :jump, :jump_if_zero, :jump_if_not_zero, :call] {
@@ -100,15 +105,21 @@ fn coded_stalls(bytes: [u8], steps: [Step], machine: Machine) -> Stalls {
       opcode = front.opcode(base)
     }
 
-    expect opcode.name == "{step.instruction}".trim_prefix(":").cut('(').0
+    expect opcode.name == step.opcode_name()
     operand = if orders.get(opcode) is some(order) { front.number(order) } else { 0 }
+    match step.instruction {
+      :push(value) => expect signed(operand) == value
+      :get(address) | :set(address) => expect operand == address
+      else => {}
+    }
+
     previous = opcode
     if step.has_jumped and opcode is :ret {
       front.jump(returns.pop() else panic("the model returned"))
       previous = :call
     } else if step.has_jumped {
       if opcode is :call { returns.push(front.position) }
-      front.jump(front.position + if operand % 2 == 0 { operand / 2 } else { -(operand + 1) / 2 })
+      front.jump(front.position + signed(operand))
       previous = :rejoin
     }
   }
@@ -139,12 +150,8 @@ fn reported_stalls(image: Image, arguments: [i32], memory: [i32], machine: Machi
   outcome.stalls
 }
 
-test "stalls agree with a plain front end on any machine" (seed: u64) {
-  var rng = random.new(seed), steps = List<Step>()
-  size = 1 + rng.below(400)
-  source = sources.generate(edit rng, size)
-  machine = sources.machine(edit rng)
-  arguments = List.filled_by(100, _ => sources.word(edit rng))
+fn expect_plain_stalls(source: [Instruction], arguments: [i32], machine: Machine) {
+  var steps = List<Step>()
   memory = List.filled(sources.memory_words, i32(1))
   _ = model.run_recording(source, arguments, memory, machine, edit steps)
 
@@ -155,8 +162,22 @@ test "stalls agree with a plain front end on any machine" (seed: u64) {
   }
 
   fixed = Image.fixed_width(program)
-  expected = fixed_stalls(fixed.bytes(), fixed.bits.total() / size, steps, machine)
+  expected = fixed_stalls(fixed.bytes(), fixed.bits.total() / source.size, steps, machine)
   expect reported_stalls(fixed, arguments, memory, machine) == expected
+}
+
+test "stalls agree with a plain front end on any machine" (seed: u64) {
+  var rng = random.new(seed)
+  size = 1 + rng.below(400)
+  source = sources.generate(edit rng, size)
+  machine = sources.machine(edit rng)
+  expect_plain_stalls(source, List.filled_by(100, _ => sources.word(edit rng)), machine)
+}
+
+test "stalls agree with a plain front end on programs of firmware's size" (seed: u64) {
+  var rng = random.new(seed)
+  sample = firmware.generate(edit rng)
+  expect_plain_stalls(sample.source, sample.arguments, sample.machine)
 }
 
 // The generated tests would show little if their programs all faulted at once, or had one table.
