@@ -1,15 +1,16 @@
 // A program's encoded bytes, and how to run them.
 
 import ./bit_writer { FieldWidth }
+import ./buffer { Buffer }
 import ./code_table { Code }
 import ./coded { CodedDecoder, Header }
 import ./context { Owners, base, no_owners }
 import ./fixed { FixedDecoder }
 import ./layout { Bits, CodedImage, Coder }
-import ./machine { Machine }
+import ./machine { Machine, Stalls }
 import ./opcode { opcode_bits }
 import ./outcome { Outcome, Stopped }
-import ./processor
+import ./processor { Core }
 import ./program { Program }
 import ./selection { ExtraTable }
 
@@ -74,15 +75,29 @@ pub fn Image.run(
   take memory: List<i32> = [],
   machine: Machine = Machine {},
 ) -> Outcome fails Stopped {
-  match @form {
+  // A Buffer is the only way to decode an image, so all decoding is where nothing is allocated.
+  claim never uses Buffer.new except [Form.run]
+
+  var core = Core.new(memory, machine)
+  stalls = @form.run(edit core, arguments, machine)
+  core.finish(stalls, machine)
+}
+
+inline fn Form.run(self, edit core: Core, arguments: [i32], machine: Machine) -> Stalls {
+  // There's nowhere for an expanded copy of the program to go.
+  claim never allocates
+
+  match self {
     :fixed(bytes, width) => {
       var decoder = FixedDecoder.new(bytes, width, machine)
-      processor.run(edit decoder, arguments, memory, machine)
+      core.run(edit decoder, arguments)
+      decoder.stalls()
     }
     :coded(image) => {
       header = Header.read(image)
       var decoder = CodedDecoder.new(image, header, machine)
-      processor.run(edit decoder, arguments, memory, machine)
+      core.run(edit decoder, arguments)
+      decoder.stalls()
     }
   }
 }

@@ -22,31 +22,43 @@ pub trait Decoder {
   stalls(self) -> Stalls
 }
 
-pub inline fn run<D: Decoder>(
-  edit decoder: D,
-  arguments: [i32],
-  take memory: List<i32>,
-  machine: Machine,
-) -> Outcome fails Stopped {
-  var stack = Stack.new(machine.max_stack_depth)
-  var returns = List.filled(machine.max_call_depth, Size(0))
-  var budget = machine.max_instructions
-  var fault: Fault? = none
-  {
-    for argument in arguments { stack.push(argument) }
-    execute(edit decoder, edit stack, edit returns, edit memory, edit budget)
-  } catch reason {
-    fault = reason
-  }
+// All the memory that a run needs. It's allocated without sight of the program.
+pub type Core {
+  stack: Stack,
+  returns: List<Size>,
+  memory: List<i32>,
+  budget: Size,
+  fault: Fault? = none,
+}
 
-  results = Results {
-    stack: stack.words(),
+pub inline fn Core.new(take memory: List<i32>, machine: Machine) -> Core {
+  Core {
+    stack: Stack.new(machine.max_stack_depth),
+    returns: List.filled(machine.max_call_depth, Size(0)),
     memory,
-    instructions: machine.max_instructions - budget,
+    budget: machine.max_instructions,
+  }
+}
+
+// Runs until a halt or a fault.
+pub inline fn Core.run<D: Decoder>(edit self, edit decoder: D, arguments: [i32]) {
+  {
+    for argument in arguments { @stack.push(argument) }
+    execute(edit decoder, edit @stack, edit @returns, edit @memory, edit @budget)
+  } catch reason {
+    @fault = reason
+  }
+}
+
+pub inline fn Core.finish(take self, stalls: Stalls, machine: Machine) -> Outcome fails Stopped {
+  results = Results {
+    stack: @stack.words(),
+    memory: take @memory,
+    instructions: machine.max_instructions - @budget,
   }
 
-  outcome = Outcome { results, stalls: decoder.stalls() }
-  if fault is some(reason) { fail Stopped { fault: reason, outcome } }
+  outcome = Outcome { results, stalls }
+  if @fault is some(fault) { fail Stopped { fault, outcome } }
   outcome
 }
 
@@ -58,9 +70,6 @@ inline fn execute<D: Decoder>(
   edit memory: [i32],
   edit budget: Size,
 ) fails Fault {
-  // There's nowhere for an expanded copy of the program to go.
-  claim never allocates
-
   var call_depth: Size = 0
   while budget > 0 {
     match decoder.opcode() {
