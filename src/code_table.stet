@@ -25,7 +25,9 @@ pub data Code { opcode: Opcode, length: CodeLength, bits: u8 }
 // never written gets none.
 pub fn derive(counts: Counts) -> List<Code> {
   require counts.any(count => count > 0)
-  tested claim every a in result {
+
+  // A commoner opcode never has a longer code.
+  claim every a in result {
     every b in result {
       if counts[Int(a.opcode)] > counts[Int(b.opcode)] { a.length <= b.length }
     }
@@ -35,6 +37,10 @@ pub fn derive(counts: Counts) -> List<Code> {
   lengths = best_lengths(used, counts)
   var codes = List<Code>(), filled = 0
   for opcode in used.sorted_by(opcode => lengths[Int(opcode)]) {
+    invariant every code in codes {
+      counts[Int(code.opcode)] > 0 and code.length == lengths[Int(code.opcode)]
+    }
+
     length = lengths[Int(opcode)]
     codes.push(Code { opcode, length, bits: u8(filled / span(length)) })
     filled += span(length)
@@ -46,34 +52,56 @@ pub fn derive(counts: Counts) -> List<Code> {
 // How many of a lookup's entries begin with a code of this length.
 fn span(length: CodeLength) -> Int { lookup_size >> length }
 
-// Choosing a package adds `lengths` to the opcodes' codes, and `cost` bits to the program.
-type Package { cost: Int, lengths: [u8; opcode_count] }
+// One opcode, or a pair of packages from the level below. Choosing it adds a bit to the code of
+// each opcode in it, and so `cost` bits to the program.
+type Package { cost: Int, is_pair: Bool }
 
 // This is the package-merge algorithm, which is Huffman coding with a limit on length.
 fn best_lengths(used: [Opcode], counts: Counts) -> [u8; opcode_count] {
-  singles = used.map(opcode => {
-    var lengths = [u8(0); opcode_count]
-    lengths[Int(opcode)] = 1
-    Package { cost: counts[Int(opcode)], lengths }
-  })
+  claim favors_common(used, counts, result)
 
-  var packages = List<Package>()
-  for _ in 0..max_code_length {
-    pairs = List.filled_by(packages.size / 2, i => merged(packages[2 * i..2 * i + 2]))
-    packages = (singles + pairs).sorted_by(package => package.cost)
+  rarest_first = used.sorted_by(opcode => counts[Int(opcode)])
+  singles = rarest_first.map(opcode => Package { cost: counts[Int(opcode)], is_pair: false })
+  var levels: List<List<Package>> = [singles]
+  for level in 1..max_code_length {
+    levels.push((singles + paired(levels[level - 1])).sorted_by(package => package.cost))
   }
 
-  merged(packages[..2 * used.size - 2]).lengths
+  // The cheapest packages of each level are chosen, so its opcodes are always the rarest ones.
+  var lengths = [u8(0); opcode_count], chosen = 2 * used.size - 2
+  for packages in reverse levels {
+    invariant favors_common(used, counts, lengths)
+
+    pair_count = packages[..chosen].count(package => package.is_pair)
+    lengths = lengthened(lengths, rarest_first[..chosen - pair_count])
+    chosen = 2 * pair_count
+  }
+
+  lengths
 }
 
-fn merged(packages: [Package]) -> Package {
-  var total = Package { cost: 0, lengths: [u8(0); opcode_count] }
-  for package in packages {
-    total.cost += package.cost
-    for i in 0..opcode_count { total.lengths[i] += package.lengths[i] }
+spec fn favors_common(used: [Opcode], counts: Counts, lengths: [u8; opcode_count]) -> Bool {
+  every a in used {
+    every b in used {
+      if counts[Int(a)] > counts[Int(b)] { lengths[Int(a)] <= lengths[Int(b)] }
+    }
+  }
+}
+
+fn paired(packages: [Package]) -> List<Package> {
+  List.filled_by(packages.size / 2, i => {
+    Package { cost: packages[2 * i].cost + packages[2 * i + 1].cost, is_pair: true }
+  })
+}
+
+fn lengthened(lengths: [u8; opcode_count], opcodes: [Opcode]) -> [u8; opcode_count] {
+  claim every opcode: Opcode {
+    result[Int(opcode)] == lengths[Int(opcode)] + Int(opcodes.has(opcode))
   }
 
-  total
+  var longer = lengths
+  for opcode in opcodes { longer[Int(opcode)] = lengths[Int(opcode)] + 1 }
+  longer
 }
 
 // The number of bits that `write` takes.
