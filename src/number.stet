@@ -3,8 +3,11 @@
 // A coded image uses exponential-Golomb codes. A code of order k is the number plus 2^k, in binary,
 // after one zero for each digit that this has beyond k + 1. A higher order suits larger numbers.
 
+part proofs/number
+
+import cursor/bits { bit_at, number_at }
 import ./bit_writer { BitWriter }
-import ./buffer { Buffer }
+import ./buffer { Buffer, field_splits, is_window }
 import ./opcode { opcode_count }
 
 const max_order = 31
@@ -34,7 +37,31 @@ pub fn best_order(numbers: [u32]) -> Order {
   totals.find_min_by(total => total) else panic("there's a total for each order")
 }
 
+// Whether the image has this number's code at a bit address.
+pub spec fn is_stored(image: [u8], start: Int, number: u32, order: Order) -> Bool {
+  opaque
+
+  is_code(image, start, (Int(number) + (1 << order)).bit_width() - 1 - order, number, order)
+}
+
+spec fn is_code(image: [u8], start: Int, zeros: Int, number: Int, order: Order) -> Bool {
+  has_zeros_then_one(image, start, zeros)
+    and number + (1 << order)
+      == (1 << (zeros + order)) + number_at(image, start + zeros + 1, zeros + order)
+}
+
+spec fn has_zeros_then_one(image: [u8], start: Int, zeros: Int) -> Bool {
+  zeros >= 0 and number_at(image, start, zeros) == 0 and bit_at(image, start + zeros) == 1
+}
+
 pub fn write(edit writer: BitWriter, number: u32, order: Order) {
+  claim writer.bit_count == old writer.bit_count + size(number, order)
+  claim every image: List<u8> {
+    if writer.begins(image) {
+      (old writer).begins(image) and is_stored(image, old writer.bit_count, number, order)
+    }
+  }
+
   biased = Int(number) + (1 << order)
   tail_width = biased.bit_width() - 1
   writer.write(0, tail_width - order)
@@ -43,14 +70,45 @@ pub fn write(edit writer: BitWriter, number: u32, order: Order) {
 }
 
 pub inline fn read(edit buffer: Buffer, order: Order) -> u32 {
+  spec start = (old buffer).position()
+
+  claim buffer.image == old buffer.image
+  claim every number: u32 {
+    if is_stored(buffer.image, start, number, order) {
+      result == number and buffer.position() == start + size(number, order)
+    }
+  } by {
+    code_is_unique(
+      buffer.image,
+      start,
+      (buffer.position() - start - order) / 2,
+      result,
+      number,
+      order,
+    )
+  }
+
   length = 2 * buffer.peek().leading_zeros() + order + 1
   if length > min(buffer.held, 32) { return read_in_parts(edit buffer, order) }
+  proof short_code(buffer.peek(), buffer.image, start, buffer.held, order)
   buffer.read(length) - (u32(1) << order)
 }
 
 // Reads a code that's very long, or that hasn't all arrived.
 inline fn read_in_parts(edit buffer: Buffer, order: Order) -> u32 {
-  while buffer.peek() == 0 { buffer.wait() }
+  spec start = (old buffer).position()
+
+  claim buffer.image == old buffer.image
+  claim (buffer.position() - start - order) % 2 == 1
+  claim is_code(buffer.image, start, (buffer.position() - start - order) / 2, result, order)
+
+  while buffer.peek() == 0 {
+    invariant buffer.position() == start and buffer.image == old buffer.image
+
+    buffer.wait()
+  }
+
+  proof zeros_of_window(buffer.peek(), buffer.image, start, buffer.held)
   zeros = buffer.peek().leading_zeros()
   buffer.skip(zeros + 1)
   tail_width = zeros + order

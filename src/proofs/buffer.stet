@@ -57,3 +57,14 @@ proof fn bit_of_word(word: u32, image: [u8], start: Int, i: Int) {
   prove byte == (image.get(start + i / 8) else 0)
   prove has_bit(word, 31 - i) == ((byte >> (7 - i % 8)) % 2 == 1) by bits
 }
+
+// A field is its first bits, followed by the rest.
+pub proof fn field_splits(image: [u8], start: Int, first: Int, rest: Int) {
+  require first >= 0, 0 <= rest <= 32
+  decreases rest
+  claim number_at(image, start + first, rest) < 1 << rest
+  claim number_at(image, start, first + rest)
+    == number_at(image, start, first) * (1 << rest) + number_at(image, start + first, rest)
+
+  if rest > 0 { field_splits(image, start, first, rest - 1) }
+}
