@@ -3,22 +3,67 @@
 // A longer distance has a longer code, which lengthens the other branches that pass over it. So the
 // codes start at no size, and grow until they all fit.
 
-import ./number { Orders, zigzag }
+part proofs/branches
+
+import ./number { Orders, unzigzag, zigzag }
 import ./opcode { Opcode }
 import ./program { Operation }
 
 // `index` and `target` count operations. `target_rank` is how many branches come before the target.
 pub data Branch { opcode: Opcode, index: Size, target: Size, target_rank: Size }
 
+// How many branches come before an operation.
+pub spec fn rank_of(operations: [Operation], index: Int) -> Int {
+  claim result >= 0
+
+  if index <= 0 { return 0 }
+  rank_of(operations, index - 1) + Int(is_branch(operations, index - 1))
+}
+
+pub spec fn is_branch(operations: [Operation], index: Int) -> Bool {
+  operations.get(index) is some(operation) and operation.opcode.operand is :target
+}
+
+// Whether these are the program's branches, in order.
+pub spec fn are_all(branches: [Branch], operations: [Operation]) -> Bool {
+  opaque
+
+  branches.size == rank_of(operations, operations.size)
+    and (every index in 0..operations.size {
+      if is_branch(operations, index) {
+        branches.get(rank_of(operations, index)) is some(branch) and branch.index == index
+      }
+    })
+    and every rank, branch in branches {
+      is_branch(operations, branch.index)
+        and branch.opcode == operations[branch.index].opcode
+        and branch.target == operations[branch.index].operand
+        and branch.target_rank == rank_of(operations, branch.target)
+        and (branch.target <= branch.index) == (branch.target_rank <= rank)
+    }
+}
+
 pub fn find(operations: [Operation]) -> List<Branch> {
+  claim are_all(result, operations)
+
   var indexes = List<Size>()
   for index, operation in operations {
+    invariant indexes.size == rank_of(operations, index)
+    invariant every rank, other in indexes {
+      is_branch(operations, other) and rank_of(operations, other) == rank
+    }
+
+    invariant every other in 0..index {
+      if is_branch(operations, other) { indexes.get(rank_of(operations, other)) == other }
+    }
+
     if operation.opcode.operand is :target { indexes.push(index) }
   }
 
   indexes.map(index => {
     target = operations[index].operand
     target_rank = indexes.partition_point(other => other < target)
+    proof search_finds_rank(operations, indexes, target, target_rank)
     Branch { opcode: operations[index].opcode, index, target, target_rank }
   })
 }
@@ -27,8 +72,43 @@ pub fn find(operations: [Operation]) -> List<Branch> {
 // of one operation and the start of the next.
 pub data Extent { start: Int, end: Int }
 
+// The bits that the first `count` branches' distances take.
+pub spec fn distance_bits(branches: [Branch], found: [u32], orders: Orders, count: Int) -> Int {
+  if not 0 < count <= min(branches.size, found.size) { return 0 }
+  distance_bits(branches, found, orders, count - 1)
+    + number.size(found[count - 1], orders[Int(branches[count - 1].opcode)])
+}
+
+// Whether a branch leads to the start of its target, once distances have added these many bits
+// before its own end and before that start.
+pub spec fn Branch.lands(
+  self,
+  extents: [Extent],
+  distance: u32,
+  added_to_end: Int,
+  added_to_target: Int,
+) -> Bool {
+  max(@index, @target) < extents.size
+    and extents[@index].end + added_to_end + unzigzag(distance)
+      == extents[@target].start + added_to_target
+}
+
 // Returns each branch's zigzagged distance.
 pub fn distances(branches: [Branch], extents: [Extent], orders: Orders) -> List<u32> {
+  proved require every rank, branch in branches {
+    (branch.target <= branch.index) == (branch.target_rank <= rank)
+  }
+
+  claim result.size == branches.size
+  claim every rank, branch in branches {
+    branch.lands(
+      extents,
+      result[rank],
+      distance_bits(branches, result, orders, rank + 1),
+      distance_bits(branches, result, orders, branch.target_rank),
+    )
+  }
+
   var found = List.filled(branches.size, u32(0)), sizes = List.filled(branches.size, 0)
 
   // The difference of two offsets is the size of the codes between them, once a sweep has passed
@@ -36,26 +116,52 @@ pub fn distances(branches: [Branch], extents: [Extent], orders: Orders) -> List<
   // which each one lengthens the next settles in one sweep.
   var offsets = List.filled(branches.size + 1, 0)
   loop {
-    total_before = sizes.sum()
+    spec settled = sizes
+    var has_changed = false
     for rank, branch in branches {
+      invariant has_changed or sizes == settled
+      invariant has_changed
+        or every done in 0..=rank { offsets[done] == offsets[0] + total(settled, done) }
+      invariant has_changed or every done in 0..rank {
+        branches[done].target > branches[done].index
+          or branches[done].is_settled(extents, orders, settled, done, found[done])
+      }
+
       if branch.target <= branch.index {
         found[rank] = branch.distance(extents, offsets, offsets[rank] + sizes[rank])
-        sizes[rank] = number.size(found[rank], orders[Int(branch.opcode)])
+        size = number.size(found[rank], orders[Int(branch.opcode)])
+        if replace(edit sizes[rank], size) != size { has_changed = true }
       }
 
       offsets[rank + 1] = offsets[rank] + sizes[rank]
     }
 
+    spec origin = offsets[0]
     for rank, branch in reverse branches {
+      invariant has_changed or sizes == settled
+      invariant has_changed
+        or every other in 0..=branches.size { offsets[other] == origin + total(settled, other) }
+      invariant has_changed or every done, other in branches {
+        (done < rank and other.target > other.index)
+          or other.is_settled(extents, orders, settled, done, found[done])
+      }
+
       if branch.target > branch.index {
         found[rank] = branch.distance(extents, offsets, offsets[rank + 1])
-        sizes[rank] = number.size(found[rank], orders[Int(branch.opcode)])
+        size = number.size(found[rank], orders[Int(branch.opcode)])
+        if replace(edit sizes[rank], size) != size { has_changed = true }
       }
 
       offsets[rank] = offsets[rank + 1] - sizes[rank]
     }
 
-    if sizes.sum() == total_before { return found }
+    if not has_changed {
+      prove every count in 0..=branches.size {
+        distance_bits(branches, found, orders, count) == total(settled, count)
+      }
+
+      return found
+    }
   }
 }
 

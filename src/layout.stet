@@ -32,6 +32,7 @@ pub fn Bits.total(self) -> Int { @tables + @opcodes + @operands + @markers }
 
 // A program, with the parts of its coding that don't depend on its tables.
 pub type Coder { operations: [Operation], branches: List<Branch>, orders: Orders }
+  claim branches.are_all(@branches, @operations)
 
 // `tables` has the codes that follow each opcode, and is empty for one that owns no table.
 pub data Layout { owners: Owners, tables: List<List<Code>>, distances: List<u32>, bits: Bits }

@@ -23,8 +23,21 @@ pub BuildError is Shown {
 // `is_target` says that some jump or call leads here.
 pub data Operation { opcode: Opcode, operand: u32 = 0, is_target: Bool = false }
 
-// A finished program. Every target is one of its operations, and the last one doesn't continue.
+// A finished program.
 pub type Program { internal readonly operations: List<Operation> }
+  claim is_closed(@operations)
+
+// Whether a run can only reach these operations, and can only jump to one that's marked as a
+// target.
+pub spec fn is_closed(operations: [Operation]) -> Bool {
+  not operations.is_empty() and every index, operation in operations {
+    operation.opcode is not :rejoin
+      and (index + 1 < operations.size or not operation.opcode.continues)
+      and if operation.opcode.operand is :target {
+        operation.operand < operations.size and operations[operation.operand].is_target
+      }
+  }
+}
 
 // The number of instructions, including a final halt if `finish` added one.
 pub fn Program.instruction_count(self) -> Size { @operations.size }

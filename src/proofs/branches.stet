@@ -1,0 +1,47 @@
+// Why a search finds a target's rank, and what it means for a sweep to have settled a branch.
+
+part of branches
+
+proof fn search_finds_rank(operations: [Operation], indexes: [Size], target: Int, found: Int) {
+  require indexes.size == rank_of(operations, operations.size), 0 <= found <= indexes.size
+  require every rank, index in indexes {
+    is_branch(operations, index) and rank_of(operations, index) == rank
+  }
+
+  require found == 0 or indexes[found - 1] < target,
+    found == indexes.size or target <= indexes[found]
+  claim found == rank_of(operations, target)
+  claim every rank, index in indexes { (target <= index) == (found <= rank) } by {
+    ranks_rise(operations, target, index)
+    ranks_rise(operations, index + 1, target)
+  }
+
+  if found > 0 { ranks_rise(operations, indexes[found - 1] + 1, target) }
+  ranks_rise(operations, target, indexes.get(found) else operations.size)
+}
+
+proof fn ranks_rise(operations: [Operation], low: Int, high: Int) {
+  decreases (high - low).abs()
+  claim if low <= high or high >= operations.size {
+    rank_of(operations, low) <= rank_of(operations, high)
+  }
+
+  if low < high { ranks_rise(operations, low, high - 1) }
+  if low > high { ranks_rise(operations, low - 1, high) }
+}
+
+spec fn total(sizes: [Int], count: Int) -> Int {
+  if 0 < count <= sizes.size { total(sizes, count - 1) + sizes[count - 1] } else { 0 }
+}
+
+spec fn Branch.is_settled(
+  self,
+  extents: [Extent],
+  orders: Orders,
+  sizes: [Int],
+  rank: Int,
+  distance: u32,
+) -> Bool {
+  sizes.get(rank) == number.size(distance, orders[Int(@opcode)])
+    and @lands(extents, distance, total(sizes, rank + 1), total(sizes, @target_rank))
+}
