@@ -166,7 +166,8 @@ spec fn is_row(image: [u8], start: Int, growth: Int, opcode: Opcode) -> Bool {
     and number_at(image, start + growth + 1, opcode_bits) == Int(opcode)
 }
 
-spec fn size_before(codes: [Code], index: Int) -> Int {
+// The bits that the first `index` codes take in a stored table.
+pub spec fn size_before(codes: [Code], index: Int) -> Int {
   index * (1 + opcode_bits) + length_before(codes, index)
 }
 

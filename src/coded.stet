@@ -1,40 +1,14 @@
 // Decodes the image that layout.stet writes. It's given nothing but the image's bytes.
 
 import ./buffer { Buffer }
-import ./code_table { Lookup }
+import ./code_table
 import ./context { base }
-import ./layout { CodedImage, header_order, opcodes_with_operands }
+import ./header { Header }
+import ./layout { CodedImage }
 import ./machine { DecodeBits, Machine, Stalls }
-import ./number { Order, Orders, unzigzag }
-import ./opcode { Opcode, opcode_bits, opcode_count }
+import ./number { unzigzag }
+import ./opcode { Opcode }
 import ./processor { Decoder }
-
-// What the decoder loads before a run. It has the same size for every program.
-pub type Header {
-  orders: Orders,
-  // The lookup to use after each opcode. One that owns no table has a copy of the base table's.
-  lookups: [Lookup; opcode_count],
-  code_start: Size,
-}
-
-pub fn Header.read(image: CodedImage) -> Header {
-  claim never allocates
-
-  var buffer = Buffer.new(image.bytes, Machine {})
-  var orders = [Order(0); opcode_count]
-  for opcode in opcodes_with_operands {
-    orders[Int(opcode)] = number.read(edit buffer, header_order)
-  }
-
-  base_lookup = code_table.read(edit buffer)
-  var lookups = [base_lookup; opcode_count]
-  while buffer.read(1) == 1 {
-    owner = buffer.read(opcode_bits)
-    lookups[owner] = code_table.read(edit buffer)
-  }
-
-  Header { orders, lookups, code_start: buffer.position() }
-}
 
 pub type CodedDecoder {
   header: read Header,

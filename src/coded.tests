@@ -5,6 +5,7 @@ import /tests/firmware
 import /tests/sources
 import ./context { Owners, no_owners }
 import ./layout { Coder }
+import ./opcode { opcode_count }
 import ./program { Operation }
 
 // A branch's operand is the bit address that it leads to.

@@ -3,9 +3,10 @@
 import ./bit_writer { FieldWidth }
 import ./buffer { Buffer }
 import ./code_table { Code }
-import ./coded { CodedDecoder, Header }
+import ./coded { CodedDecoder }
 import ./context { Owners, base, no_owners }
 import ./fixed { FixedDecoder }
+import ./header { Header }
 import ./layout { Bits, CodedImage, Coder }
 import ./machine { Machine, Stalls }
 import ./opcode { opcode_bits }
@@ -61,7 +62,7 @@ fn coded_image(coder: Coder, owners: Owners) -> Image {
   chosen = coder.lay_out(owners)
   Image {
     bits: chosen.bits,
-    base_table: chosen.tables[Int(base)],
+    base_table: chosen.codebook.tables[Int(base)],
     extra_tables: selection.describe(coder, chosen),
     form: :coded(coder.encode(chosen)),
   }

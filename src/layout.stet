@@ -8,19 +8,14 @@
 //
 // A branch's operand is its distance (branches.stet).
 
-import ./bit_writer { BitWriter }
 import ./branches { Branch, Extent }
 import ./code_table { Code }
+import ./codebook { Codebook, are_tables }
 import ./context { Context, Owners, base, context_of, no_owners }
+import ./header { opcodes_with_operands }
 import ./number { Order, Orders }
-import ./opcode { Opcode, opcode_bits, opcode_count }
+import ./opcode { Opcode, opcode_count }
 import ./program { Operation }
-
-// The order with which the orders themselves are coded.
-pub const header_order = 1
-
-pub const opcodes_with_operands: List<Opcode> =
-  Opcode.all.filter(each => each.operand is not :absent)
 
 // Distances are first measured with this order, to find better ones. It suits nearby targets.
 const trial_order = 6
@@ -34,8 +29,7 @@ pub fn Bits.total(self) -> Int { @tables + @opcodes + @operands + @markers }
 pub type Coder { operations: [Operation], branches: List<Branch>, orders: Orders }
   claim branches.are_all(@branches, @operations)
 
-// `tables` has the codes that follow each opcode, and is empty for one that owns no table.
-pub data Layout { owners: Owners, tables: List<List<Code>>, distances: List<u32>, bits: Bits }
+pub data Layout { owners: Owners, codebook: Codebook, distances: List<u32>, bits: Bits }
 
 pub fn Coder.new(operations: [Operation]) -> Coder {
   var orders = [Order(trial_order); opcode_count]
@@ -60,9 +54,8 @@ pub fn Coder.new(operations: [Operation]) -> Coder {
 
 // Derives the codes and measures the image, without writing it.
 pub fn Coder.lay_out(self, owners: Owners) -> Layout {
-  tables = @derive_tables(owners)
-  codebook = Codebook.new(tables)
-  var bits = Bits { tables: @header(tables).bit_count }
+  codebook = Codebook.new(@derive_tables(owners))
+  var bits = Bits { tables: header.write(@orders, codebook).bit_count }
   var extents = List<Extent>()
   extents.reserve(@operations.size)
   for index, operation in @operations {
@@ -82,10 +75,12 @@ pub fn Coder.lay_out(self, owners: Owners) -> Layout {
     bits.operands += number.size(distances[rank], @orders[Int(branch.opcode)])
   }
 
-  Layout { owners, tables, distances, bits }
+  Layout { owners, codebook, distances, bits }
 }
 
 fn Coder.derive_tables(self, owners: Owners) -> List<List<Code>> {
+  claim are_tables(result)
+
   var counts = [[0; opcode_count]; opcode_count]
   for index, operation in @operations {
     Context { table, marker_table } = context_of(@operations, index, owners)
@@ -100,8 +95,8 @@ fn Coder.derive_tables(self, owners: Owners) -> List<List<Code>> {
 pub type CodedImage { pub readonly bytes: List<u8> }
 
 pub fn Coder.encode(self, layout: Layout) -> CodedImage {
-  codebook = Codebook.new(layout.tables)
-  var writer = @header(layout.tables), rank = 0
+  codebook = layout.codebook
+  var writer = header.write(@orders, codebook), rank = 0
   for index, operation in @operations {
     Context { table, marker_table } = context_of(@operations, index, layout.owners)
     if marker_table is some(previous) { codebook.write(edit writer, previous, :rejoin) }
@@ -119,46 +114,4 @@ pub fn Coder.encode(self, layout: Layout) -> CodedImage {
 
   if writer.bit_count != layout.bits.total() { panic("an image has the size that was measured") }
   CodedImage { bytes: writer.bytes }
-}
-
-fn Coder.header(self, tables: [List<Code>]) -> BitWriter {
-  var writer = BitWriter.new()
-  for opcode in opcodes_with_operands {
-    number.write(edit writer, u32(@orders[Int(opcode)]), header_order)
-  }
-
-  code_table.write(edit writer, tables[Int(base)])
-  for owner in extra_tables(tables) {
-    writer.write(1, 1)
-    writer.write(u32(Int(owner)), opcode_bits)
-    code_table.write(edit writer, tables[Int(owner)])
-  }
-
-  writer.write(0, 1)
-  writer
-}
-
-fn extra_tables(tables: [List<Code>]) -> List<Opcode> {
-  Opcode.all.filter(owner => owner != base and not tables[Int(owner)].is_empty())
-}
-
-// Finds a code by its table and opcode.
-type Codebook { codes: [[Code?; opcode_count]; opcode_count] }
-
-fn Codebook.new(tables: [List<Code>]) -> Codebook {
-  var codebook = Codebook { codes: [[none; opcode_count]; opcode_count] }
-  for table, codes in tables {
-    for code in codes { codebook.codes[table][Int(code.opcode)] = code }
-  }
-
-  codebook
-}
-
-fn Codebook.code(self, table: Opcode, opcode: Opcode) -> Code {
-  @codes[Int(table)][Int(opcode)] else panic("a table has a code for all that was counted for it")
-}
-
-fn Codebook.write(self, edit writer: BitWriter, table: Opcode, opcode: Opcode) {
-  code = @code(table, opcode)
-  writer.write(code.bits, code.length)
 }

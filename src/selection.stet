@@ -61,7 +61,7 @@ pub data ExtraTable { after: Opcode, codes: List<Code>, occupied_bits: Int, save
 
 pub fn describe(coder: Coder, chosen: Layout) -> List<ExtraTable> {
   Opcode.all.filter(opcode => chosen.owners[Int(opcode)]).map(after => {
-    codes = chosen.tables[Int(after)]
+    codes = chosen.codebook.tables[Int(after)]
     occupied_bits = 1 + opcode_bits + code_table.size(codes)
     bits_without = image_bits(coder, toggled(chosen.owners, Int(after)))
     saved_bits = bits_without - (chosen.bits.total() - occupied_bits)

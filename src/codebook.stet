@@ -1,0 +1,67 @@
+// All of a program's tables.
+
+import ./bit_writer { BitWriter }
+import ./code_table { Code }
+import ./context { base }
+import ./opcode { Opcode, opcode_count }
+
+pub type Codebook {
+  // The codes that follow each opcode. There are none for one that owns no table.
+  pub readonly tables: List<List<Code>>,
+  // The same codes, by their table and opcode.
+  codes: [[Code?; opcode_count]; opcode_count],
+}
+  claim are_tables(@tables)
+  claim is_index_of(@codes, @tables)
+
+pub spec fn are_tables(tables: [List<Code>]) -> Bool {
+  tables.size == opcode_count
+    and every codes in tables { codes.is_empty() or code_table.is_canonical(codes) }
+}
+
+spec fn is_index_of(codes: [[Code?; opcode_count]; opcode_count], tables: [List<Code>]) -> Bool {
+  tables.size == opcode_count and every table in 0..tables.size {
+    every opcode in 0..tables.size {
+      if codes[table][opcode] is some(code) {
+        Int(code.opcode) == opcode and tables[table].has(code)
+      }
+    }
+  }
+}
+
+pub fn Codebook.new(take tables: List<List<Code>>) -> Codebook {
+  proved require are_tables(tables)
+  claim result.tables == tables
+
+  var codes: [[Code?; opcode_count]; opcode_count] = [[none; opcode_count]; opcode_count]
+  for table, table_codes in tables {
+    invariant is_index_of(codes, tables)
+
+    for code in table_codes {
+      invariant is_index_of(codes, tables)
+
+      codes[table][Int(code.opcode)] = code
+    }
+  }
+
+  Codebook { tables, codes }
+}
+
+pub fn Codebook.has_extra_table(self, owner: Int) -> Bool {
+  owner != Int(base) and @tables.get(owner) is some(codes) and not codes.is_empty()
+}
+
+pub spec fn Codebook.find(self, table: Opcode, opcode: Opcode) -> Code? {
+  claim if result is some(code) { code.opcode == opcode and @tables[Int(table)].has(code) }
+
+  @codes[Int(table)][Int(opcode)]
+}
+
+pub fn Codebook.code(self, table: Opcode, opcode: Opcode) -> Code {
+  @codes[Int(table)][Int(opcode)] else panic("a table has a code for all that was counted for it")
+}
+
+pub fn Codebook.write(self, edit writer: BitWriter, table: Opcode, opcode: Opcode) {
+  code = @code(table, opcode)
+  writer.write(code.bits, code.length)
+}
