@@ -81,7 +81,7 @@ pub spec fn distance_bits(branches: [Branch], found: [u32], orders: Orders, coun
 
 // Whether a branch leads to the start of its target, once distances have added these many bits
 // before its own end and before that start.
-pub spec fn Branch.lands(
+spec fn Branch.lands(
   self,
   extents: [Extent],
   distance: u32,
@@ -93,21 +93,23 @@ pub spec fn Branch.lands(
       == extents[@target].start + added_to_target
 }
 
+pub spec fn all_land(branches: [Branch], extents: [Extent], orders: Orders, found: [u32]) -> Bool {
+  opaque
+
+  found.size == branches.size and every rank, branch in branches {
+    added_to_end = distance_bits(branches, found, orders, rank + 1)
+    added_to_target = distance_bits(branches, found, orders, branch.target_rank)
+    branch.lands(extents, found[rank], added_to_end, added_to_target)
+  }
+}
+
 // Returns each branch's zigzagged distance.
 pub fn distances(branches: [Branch], extents: [Extent], orders: Orders) -> List<u32> {
   proved require every rank, branch in branches {
     (branch.target <= branch.index) == (branch.target_rank <= rank)
   }
 
-  claim result.size == branches.size
-  claim every rank, branch in branches {
-    branch.lands(
-      extents,
-      result[rank],
-      distance_bits(branches, result, orders, rank + 1),
-      distance_bits(branches, result, orders, branch.target_rank),
-    )
-  }
+  claim all_land(branches, extents, orders, result)
 
   var found = List.filled(branches.size, u32(0)), sizes = List.filled(branches.size, 0)
 

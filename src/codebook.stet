@@ -61,7 +61,31 @@ pub fn Codebook.code(self, table: Opcode, opcode: Opcode) -> Code {
   @codes[Int(table)][Int(opcode)] else panic("a table has a code for all that was counted for it")
 }
 
+pub spec fn Codebook.length(self, table: Opcode, opcode: Opcode) -> Int {
+  if @find(table, opcode) is some(code) { code.length } else { 0 }
+}
+
+// Whether the image has this table's code for the opcode at a bit address.
+pub spec fn Codebook.is_stored(
+  self,
+  image: [u8],
+  start: Int,
+  table: Opcode,
+  opcode: Opcode,
+) -> Bool {
+  opaque
+
+  @find(table, opcode) is some(code) and code.is_at(image, start)
+}
+
 pub fn Codebook.write(self, edit writer: BitWriter, table: Opcode, opcode: Opcode) {
+  claim writer.bit_count == old writer.bit_count + @length(table, opcode)
+  claim every image: List<u8> {
+    if writer.begins(image) {
+      (old writer).begins(image) and @is_stored(image, old writer.bit_count, table, opcode)
+    }
+  }
+
   code = @code(table, opcode)
   writer.write(code.bits, code.length)
 }

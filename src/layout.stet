@@ -8,14 +8,16 @@
 //
 // A branch's operand is its distance (branches.stet).
 
-import ./branches { Branch, Extent }
+import ./bit_writer { BitWriter }
+import ./branches { Branch, Extent, distance_bits, is_branch, rank_of }
 import ./code_table { Code }
 import ./codebook { Codebook, are_tables }
 import ./context { Context, Owners, base, context_of, no_owners }
 import ./header { opcodes_with_operands }
 import ./number { Order, Orders }
 import ./opcode { Opcode, opcode_count }
-import ./program { Operation }
+import ./plan { Plan, branch_lands, distances_add_up }
+import ./program { Operation, is_closed }
 
 // Distances are first measured with this order, to find better ones. It suits nearby targets.
 const trial_order = 6
@@ -26,12 +28,20 @@ pub data Bits { tables: Int = 0, opcodes: Int = 0, operands: Int = 0, markers: I
 pub fn Bits.total(self) -> Int { @tables + @opcodes + @operands + @markers }
 
 // A program, with the parts of its coding that don't depend on its tables.
-pub type Coder { operations: [Operation], branches: List<Branch>, orders: Orders }
-  claim branches.are_all(@branches, @operations)
+pub type Coder { pub readonly operations: [Operation], branches: List<Branch>, orders: Orders }
+  claim is_closed(@operations) and branches.are_all(@branches, @operations)
 
 pub data Layout { owners: Owners, codebook: Codebook, distances: List<u32>, bits: Bits }
 
+pub spec fn Coder.plan(self, layout: Layout) -> Plan {
+  Layout { owners, codebook, distances, .. } = layout
+  Plan { operations: @operations, orders: @orders, owners, codebook, distances }
+}
+
 pub fn Coder.new(operations: [Operation]) -> Coder {
+  proved require is_closed(operations)
+  claim result.operations == operations
+
   var orders = [Order(trial_order); opcode_count]
   for opcode in opcodes_with_operands.filter(each => each.operand is not :target) {
     operands = operations.filter(each => each.opcode == opcode).map(each => each.operand)
@@ -54,11 +64,45 @@ pub fn Coder.new(operations: [Operation]) -> Coder {
 
 // Derives the codes and measures the image, without writing it.
 pub fn Coder.lay_out(self, owners: Owners) -> Layout {
+  claim result.owners == owners and @plan(result).is_sound()
+  claim result.bits.total() == @plan(result).size_before(@operations.size)
+
   codebook = Codebook.new(@derive_tables(owners))
+  (extents, other_bits) = @measure(owners, codebook)
+  distances = branches.distances(@branches, extents, @orders)
+  var bits = other_bits
+  for rank, branch in @branches {
+    invariant bits.total()
+      == other_bits.total() + distance_bits(@branches, distances, @orders, rank)
+
+    bits.operands += number.size(distances[rank], @orders[Int(branch.opcode)])
+  }
+
+  spec plan = Plan { operations: @operations, orders: @orders, owners, codebook, distances }
+  proof distances_add_up(plan, @branches, @operations.size)
+  prove every index in 0..@operations.size {
+    if is_branch(@operations, index) { plan.lands(index) }
+  } by {
+    branch_lands(plan, @branches, extents, index)
+  }
+
+  Layout { owners, codebook, distances, bits }
+}
+
+// Measures all but the distances.
+fn Coder.measure(self, owners: Owners, codebook: Codebook) -> (List<Extent>, Bits) {
+  spec plan = Plan { operations: @operations, orders: @orders, owners, codebook, distances: [] }
+
+  claim result.0.size == @operations.size and plan.has_extents(result.0)
+  claim result.1.total() == plan.size_before(@operations.size)
+
   var bits = Bits { tables: header.write(@orders, codebook).bit_count }
   var extents = List<Extent>()
   extents.reserve(@operations.size)
   for index, operation in @operations {
+    invariant extents.size == index and plan.has_extents(extents)
+    invariant bits.total() == plan.size_before(index)
+
     Context { table, marker_table } = context_of(@operations, index, owners)
     if marker_table is some(previous) { bits.markers += codebook.code(previous, :rejoin).length }
     start = bits.total()
@@ -70,19 +114,19 @@ pub fn Coder.lay_out(self, owners: Owners) -> Layout {
     extents.push(Extent { start, end: bits.total() })
   }
 
-  distances = branches.distances(@branches, extents, @orders)
-  for rank, branch in @branches {
-    bits.operands += number.size(distances[rank], @orders[Int(branch.opcode)])
-  }
-
-  Layout { owners, codebook, distances, bits }
+  (extents, bits)
 }
 
 fn Coder.derive_tables(self, owners: Owners) -> List<List<Code>> {
   claim are_tables(result)
+  claim every owner, codes in result { owners[owner] or owner == Int(base) or codes.is_empty() }
 
   var counts = [[0; opcode_count]; opcode_count]
   for index, operation in @operations {
+    invariant every owner: Opcode {
+      owners[Int(owner)] or owner == base or counts[Int(owner)] == [0; opcode_count]
+    }
+
     Context { table, marker_table } = context_of(@operations, index, owners)
     if marker_table is some(previous) { counts[Int(previous)][Int(Opcode.rejoin)] += 1 }
     counts[Int(table)][Int(operation.opcode)] += 1
@@ -92,26 +136,60 @@ fn Coder.derive_tables(self, owners: Owners) -> List<List<Code>> {
 }
 
 // Only `encode` can make one, so the decoder never meets a malformed image.
-pub type CodedImage { pub readonly bytes: List<u8> }
+pub type CodedImage { pub readonly bytes: List<u8>, pub readonly plan: ProofOnly<Plan> }
+  claim @plan.is_sound() and @plan.is_stored(@bytes)
 
 pub fn Coder.encode(self, layout: Layout) -> CodedImage {
-  codebook = layout.codebook
-  var writer = header.write(@orders, codebook), rank = 0
+  spec plan = @plan(layout)
+
+  proved require plan.is_sound()
+  claim result.plan == plan and result.bytes.size == layout.bits.total().ceil_div(8)
+
+  var writer = header.write(@orders, layout.codebook), rank = 0
   for index, operation in @operations {
-    Context { table, marker_table } = context_of(@operations, index, layout.owners)
-    if marker_table is some(previous) { codebook.write(edit writer, previous, :rejoin) }
-    codebook.write(edit writer, table, operation.opcode)
-    order = @orders[Int(operation.opcode)]
-    match operation.opcode.operand {
-      :absent => {}
-      :constant | :address => number.write(edit writer, operation.operand, order)
-      :target => {
-        number.write(edit writer, layout.distances[rank], order)
-        rank += 1
+    invariant writer.bit_count == plan.size_before(index) and rank == rank_of(@operations, index)
+    invariant every image: List<u8> {
+      if writer.begins(image) {
+        header.is_stored(image, @orders, layout.codebook)
+          and every done in 0..index { plan.has_operation(image, done) }
       }
     }
+
+    @write_operation(edit writer, layout, index, rank)
+    if operation.opcode.operand is :target { rank += 1 }
   }
 
   if writer.bit_count != layout.bits.total() { panic("an image has the size that was measured") }
-  CodedImage { bytes: writer.bytes }
+  prove writer.begins(writer.bytes)
+  CodedImage { bytes: writer.bytes, plan: proof_only(plan) }
+}
+
+// `rank` is how many branches come before the operation.
+inline fn Coder.write_operation(
+  self,
+  edit writer: BitWriter,
+  layout: Layout,
+  index: Size,
+  rank: Int,
+) {
+  spec plan = @plan(layout)
+
+  proved require index < @operations.size, rank == rank_of(@operations, index)
+  proved require writer.bit_count == plan.size_before(index)
+  claim writer.bit_count == plan.size_before(index + 1)
+  claim every image: List<u8> {
+    if writer.begins(image) {
+      (old writer).begins(image) and plan.has_operation(image, index)
+    }
+  }
+
+  Operation { opcode, operand, .. } = @operations[index]
+  Context { table, marker_table } = context_of(@operations, index, layout.owners)
+  if marker_table is some(previous) { layout.codebook.write(edit writer, previous, :rejoin) }
+  layout.codebook.write(edit writer, table, opcode)
+  match opcode.operand {
+    :absent => {}
+    :constant | :address => number.write(edit writer, operand, @orders[Int(opcode)])
+    :target => number.write(edit writer, layout.distances[rank], @orders[Int(opcode)])
+  }
 }

@@ -1,0 +1,99 @@
+// Says, for proofs, what it means for a coded image to hold a program. The encoder is proved to
+// write such an image, and the decoder to read one.
+
+part proofs/plan
+
+import ./branches { distance_bits, is_branch, rank_of }
+import ./codebook { Codebook }
+import ./context { Context, Owners, context_of }
+import ./header
+import ./number { Orders, unzigzag }
+import ./program { Operation, is_closed }
+
+// A program, and all that the encoder chose for it. `distances` has one for each branch.
+pub data Plan {
+  operations: List<Operation>,
+  orders: Orders,
+  owners: Owners,
+  codebook: Codebook,
+  distances: List<u32>,
+}
+
+pub spec fn Plan.is_stored(self, image: [u8]) -> Bool {
+  header.is_stored(image, @orders, @codebook)
+    and every index in 0..@operations.size { @has_operation(image, index) }
+}
+
+// Whether a decoder can follow it: only an owner has a table, and every branch lands on the first
+// bit of its target.
+pub spec fn Plan.is_sound(self) -> Bool {
+  is_closed(@operations)
+    and (every owner, is_owner in @owners { is_owner or not @codebook.has_extra_table(owner) })
+    and every index in 0..@operations.size {
+      if is_branch(@operations, index) { @lands(index) }
+    }
+}
+
+pub spec fn Plan.lands(self, index: Int) -> Bool {
+  opaque
+
+  @operations.get(index) is some(branch)
+    and @size_before(index + 1) + unzigzag(@stored_operand(index) else 0) == @start(branch.operand)
+}
+
+// Whether the image has an operation's marker, opcode and operand, each in its place.
+pub spec fn Plan.has_operation(self, image: [u8], index: Int) -> Bool {
+  opaque
+
+  require 0 <= index < @operations.size
+
+  Context { table, marker_table } = context_of(@operations, index, @owners)
+  opcode = @operations[index].opcode
+  (if marker_table is some(previous) {
+    @codebook.is_stored(image, @size_before(index), previous, :rejoin)
+  })
+    and @codebook.is_stored(image, @start(index), table, opcode)
+    and if opcode.operand is not :absent {
+      @stored_operand(index) is some(operand)
+        and number.is_stored(image, @operand_start(index), operand, @orders[Int(opcode)])
+    }
+}
+
+// The bits that precede an operation and any marker of its own. Falling through arrives here.
+pub spec fn Plan.size_before(self, index: Int) -> Int {
+  if index <= 0 { return header.size(@orders, @codebook) }
+  @size_before(index - 1)
+    + @marker_size(index - 1)
+    + @opcode_size(index - 1)
+    + @operand_size(index - 1)
+}
+
+// The address of an operation's first bit. A jump arrives here.
+pub spec fn Plan.start(self, index: Int) -> Int { @size_before(index) + @marker_size(index) }
+
+pub spec fn Plan.operand_start(self, index: Int) -> Int { @start(index) + @opcode_size(index) }
+
+pub spec fn Plan.stored_operand(self, index: Int) -> u32? {
+  operation = try @operations.get(index)
+  match operation.opcode.operand {
+    :absent => none
+    :constant | :address => operation.operand
+    :target => @distances.get(rank_of(@operations, index))
+  }
+}
+
+spec fn Plan.marker_size(self, index: Int) -> Int {
+  if not 0 <= index < @operations.size { return 0 }
+  previous = context_of(@operations, index, @owners).marker_table else return 0
+  @codebook.length(previous, :rejoin)
+}
+
+spec fn Plan.opcode_size(self, index: Int) -> Int {
+  if not 0 <= index < @operations.size { return 0 }
+  @codebook.length(context_of(@operations, index, @owners).table, @operations[index].opcode)
+}
+
+spec fn Plan.operand_size(self, index: Int) -> Int {
+  operand = @stored_operand(index) else return 0
+  number.size(operand, @orders[Int(@operations[index].opcode)])
+}

@@ -1,0 +1,40 @@
+// Why distances that were worked out from extents are right in the finished image.
+
+part of plan
+
+pub spec fn Plan.without_distances(self) -> Plan { Plan { ..self, distances: [] } }
+
+pub spec fn Plan.has_extents(self, extents: [branches.Extent]) -> Bool {
+  every index, extent in extents {
+    extent.start == @start(index) and extent.end == @size_before(index + 1)
+  }
+}
+
+pub proof fn distances_add_up(plan: Plan, all: [branches.Branch], index: Int) {
+  require branches.are_all(all, plan.operations), plan.distances.size == all.size
+  require 0 <= index <= plan.operations.size
+  decreases index
+  claim plan.size_before(index)
+    == plan.without_distances().size_before(index)
+      + distance_bits(all, plan.distances, plan.orders, rank_of(plan.operations, index))
+
+  unfold branches.are_all(all, plan.operations)
+  if index > 0 { distances_add_up(plan, all, index - 1) }
+}
+
+pub proof fn branch_lands(
+  plan: Plan,
+  all: [branches.Branch],
+  extents: [branches.Extent],
+  index: Int,
+) {
+  require branches.are_all(all, plan.operations), is_branch(plan.operations, index)
+  require extents.size == plan.operations.size, plan.without_distances().has_extents(extents)
+  require branches.all_land(all, extents, plan.orders, plan.distances)
+  claim plan.lands(index)
+
+  unfold branches.are_all(all, plan.operations)
+  unfold branches.all_land(all, extents, plan.orders, plan.distances)
+  distances_add_up(plan, all, index + 1)
+  distances_add_up(plan, all, plan.operations[index].operand)
+}
