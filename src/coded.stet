@@ -2,13 +2,14 @@
 
 import ./buffer { Buffer }
 import ./code_table
-import ./context { base }
+import ./context { Context, base, context_of }
+import ./decoder { Decoder, Listing }
 import ./header { Header }
 import ./layout { CodedImage }
 import ./machine { DecodeBits, Machine, Stalls }
 import ./number { unzigzag }
 import ./opcode { Opcode }
-import ./processor { Decoder }
+import ./plan { Plan, listed_branch_lands }
 
 pub type CodedDecoder {
   header: read Header,
@@ -17,24 +18,51 @@ pub type CodedDecoder {
   previous: Opcode = base,
   long_code_stalls: Int = 0,
   rejoin_stalls: Int = 0,
+  plan: ProofOnly<Plan>,
 }
+  claim @plan.is_sound() and @plan.is_stored(@buffer.image)
+  claim @header.has(@plan.orders, @plan.codebook)
 
 pub inline fn CodedDecoder.new(
   image: CodedImage,
   header: Header,
   machine: Machine,
 ) -> CodedDecoder {
+  proved require header.has(image.plan.orders, image.plan.codebook)
+  claim result.listing().operations == image.plan.operations and result.is_at(0)
+
   var buffer = Buffer.new(image.bytes, machine)
   buffer.jump(header.code_start)
-  CodedDecoder { header, buffer, decode_bits: machine.decode_bits }
+  CodedDecoder { header, buffer, decode_bits: machine.decode_bits, plan: image.plan }
+}
+
+// Whether the next code will be read from this address, with this table.
+spec fn CodedDecoder.reads(self, address: Int, table: Opcode) -> Bool {
+  @buffer.position() == address
+    and (table == @previous
+      or (table == base and not @plan.codebook.has_extra_table(Int(@previous))))
 }
 
 // Decodes an opcode or a marker, which selects the table for the next one.
 inline fn CodedDecoder.next_code(edit self) -> Opcode {
+  spec start = (old @buffer).position()
+
+  claim @plan == old @plan and @previous == result
+  claim every table: Opcode {
+    every opcode: Opcode {
+      if (old self).reads(start, table)
+          and @plan.codebook.is_stored(old @buffer.image, start, table, opcode) {
+        result == opcode and @buffer.position() == start + @plan.codebook.length(table, opcode)
+      }
+    }
+  }
+
   @buffer.tick()
   entry = code_table.decode(edit @buffer, @header.lookups[Int(@previous)])
   var unresolved = Int(entry.length) - @decode_bits
   while unresolved > 0 {
+    invariant @buffer.position() == start + entry.length and @buffer.image == old @buffer.image
+
     @buffer.tick()
     @long_code_stalls += 1
     unresolved -= @decode_bits
@@ -44,21 +72,68 @@ inline fn CodedDecoder.next_code(edit self) -> Opcode {
   entry.opcode
 }
 
+// Reads an operand as it's stored.
+inline fn CodedDecoder.next_number(edit self, opcode: Opcode) -> u32 {
+  claim @plan == old @plan
+  claim every index, operation in @plan.operations {
+    if (old self).is_at_operand(index)
+        and opcode == operation.opcode
+        and opcode.operand is not :absent {
+      @plan.stored_operand(index) == result
+        and @buffer.position() == @plan.size_before(index + 1)
+        and @is_at(index + 1)
+    }
+  } by {
+    unfold @plan.has_operation(@buffer.image, index)
+  }
+
+  number.read(edit @buffer, @header.orders[Int(opcode)])
+}
+
 pub CodedDecoder is Decoder {
+  spec fn listing(self) -> Listing { @plan.listing() }
+
+  // It may be at the operation itself, or at the marker before it.
+  spec fn is_at(self, index: Int) -> Bool {
+    if not 0 <= index < @plan.operations.size { return index == @plan.operations.size }
+    Context { table, marker_table } = context_of(@plan.operations, index, @plan.owners)
+    @reads(@plan.start(index), table)
+      or (marker_table is some(previous) and @reads(@plan.size_before(index), previous))
+  }
+
+  spec fn is_at_operand(self, index: Int) -> Bool {
+    @buffer.position() == @plan.operand_start(index)
+      and @plan.operations.get(index)?.opcode == @previous
+  }
+
   inline fn opcode(edit self) -> Opcode {
     loop {
+      invariant @plan == old @plan
+      invariant every index in 0..@plan.operations.size {
+        if (old self).is_at(index) { @is_at(index) }
+      }
+
       opcode = @next_code()
       if opcode is not :rejoin { return opcode }
       @rejoin_stalls += 1
     }
   }
 
-  inline fn operand(edit self, opcode: Opcode) -> u32 {
-    number.read(edit @buffer, @header.orders[Int(opcode)])
-  }
+  inline fn operand(edit self, opcode: Opcode) -> u32 { @next_number(opcode) }
 
   inline fn target(edit self, opcode: Opcode) -> Size {
-    distance = unzigzag(@operand(opcode))
+    distance = unzigzag(@next_number(opcode))
+    prove every index, operation in @plan.operations {
+      if (old self).is_at_operand(index)
+          and opcode == operation.opcode
+          and opcode.operand is :target {
+        @listing().ends.get(index) == @buffer.position()
+          and @listing().starts.get(operation.operand) == @buffer.position() + distance
+      }
+    } by {
+      listed_branch_lands(@plan, index)
+    }
+
     @buffer.position() + distance
   }
 

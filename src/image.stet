@@ -1,11 +1,10 @@
 // A program's encoded bytes, and how to run them.
 
-import ./bit_writer { FieldWidth }
 import ./buffer { Buffer }
 import ./code_table { Code }
 import ./coded { CodedDecoder }
 import ./context { Owners, base, no_owners }
-import ./fixed { FixedDecoder }
+import ./fixed { FixedDecoder, FixedImage }
 import ./header { Header }
 import ./layout { Bits, CodedImage, Coder }
 import ./machine { Machine, Stalls }
@@ -15,12 +14,11 @@ import ./processor { Core }
 import ./program { Program }
 import ./selection { ExtraTable }
 
-// A fixed-width core has the width of its operands wired in, so the image doesn't store that.
-type Form = fixed(List<u8>, FieldWidth) | coded(CodedImage)
+type Form = fixed(FixedImage) | coded(CodedImage)
 
 fn Form.bytes(self) -> [u8] {
   match self {
-    :fixed(bytes, _) => bytes
+    :fixed(image) => image.bytes
     :coded(image) => image.bytes
   }
 }
@@ -39,10 +37,10 @@ pub fn Image.bytes(self) -> [u8] { @form.bytes() }
 // Encodes every instruction in the same number of bits, as a baseline.
 pub fn Image.fixed_width(program: Program) -> Image {
   count = program.instruction_count()
-  width = fixed.operand_width(program.operations)
+  image = fixed.encode(program.operations)
   Image {
-    bits: Bits { opcodes: count * opcode_bits, operands: count * width },
-    form: :fixed(fixed.encode(program.operations, width), width),
+    bits: Bits { opcodes: count * opcode_bits, operands: count * image.width },
+    form: :fixed(image),
   }
 }
 
@@ -89,8 +87,8 @@ inline fn Form.run(self, edit core: Core, arguments: [i32], machine: Machine) ->
   claim never allocates
 
   match self {
-    :fixed(bytes, width) => {
-      var decoder = FixedDecoder.new(bytes, width, machine)
+    :fixed(image) => {
+      var decoder = FixedDecoder.new(image, machine)
       core.run(edit decoder, arguments)
       decoder.stalls()
     }

@@ -6,6 +6,7 @@ part proofs/plan
 import ./branches { distance_bits, is_branch, rank_of }
 import ./codebook { Codebook }
 import ./context { Context, Owners, context_of }
+import ./decoder { Listing }
 import ./header
 import ./number { Orders, unzigzag }
 import ./program { Operation, is_closed }
@@ -17,6 +18,15 @@ pub data Plan {
   owners: Owners,
   codebook: Codebook,
   distances: List<u32>,
+}
+
+pub spec fn Plan.listing(self) -> Listing {
+  indexes = range_list(0, @operations.size)
+  Listing {
+    operations: @operations,
+    starts: indexes.map(index => @start(index)),
+    ends: indexes.map(index => @size_before(index + 1)),
+  }
 }
 
 pub spec fn Plan.is_stored(self, image: [u8]) -> Bool {

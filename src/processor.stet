@@ -1,26 +1,10 @@
 // The execution core, which every encoding shares.
 
+import ./decoder { Decoder }
 import ./machine { Machine, Stalls }
 import ./number { unzigzag }
-import ./opcode { Opcode }
 import ./outcome { Fault, Outcome, Results, Stopped }
 import ./stack { Stack }
-
-// Reads one encoding's instructions from program memory. After `opcode`, the core calls `operand`
-// or `target` if that opcode has one, so there's only one dispatch for each instruction.
-pub trait Decoder {
-  opcode(edit self) -> Opcode
-  operand(edit self, opcode: Opcode) -> u32
-
-  // Returns the bit address that a jump or a call leads to.
-  target(edit self, opcode: Opcode) -> Size
-
-  // The bit address that follows the instruction.
-  position(self) -> Size
-  jump_to(edit self, address: Size)
-  return_to(edit self, address: Size)
-  stalls(self) -> Stalls
-}
 
 // All the memory that a run needs. It's allocated without sight of the program.
 pub type Core {

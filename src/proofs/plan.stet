@@ -38,3 +38,15 @@ pub proof fn branch_lands(
   distances_add_up(plan, all, index + 1)
   distances_add_up(plan, all, plan.operations[index].operand)
 }
+
+pub proof fn listed_branch_lands(plan: Plan, index: Int) {
+  spec end = plan.size_before(index + 1)
+
+  require plan.is_sound(), is_branch(plan.operations, index)
+
+  claim plan.listing().ends.get(index) == end
+  claim plan.listing().starts.get(plan.operations[index].operand)
+    == end + unzigzag(plan.stored_operand(index) else 0)
+
+  unfold plan.lands(index)
+}
