@@ -1,22 +1,27 @@
 // The execution core, which every encoding shares.
 
-import ./decoder { Decoder }
+import ./decoder { Decoder, Listing }
 import ./machine { Machine, Stalls }
+import ./meaning { Ending, State, ending_of }
 import ./number { unzigzag }
 import ./outcome { Fault, Outcome, Results, Stopped }
+import ./program { is_closed }
 import ./stack { Stack }
 
 // All the memory that a run needs. It's allocated without sight of the program.
 pub type Core {
+  pub readonly machine: Machine,
   stack: Stack,
   returns: List<Size>,
-  memory: List<i32>,
+  call_depth: Size = 0,
+  pub readonly memory: List<i32>,
   budget: Size,
-  fault: Fault? = none,
 }
+  claim @stack.capacity() == @machine.max_stack_depth and @returns.size == @machine.max_call_depth
 
 pub inline fn Core.new(take memory: List<i32>, machine: Machine) -> Core {
   Core {
+    machine,
     stack: Stack.new(machine.max_stack_depth),
     returns: List.filled(machine.max_call_depth, Size(0)),
     memory,
@@ -24,104 +29,164 @@ pub inline fn Core.new(take memory: List<i32>, machine: Machine) -> Core {
   }
 }
 
-// Runs until a halt or a fault.
-pub inline fn Core.run<D: Decoder>(edit self, edit decoder: D, arguments: [i32]) {
-  {
-    for argument in arguments { @stack.push(argument) }
-    execute(edit decoder, edit @stack, edit @returns, edit @memory, edit @budget)
-  } catch reason {
-    @fault = reason
-  }
+pub spec fn Core.ending(self, fault: Fault?) -> Ending {
+  Ending { stack: @stack.contents(), memory: @memory, budget: @budget, fault }
 }
 
-pub inline fn Core.finish(take self, stalls: Stalls, machine: Machine) -> Outcome fails Stopped {
+pub spec fn Core.is_new(self) -> Bool {
+  @stack.contents().is_empty() and @call_depth == 0 and @budget == @machine.max_instructions
+}
+
+// Runs until a halt or a fault.
+pub inline fn Core.run<D: Decoder>(edit self, edit decoder: D, arguments: [i32]) -> Fault? {
+  spec operations = (old decoder).listing().operations
+
+  proved require @is_new() and is_closed(operations) and decoder.is_at(0)
+  claim @machine == old @machine
+  claim @ending(result) == ending_of(operations, arguments, old @memory, @machine)
+
+  for index, argument in arguments {
+    invariant @stack.contents() == arguments[..index]
+      and @stack.capacity() == @machine.max_stack_depth
+
+    @stack.push(argument) catch fault { return fault }
+  }
+
+  @execute(edit decoder)
+}
+
+pub inline fn Core.finish(take self, fault: Fault?, stalls: Stalls) -> Outcome fails Stopped {
   results = Results {
     stack: @stack.words(),
     memory: take @memory,
-    instructions: machine.max_instructions - @budget,
+    instructions: @machine.max_instructions - @budget,
   }
 
   outcome = Outcome { results, stalls }
-  if @fault is some(fault) { fail Stopped { fault, outcome } }
+  if fault is some(reason) { fail Stopped { fault: reason, outcome } }
   outcome
 }
 
-// Runs until a halt, and takes one from the budget for each instruction that completes.
-inline fn execute<D: Decoder>(
-  edit decoder: D,
-  edit stack: Stack,
-  edit returns: [Size],
-  edit memory: [i32],
-  edit budget: Size,
-) fails Fault {
-  var call_depth: Size = 0
-  while budget > 0 {
-    match decoder.opcode() {
-      :push => stack.push(unzigzag(decoder.operand(:push)))
-      :get => stack.push(memory[checked_address(decoder.operand(:get), memory.size)])
-      :set => {
-        address = checked_address(decoder.operand(:set), memory.size)
-        memory[address] = stack.pop()
-      }
-      :load => stack.apply(address => memory[checked_address(address, memory.size)])
-      :store => {
-        value = stack.second()
-        memory[checked_address(stack.first(), memory.size)] = value
-        stack.pop()
-        stack.pop()
-      }
-      :dup => stack.push(stack.first())
-      :drop => stack.pop()
-      :swap => stack.swap()
-      :over => stack.push(stack.second())
-      :rotate => stack.rotate()
-      :add => stack.combine((a, b) => a +% b)
-      :subtract => stack.combine((a, b) => a -% b)
-      :multiply => stack.combine((a, b) => a *% b)
-      :divide => stack.combine((a, b) => i32.wrap(Int(a) / checked_divisor(b)))
-      :remainder => stack.combine((a, b) => i32(Int(a) % checked_divisor(b)))
-      :negate => stack.apply(a => i32(0) -% a)
-      :bit_and => stack.combine((a, b) => a & b)
-      :bit_or => stack.combine((a, b) => a | b)
-      :bit_xor => stack.combine((a, b) => a ^ b)
-      :shift_left => stack.combine((a, b) => a <<% (b & 31))
-      :shift_right => stack.combine((a, b) => i32.wrap(u32.wrap(a) >> (b & 31)))
-      :shift_right_signed => stack.combine((a, b) => a >> (b & 31))
-      :equal => stack.combine((a, b) => i32(a == b))
-      :less => stack.combine((a, b) => i32(a < b))
-      :less_unsigned => stack.combine((a, b) => i32(u32.wrap(a) < u32.wrap(b)))
-      :jump => decoder.jump_to(decoder.target(:jump))
-      :jump_if_zero => {
-        target = decoder.target(:jump_if_zero)
-        if stack.pop() == 0 { decoder.jump_to(target) }
-      }
-      :jump_if_not_zero => {
-        target = decoder.target(:jump_if_not_zero)
-        if stack.pop() != 0 { decoder.jump_to(target) }
-      }
-      :call => {
-        target = decoder.target(:call)
-        if call_depth >= returns.size { fail :call_overflow }
-        returns[call_depth] = decoder.position()
-        call_depth += 1
-        decoder.jump_to(target)
-      }
-      :ret => {
-        if call_depth == 0 { fail :return_without_call }
-        call_depth -= 1
-        decoder.return_to(returns[call_depth])
-      }
-      :halt => {
-        budget -= 1
-        return
-      }
-      :rejoin => panic("a decoder handles its own markers")
-    }
+// Whether the core and its decoder are in this state of the unencoded program.
+spec fn Core.is_in<D: Decoder>(self, state: State, decoder: D) -> Bool {
+  0 <= state.next < decoder.listing().operations.size
+    and decoder.is_at(state.next)
+    and @has_words_of(state)
+    and @call_depth == state.calls.size
+    and are_returns(@returns, state.calls, decoder.listing())
+}
 
-    budget -= 1
+spec fn Core.has_words_of(self, state: State) -> Bool {
+  @stack.contents() == state.stack and @memory == state.memory
+}
+
+spec fn are_returns(returns: [Size], calls: [Int], listing: Listing) -> Bool {
+  calls.size <= returns.size and every depth, call in calls {
+    listing.operations.get(call)?.opcode == :call and listing.ends.get(call) == returns[depth]
+  }
+}
+
+// Runs until a halt, and takes one from the budget for each instruction that completes.
+inline fn Core.execute<D: Decoder>(edit self, edit decoder: D) -> Fault? {
+  spec operations = (old decoder).listing().operations
+  spec first = State { stack: (old @stack).contents(), memory: old @memory }
+
+  proved require is_closed(operations) and @is_in(first, decoder)
+  claim @machine == old @machine
+  claim @ending(result) == first.run(operations, old @budget, @machine)
+
+  var state: ProofOnly<State> = proof_only(first)
+  while @budget > 0 {
+    invariant decoder.listing() == (old decoder).listing() and @machine == old @machine
+    invariant @is_in(state, decoder)
+    invariant state.run(operations, @budget, @machine)
+      == first.run(operations, old @budget, @machine)
+
+    continues = @step(edit decoder, state) catch fault { return fault }
+    @budget -= 1
+    if not continues { return none }
+    state = proof_only(state.after(operations[state.next], @machine))
   }
 
-  fail :instruction_limit
+  :instruction_limit
+}
+
+// Runs one instruction, and returns false if it's a halt.
+inline fn Core.step<D: Decoder>(edit self, edit decoder: D, state: ProofOnly<State>) -> Bool
+    fails Fault {
+  spec operation = (old decoder).listing().operations[state.next]
+
+  proved require is_closed(decoder.listing().operations) and @is_in(state, decoder)
+  claim decoder.listing() == (old decoder).listing()
+    and @machine == old @machine
+    and @budget == old @budget
+  claim if state.after(operation, @machine) fails fault { fails fault and @has_words_of(state) }
+  claim if state.after(operation, @machine) returns next {
+    succeeds
+      and result == (operation.opcode is not :halt)
+      and if result { @is_in(next, decoder) } else { @has_words_of(state) }
+  }
+
+  match decoder.opcode() {
+    :push => @stack.push(unzigzag(decoder.operand(:push)))
+    :get => @stack.push(@memory[checked_address(decoder.operand(:get), @memory.size)])
+    :set => {
+      address = checked_address(decoder.operand(:set), @memory.size)
+      @memory[address] = @stack.pop()
+    }
+    :load => @stack.apply(address => @memory[checked_address(address, @memory.size)])
+    :store => {
+      value = @stack.second()
+      @memory[checked_address(@stack.first(), @memory.size)] = value
+      @stack.pop()
+      @stack.pop()
+    }
+    :dup => @stack.push(@stack.first())
+    :drop => @stack.pop()
+    :swap => @stack.swap()
+    :over => @stack.push(@stack.second())
+    :rotate => @stack.rotate()
+    :add => @stack.combine((a, b) => a +% b)
+    :subtract => @stack.combine((a, b) => a -% b)
+    :multiply => @stack.combine((a, b) => a *% b)
+    :divide => @stack.combine((a, b) => i32.wrap(Int(a) / checked_divisor(b)))
+    :remainder => @stack.combine((a, b) => i32(Int(a) % checked_divisor(b)))
+    :negate => @stack.apply(a => i32(0) -% a)
+    :bit_and => @stack.combine((a, b) => a & b)
+    :bit_or => @stack.combine((a, b) => a | b)
+    :bit_xor => @stack.combine((a, b) => a ^ b)
+    :shift_left => @stack.combine((a, b) => a <<% (b & 31))
+    :shift_right => @stack.combine((a, b) => i32.wrap(u32.wrap(a) >> (b & 31)))
+    :shift_right_signed => @stack.combine((a, b) => a >> (b & 31))
+    :equal => @stack.combine((a, b) => i32(a == b))
+    :less => @stack.combine((a, b) => i32(a < b))
+    :less_unsigned => @stack.combine((a, b) => i32(u32.wrap(a) < u32.wrap(b)))
+    :jump => decoder.jump_to(decoder.target(:jump))
+    :jump_if_zero => {
+      target = decoder.target(:jump_if_zero)
+      if @stack.pop() == 0 { decoder.jump_to(target) }
+    }
+    :jump_if_not_zero => {
+      target = decoder.target(:jump_if_not_zero)
+      if @stack.pop() != 0 { decoder.jump_to(target) }
+    }
+    :call => {
+      target = decoder.target(:call)
+      if @call_depth >= @returns.size { fail :call_overflow }
+      @returns[@call_depth] = decoder.position()
+      @call_depth += 1
+      decoder.jump_to(target)
+    }
+    :ret => {
+      if @call_depth == 0 { fail :return_without_call }
+      @call_depth -= 1
+      decoder.return_to(@returns[@call_depth])
+    }
+    :halt => return false
+    :rejoin => panic("a decoder handles its own markers")
+  }
+
+  true
 }
 
 inline fn checked_address(address: Int, memory_size: Size) -> Size fails Fault {

@@ -5,13 +5,22 @@ import ./outcome { Fault }
 // Counting from 1, word n is in cells[n]. The top word is kept apart, so that it can stay in one of
 // the host's registers.
 pub type Stack { cells: List<i32>, depth: Size = 0, top: i32 = 0 }
+  claim @depth <= @cells.size
+
+// The words from the bottom up.
+pub spec fn Stack.contents(self) -> [i32] {
+  if @depth == 0 { [] } else { @cells[1..@depth] + [@top] }
+}
+
+pub spec fn Stack.capacity(self) -> Int { @cells.size }
 
 pub inline fn Stack.new(max_depth: Size) -> Stack {
   Stack { cells: List.filled(max_depth, i32(0)) }
 }
 
-// The words from the bottom up.
 pub inline fn Stack.words(self) -> List<i32> {
+  claim result == @contents()
+
   if @depth == 0 { [] } else { @cells[1..@depth] + [@top] }
 }
 
