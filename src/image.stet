@@ -9,11 +9,11 @@ import ./header { Header }
 import ./layout { Bits, CodedImage, Coder }
 import ./machine { Machine, Stalls }
 import ./meaning { ending_of }
-import ./opcode { opcode_bits }
+import ./opcode { Opcode, opcode_bits, opcode_count }
 import ./outcome { Fault, Outcome, Results, Stopped }
 import ./processor { Core }
 import ./program { Operation, Program }
-import ./selection { ExtraTable }
+import ./selection { ExtraTable, image_bits, toggled }
 
 type Form = fixed(FixedImage) | coded(CodedImage)
 
@@ -32,6 +32,13 @@ spec fn Form.operations(self) -> [Operation] {
   }
 }
 
+spec fn Form.bit_count(self) -> Int {
+  match self {
+    :fixed(image) => image.operations.size * (opcode_bits + image.width)
+    :coded(image) => image.plan.size()
+  }
+}
+
 pub type Image {
   pub readonly bits: Bits,
   // These describe the tables for the caller. A run reads them from the bytes.
@@ -39,6 +46,19 @@ pub type Image {
   pub readonly extra_tables: List<ExtraTable> = [],
   form: Form,
 } where form.bytes().size == bits.total().ceil_div(8)
+  // The reported size runs from the first bit of the tables to the last bit of the last
+  // instruction.
+  claim @bits.tables + @bits.opcodes + @bits.operands + @bits.markers == @form.bit_count()
+  // Every table in the bytes is reported.
+  claim if @form is :coded(image) {
+    @base_table == image.plan.codebook.tables[Int(base)] and every owner: Opcode {
+      if image.plan.codebook.has_extra_table(Int(owner)) {
+        any extra in @extra_tables {
+          extra.after == owner and extra.codes == image.plan.codebook.tables[Int(owner)]
+        }
+      }
+    }
+  }
 
 // The whole of program memory, tables included.
 pub fn Image.bytes(self) -> [u8] { @form.bytes() }
@@ -67,11 +87,45 @@ pub fn Image.single_table(program: Program) -> Image {
 pub fn Image.dense(program: Program) -> Image {
   claim result.form.operations() == program.operations
 
+  // Written without any one of its extra tables, the image is longer, by just what was reported.
+  claim result.form is :coded(image) and every extra in result.extra_tables {
+    others = toggled(image.plan.owners, Int(extra.after))
+    if written(Coder.new(program.operations), others) returns without {
+      without.plan.size() > result.bits.total()
+        and without.plan.size() == result.bits.total() - extra.occupied_bits + extra.saved_bits
+    }
+  }
+
+  // No one more table would make it shorter, and nor would having none.
+  claim result.form is :coded(image) and every owner in 0..opcode_count {
+    if written(Coder.new(program.operations), toggled(image.plan.owners, owner)) returns other {
+      other.plan.size() >= result.bits.total()
+    }
+  }
+
+  claim if Image.single_table(program) returns single { result.bits.total() <= single.bits.total() }
+
   coder = Coder.new(program.operations)
   coded_image(coder, selection.choose(coder))
 }
 
+// The image that another choice of tables would give.
+fn written(coder: Coder, owners: Owners) -> CodedImage {
+  claim result.plan.size() == image_bits(coder, owners)
+
+  coder.encode(coder.lay_out(owners))
+}
+
 fn coded_image(coder: Coder, owners: Owners) -> Image {
+  claim result.form is :coded(image)
+    and image.plan.operations == coder.operations
+    and image.plan.owners == owners
+  claim result.bits.total() == image_bits(coder, owners)
+  claim every extra in result.extra_tables {
+    image_bits(coder, toggled(owners, Int(extra.after)))
+      == result.bits.total() - extra.occupied_bits + extra.saved_bits
+  }
+
   chosen = coder.lay_out(owners)
   Image {
     bits: chosen.bits,

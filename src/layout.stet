@@ -65,7 +65,7 @@ pub fn Coder.new(operations: [Operation]) -> Coder {
 // Derives the codes and measures the image, without writing it.
 pub fn Coder.lay_out(self, owners: Owners) -> Layout {
   claim result.owners == owners and @plan(result).is_sound()
-  claim result.bits.total() == @plan(result).size_before(@operations.size)
+  claim result.bits.total() == @plan(result).size()
 
   codebook = Codebook.new(@derive_tables(owners))
   (extents, other_bits) = @measure(owners, codebook)
@@ -138,12 +138,13 @@ fn Coder.derive_tables(self, owners: Owners) -> List<List<Code>> {
 // Only `encode` can make one, so the decoder never meets a malformed image.
 pub type CodedImage { pub readonly bytes: List<u8>, pub readonly plan: ProofOnly<Plan> }
   claim @plan.is_sound() and @plan.is_stored(@bytes)
+  claim @bytes.size == @plan.size().ceil_div(8)
 
 pub fn Coder.encode(self, layout: Layout) -> CodedImage {
   spec plan = @plan(layout)
 
   proved require plan.is_sound()
-  claim result.plan == plan and result.bytes.size == layout.bits.total().ceil_div(8)
+  claim result.plan == plan
 
   var writer = header.write(@orders, layout.codebook), rank = 0
   for index, operation in @operations {

@@ -69,6 +69,9 @@ pub spec fn Plan.has_operation(self, image: [u8], index: Int) -> Bool {
     }
 }
 
+// The bits in the whole image, tables included.
+pub spec fn Plan.size(self) -> Int { @size_before(@operations.size) }
+
 // The bits that precede an operation and any marker of its own. Falling through arrives here.
 pub spec fn Plan.size_before(self, index: Int) -> Int {
   if index <= 0 { return header.size(@orders, @codebook) }

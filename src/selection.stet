@@ -43,7 +43,7 @@ pub fn choose(coder: Coder) -> Owners {
   }
 }
 
-fn toggled(owners: Owners, owner: Size) -> Owners {
+pub fn toggled(owners: Owners, owner: Size) -> Owners {
   require owner < opcode_count
   claim every other in 0..opcode_count { (result[other] != owners[other]) == (other == owner) }
 
@@ -52,7 +52,7 @@ fn toggled(owners: Owners, owner: Size) -> Owners {
   changed
 }
 
-fn image_bits(coder: Coder, owners: Owners) -> Int { coder.lay_out(owners).bits.total() }
+pub fn image_bits(coder: Coder, owners: Owners) -> Int { coder.lay_out(owners).bits.total() }
 
 // The table that decodes whatever follows the opcode `after`. Without it, the rest of the image
 // would be `saved_bits` longer.
@@ -60,11 +60,35 @@ pub data ExtraTable { after: Opcode, codes: List<Code>, occupied_bits: Int, save
   where saved_bits > occupied_bits
 
 pub fn describe(coder: Coder, chosen: Layout) -> List<ExtraTable> {
-  Opcode.all.filter(opcode => chosen.owners[Int(opcode)]).map(after => {
-    codes = chosen.codebook.tables[Int(after)]
+  claim every owner, is_owner in chosen.owners {
+    is_owner == result.any(extra => Int(extra.after) == owner)
+  }
+
+  claim every extra in result {
+    extra.codes == chosen.codebook.tables[Int(extra.after)]
+      and image_bits(coder, toggled(chosen.owners, Int(extra.after)))
+        == chosen.bits.total() - extra.occupied_bits + extra.saved_bits
+  }
+
+  var extras = List<ExtraTable>()
+  for owner, after in Opcode.all {
+    invariant every other, is_owner in chosen.owners {
+      (is_owner and other < owner) == extras.any(extra => Int(extra.after) == other)
+    }
+
+    invariant every extra in extras {
+      extra.codes == chosen.codebook.tables[Int(extra.after)]
+        and image_bits(coder, toggled(chosen.owners, Int(extra.after)))
+          == chosen.bits.total() - extra.occupied_bits + extra.saved_bits
+    }
+
+    if not chosen.owners[owner] { continue }
+    codes = chosen.codebook.tables[owner]
     occupied_bits = 1 + opcode_bits + code_table.size(codes)
-    bits_without = image_bits(coder, toggled(chosen.owners, Int(after)))
+    bits_without = image_bits(coder, toggled(chosen.owners, owner))
     saved_bits = bits_without - (chosen.bits.total() - occupied_bits)
-    ExtraTable { after, codes, occupied_bits, saved_bits }
-  })
+    extras.push(ExtraTable { after, codes, occupied_bits, saved_bits })
+  }
+
+  extras
 }
