@@ -110,7 +110,7 @@ test "a sample is large, runs every kind of instruction, and often jumps far" (s
   expect model.run_recording(source, arguments, memory, machine, edit steps).fault is none
   expect source.size >= 2_000
   expect Set.of(steps.map(step => step.index)).size > source.size * 2 / 3
-  expect Set.of(steps.map(step => step.opcode_name())).size == 31
+  expect Set.of(steps.map(step => sources.opcode_of(step.instruction))).size == 31
 
   moves = List.filled_by(steps.size - 1, i => steps[i + 1].index - steps[i].index)
   expect moves.count(move => move > 500) >= 50 and moves.count(move => move < -500) >= 50

@@ -20,8 +20,6 @@ type State {
 // An instruction that was begun, and whether it then jumped, called or returned.
 pub data Step { index: Int, instruction: Instruction, has_jumped: Bool = false }
 
-pub fn Step.opcode_name(self) -> Text { "{@instruction}".trim_prefix(":").cut('(').0 }
-
 pub fn run(source: [Instruction], arguments: [i32], memory: [i32], machine: Machine) -> Ending {
   var steps = List<Step>()
   run_recording(source, arguments, memory, machine, edit steps)

@@ -1,6 +1,6 @@
 // Makes programs for the other tests. A source's labels are its instructions' indexes.
 
-import bitcore { Builder, Instruction, Machine, Program }
+import bitcore { Builder, Instruction, Machine, Opcode, Program }
 import random
 
 pub fn build(source: [Instruction]) -> Program {
@@ -11,6 +11,13 @@ pub fn build(source: [Instruction]) -> Program {
   }
 
   code.finish()
+}
+
+// This goes by the instruction's name, so that it doesn't share a mistake with the package.
+pub fn opcode_of(instruction: Instruction) -> Opcode {
+  text = "{instruction}"
+  Opcode.from_name(text.trim_prefix(":").cut('(').0)
+    else panic("an opcode has its instruction's name")
 }
 
 pub const without_operands: List<Instruction> = [

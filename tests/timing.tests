@@ -83,17 +83,22 @@ fn signed(number: Int) -> Int {
   if number % 2 == 0 { number / 2 } else { -(number + 1) / 2 }
 }
 
-fn coded_stalls(bytes: [u8], steps: [Step], machine: Machine) -> Stalls {
-  var front = FrontEnd { bytes, machine }, orders = Map<Opcode, Int>(), extra = Map<Opcode, Table>()
+fn coded_stalls(image: Image, steps: [Step], machine: Machine) -> Stalls {
+  var front = FrontEnd { bytes: image.bytes(), machine }
+  var orders = Map<Opcode, Int>(), extra = Map<Opcode, Table>()
   for opcode in [Opcode.push, :get, :set, :jump, :jump_if_zero, :jump_if_not_zero, :call] {
     orders[opcode] = front.number(1)
   }
 
   base = front.read_table()
   while front.bits(1) == 1 {
+    start = front.position - 1
     owner = Opcode.all[front.bits(5)]
     extra[owner] = front.read_table()
+    expect image.extra_tables[extra.size - 1].occupied_bits == front.position - start
   }
+
+  expect image.bits.tables == front.position
 
   front.stalls = Stalls {}
   front.jump(front.position)
@@ -105,7 +110,7 @@ fn coded_stalls(bytes: [u8], steps: [Step], machine: Machine) -> Stalls {
       opcode = front.opcode(base)
     }
 
-    expect opcode.name == step.opcode_name()
+    expect opcode == sources.opcode_of(step.instruction)
     operand = if orders.get(opcode) is some(order) { front.number(order) } else { 0 }
     match step.instruction {
       :push(value) => expect signed(operand) == value
@@ -157,8 +162,7 @@ fn expect_plain_stalls(source: [Instruction], arguments: [i32], machine: Machine
 
   program = sources.build(source)
   for image in [Image.single_table(program), Image.dense(program)] {
-    expect reported_stalls(image, arguments, memory, machine)
-      == coded_stalls(image.bytes(), steps, machine)
+    expect reported_stalls(image, arguments, memory, machine) == coded_stalls(image, steps, machine)
   }
 
   fixed = Image.fixed_width(program)
