@@ -1,7 +1,7 @@
 // Builds a program by calls, and resolves its labels.
 
 import ./instruction { Instruction }
-import ./number { zigzag }
+import ./number { unzigzag, zigzag }
 import ./opcode { Opcode }
 
 // A coded instruction takes under 128 bits, so at this size any jump's distance fits in an i32.
@@ -57,6 +57,17 @@ pub fn Builder.label(edit self, name: Str) fails BuildError {
 
 // Returns the program so far, with a halt added if it could otherwise run past its end.
 pub fn Builder.finish(self) -> Program fails BuildError {
+  // The program has the instructions that were emitted, and each branch leads to its label.
+  claim if succeeds {
+    @instructions.size <= result.operations.size and every index, operation in result.operations {
+      match @instructions.get(index) {
+        some(instruction) =>
+          operation.opcode == instruction.opcode() and @is_operand(operation.operand, instruction)
+        none => operation.opcode is :halt
+      }
+    }
+  }
+
   end = @instructions.size
   if end > max_program_size { fail :too_long }
 
@@ -72,7 +83,22 @@ pub fn Builder.finish(self) -> Program fails BuildError {
   Program { operations }
 }
 
+spec fn Builder.is_operand(self, operand: u32, instruction: Instruction) -> Bool {
+  opaque
+
+  match instruction {
+    :push(value) => unzigzag(operand) == value
+    :get(address) | :set(address) => operand == address
+    :jump(name) | :jump_if_zero(name) | :jump_if_not_zero(name) | :call(name) => {
+      @labels.get(name) is some(index) and operand == index
+    }
+    else => true
+  }
+}
+
 fn Builder.operand(self, instruction: Instruction) -> u32 fails BuildError {
+  claim if succeeds { @is_operand(result, instruction) }
+
   match instruction {
     :push(value) => zigzag(value)
     :get(address) | :set(address) => address
