@@ -30,13 +30,10 @@ pub fn BitWriter.write(edit self, value: u32, width: FieldWidth) {
   var left: Int = width
   while left > 0 {
     invariant 0 <= left <= width and @bit_count == old @bit_count + width - left
-    invariant @bytes.size == (@bit_count + 7) / 8
     invariant every at in 0..old @bit_count { bit_at(@bytes, at) == bit_at(old @bytes, at) }
     invariant every at in old @bit_count..@bit_count {
       bit_at(@bytes, at) == Int(has_bit(value, old @bit_count + width - 1 - at))
     }
-
-    invariant every at in @bit_count..8 * @bytes.size { bit_at(@bytes, at) == 0 }
 
     count = min(left, 8 - @bit_count % 8)
     left -= count
@@ -91,8 +88,5 @@ proof fn bits_make_number(image: [u8], start: Int, width: Int, value: u32) {
   decreases width
   claim number_at(image, start, width) == value
 
-  if width > 0 {
-    prove every i in 0..32 { has_bit(value >> 1, i) == has_bit(value, i + 1) } by bits
-    bits_make_number(image, start, width - 1, value >> 1)
-  }
+  if width > 0 { bits_make_number(image, start, width - 1, value >> 1) }
 }

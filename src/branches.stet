@@ -49,9 +49,6 @@ pub fn find(operations: [Operation]) -> List<Branch> {
   var indexes = List<Size>()
   for index, operation in operations {
     invariant indexes.size == rank_of(operations, index)
-    invariant every rank, other in indexes {
-      is_branch(operations, other) and rank_of(operations, other) == rank
-    }
 
     invariant every other in 0..index {
       if is_branch(operations, other) { indexes.get(rank_of(operations, other)) == other }

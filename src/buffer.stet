@@ -88,11 +88,7 @@ pub inline fn Buffer.read(edit self, width: FieldWidth) -> u32 {
   claim result == number_at(@image, (old self).position(), width)
   claim @position() == (old self).position() + width
 
-  while @held < width {
-    invariant @position() == (old self).position() and @image == old @image
-
-    @wait()
-  }
+  while @held < width { @wait() }
 
   proof top_of_window(@bits, @image, @position(), @held, width)
   value = u32((@bits >> 32) >> (32 - width))

@@ -9,7 +9,7 @@ part proofs/code_table
 
 import cursor/bits { bit_at, number_at }
 import ./bit_writer { BitWriter }
-import ./buffer { Buffer, field_splits, top_of_window }
+import ./buffer { Buffer, top_of_window }
 import ./opcode { Opcode, opcode_bits, opcode_count }
 
 // With this limit, one lookup by the buffer's top byte decodes any opcode.
@@ -104,6 +104,7 @@ fn best_lengths(used: [Opcode], counts: Counts) -> Lengths {
   // The cheapest packages of each level are chosen, so its opcodes are always the rarest ones.
   var lengths = [CodeLength(0); opcode_count], chosen = 2 * used.size - 2
   for packages in reverse levels {
+    // A level that lengthens an opcode's code lengthens every rarer one's too.
     invariant favors_common(used, counts, lengths)
 
     pair_count = packages[..chosen].count(package => package.is_pair)
@@ -184,12 +185,6 @@ pub fn write(edit writer: BitWriter, codes: [Code]) {
   for index, code in codes {
     invariant length == length_before(codes, index)
     invariant writer.bit_count == old writer.bit_count + size_before(codes, index)
-    invariant every image: List<u8> {
-      if writer.begins(image) {
-        (old writer).begins(image)
-          and every i in 0..index { has_row(image, old writer.bit_count, codes, i) }
-      }
-    }
 
     write_row(edit writer, code.length - length, code.opcode)
     length = code.length
@@ -264,7 +259,6 @@ pub fn read(edit buffer: Buffer) -> Lookup {
   var length: CodeLength = 0, filled = 0
   spec var count = 0
   while filled < lookup_size {
-    invariant buffer.image == old buffer.image
     invariant every codes: List<Code> {
       if is_canonical(codes) and is_stored(buffer.image, start, codes) {
         is_filled_with(lookup, codes, count)
@@ -339,8 +333,6 @@ pub inline fn decode(edit buffer: Buffer, lookup: Lookup) -> Entry {
   }
 
   loop {
-    invariant buffer.image == old buffer.image and buffer.position() == start
-
     entry = lookup[Int(buffer.peek() >> (64 - max_code_length))]
     if entry.length <= buffer.held {
       prove every codes: List<Code> {

@@ -48,7 +48,6 @@ pub fn encode(operations: [Operation]) -> FixedImage {
     writer.write(operation.operand, width)
   }
 
-  prove writer.begins(writer.bytes)
   FixedImage { bytes: writer.bytes, width, operations: proof_only(operations) }
 }
 

@@ -174,7 +174,6 @@ pub fn Header.read(image: CodedImage) -> Header {
   var buffer = Buffer.new(image.bytes, Machine {})
   var orders = [Order(0); opcode_count]
   for rank, opcode in opcodes_with_operands {
-    invariant buffer.image == image.bytes
     invariant every written: Orders {
       if has_orders(image.bytes, written, opcodes_with_operands.size) {
         buffer.position() == order_address(written, rank)

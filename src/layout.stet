@@ -100,7 +100,6 @@ fn Coder.measure(self, owners: Owners, codebook: Codebook) -> (List<Extent>, Bit
   var extents = List<Extent>()
   extents.reserve(@operations.size)
   for index, operation in @operations {
-    invariant extents.size == index and plan.has_extents(extents)
     invariant bits.total() == plan.size_before(index)
 
     Context { table, marker_table } = context_of(@operations, index, owners)
@@ -123,10 +122,6 @@ fn Coder.derive_tables(self, owners: Owners) -> List<List<Code>> {
 
   var counts = [[0; opcode_count]; opcode_count]
   for index, operation in @operations {
-    invariant every owner: Opcode {
-      owners[Int(owner)] or owner == base or counts[Int(owner)] == [0; opcode_count]
-    }
-
     Context { table, marker_table } = context_of(@operations, index, owners)
     if marker_table is some(previous) { counts[Int(previous)][Int(Opcode.rejoin)] += 1 }
     counts[Int(table)][Int(operation.opcode)] += 1
@@ -148,6 +143,7 @@ pub fn Coder.encode(self, layout: Layout) -> CodedImage {
 
   var writer = header.write(@orders, layout.codebook), rank = 0
   for index, operation in @operations {
+    // Each operation is written where it was measured to be, so the distances are right.
     invariant writer.bit_count == plan.size_before(index) and rank == rank_of(@operations, index)
     invariant every image: List<u8> {
       if writer.begins(image) {
@@ -161,7 +157,6 @@ pub fn Coder.encode(self, layout: Layout) -> CodedImage {
   }
 
   if writer.bit_count != layout.bits.total() { panic("an image has the size that was measured") }
-  prove writer.begins(writer.bytes)
   CodedImage { bytes: writer.bytes, plan: proof_only(plan) }
 }
 

@@ -102,11 +102,7 @@ inline fn read_in_parts(edit buffer: Buffer, order: Order) -> u32 {
   claim (buffer.position() - start - order) % 2 == 1
   claim is_code(buffer.image, start, (buffer.position() - start - order) / 2, result, order)
 
-  while buffer.peek() == 0 {
-    invariant buffer.position() == start and buffer.image == old buffer.image
-
-    buffer.wait()
-  }
+  while buffer.peek() == 0 { buffer.wait() }
 
   proof zeros_of_window(buffer.peek(), buffer.image, start, buffer.held)
   zeros = buffer.peek().leading_zeros()

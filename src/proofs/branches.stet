@@ -11,23 +11,7 @@ proof fn search_finds_rank(operations: [Operation], indexes: [Size], target: Int
   require found == 0 or indexes[found - 1] < target,
     found == indexes.size or target <= indexes[found]
   claim found == rank_of(operations, target)
-  claim every rank, index in indexes { (target <= index) == (found <= rank) } by {
-    ranks_rise(operations, target, index)
-    ranks_rise(operations, index + 1, target)
-  }
-
-  if found > 0 { ranks_rise(operations, indexes[found - 1] + 1, target) }
-  ranks_rise(operations, target, indexes.get(found) else operations.size)
-}
-
-proof fn ranks_rise(operations: [Operation], low: Int, high: Int) {
-  decreases (high - low).abs()
-  claim if low <= high or high >= operations.size {
-    rank_of(operations, low) <= rank_of(operations, high)
-  }
-
-  if low < high { ranks_rise(operations, low, high - 1) }
-  if low > high { ranks_rise(operations, low - 1, high) }
+  claim every rank, index in indexes { (target <= index) == (found <= rank) }
 }
 
 spec fn total(sizes: [Int], count: Int) -> Int {

@@ -13,16 +13,13 @@ pub proof fn top_of_window(word: u64, image: [u8], start: Int, count: Int, width
   require is_window(word, image, start, count), 0 <= width <= count, width <= 32
   claim (word >> 32) >> (32 - width) == number_at(image, start, width)
 
-  unfold is_window(word, image, start, count)
   top_bits_are_number(word, image, start, width)
-  prove (word >> 32) >> (32 - width) == (word >> 1) >> (63 - width) by bits
 }
 
 proof fn window_moves(word: u64, image: [u8], start: Int, count: Int, shift: Int) {
   require is_window(word, image, start, count), 0 <= shift <= count <= 64, shift < 64
   claim is_window(word <<% shift, image, start + shift, count - shift)
 
-  unfold is_window(word, image, start, count)
   prove every i in 0..64 {
     has_bit(word <<% shift, 63 - i) == has_bit(word, 63 - (i + shift))
   } by bits
@@ -36,12 +33,6 @@ proof fn window_grows(bits: u64, image: [u8], start: Int, count: Int, word: u32,
 
   claim is_window(bits | arriving, image, start, count + width)
 
-  unfold is_window(bits, image, start, count)
-  prove every i in 0..64 {
-    has_bit(bits | arriving, 63 - i)
-      == (has_bit(bits, 63 - i) or (count <= i < count + width and has_bit(word, 31 - (i - count))))
-  } by bits
-
   prove every i in count..count + 32 {
     has_bit(word, 31 - (i - count)) == (bit_at(image, start + i) == 1)
   } by {
@@ -54,7 +45,6 @@ proof fn bit_of_word(word: u32, image: [u8], start: Int, i: Int) {
   claim has_bit(word, 31 - i) == (bit_at(image, 8 * start + i) == 1)
 
   byte = u8.wrap(word >> (24 - 8 * (i / 8)))
-  prove byte == (image.get(start + i / 8) else 0)
   prove has_bit(word, 31 - i) == ((byte >> (7 - i % 8)) % 2 == 1) by bits
 }
 

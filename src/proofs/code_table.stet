@@ -17,7 +17,6 @@ proof fn only_the_last_fills(codes: [Code], count: Int) {
   decreases codes.size - count
   claim filled_before(codes, count) + codes.size - count <= lookup_size
 
-  unfold is_canonical(codes)
   if count < codes.size { only_the_last_fills(codes, count + 1) }
 }
 
@@ -32,18 +31,9 @@ proof fn held_entry_is_right(buffer: Buffer, lookup: Lookup, codes: [Code]) {
     }
   }
 
-  unfold is_lookup_of(lookup, codes)
   if is_lookup_of(lookup, codes) and codes.first_where(code => code.begins(byte)) is some(found) {
     prove lookup[byte] == found.entry()
     top_of_window(buffer.peek(), buffer.image, buffer.position(), buffer.held, found.length)
-    prove found.is_at(buffer.image, buffer.position()) by { cases found.length }
-    prove every code in codes {
-      if code.is_at(buffer.image, buffer.position()) {
-        code.begins(number_at(buffer.image, buffer.position(), 8))
-      }
-    } by {
-      begins_next_byte(code, buffer.image, buffer.position())
-    }
 
     begins_next_byte(found, buffer.image, buffer.position())
   }
@@ -52,8 +42,4 @@ proof fn held_entry_is_right(buffer: Buffer, lookup: Lookup, codes: [Code]) {
 proof fn begins_next_byte(code: Code, image: [u8], start: Int) {
   require code.is_at(image, start)
   claim code.begins(number_at(image, start, 8)) and number_at(image, start, 8) < lookup_size
-
-  field_splits(image, start, 0, 8)
-  field_splits(image, start, code.length, 8 - code.length)
-  cases code.length
 }

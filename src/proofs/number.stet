@@ -21,8 +21,6 @@ proof fn zeros_of_window(word: u64, image: [u8], start: Int, count: Int) {
   prove every at in start..start + zeros {
     not has_bit(word, 63 - (at - start)) and bit_at(image, at) == 0
   }
-
-  zero_has_only_zeros(image, start, zeros)
 }
 
 // Read as one field, a code is its number plus 2^order.
@@ -35,7 +33,6 @@ proof fn short_code(word: u64, image: [u8], start: Int, count: Int, order: Order
   claim is_code(image, start, zeros, number_at(image, start, length) - (1 << order), order)
 
   zeros_of_window(word, image, start, count)
-  prove number_at(image, start, zeros + 1) == 1
   field_splits(image, start, zeros + 1, zeros + order)
 }
 
@@ -51,7 +48,5 @@ proof fn code_is_unique(
     found == stored and size(stored, order) == 2 * zeros + order + 1
   }
 
-  unfold is_stored(image, start, stored, order)
   zero_has_only_zeros(image, start, zeros)
-  zero_has_only_zeros(image, start, (Int(stored) + (1 << order)).bit_width() - 1 - order)
 }

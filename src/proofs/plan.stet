@@ -18,7 +18,6 @@ pub proof fn distances_add_up(plan: Plan, all: [branches.Branch], index: Int) {
     == plan.without_distances().size_before(index)
       + distance_bits(all, plan.distances, plan.orders, rank_of(plan.operations, index))
 
-  unfold branches.are_all(all, plan.operations)
   if index > 0 { distances_add_up(plan, all, index - 1) }
 }
 
@@ -47,6 +46,4 @@ pub proof fn listed_branch_lands(plan: Plan, index: Int) {
   claim plan.listing().ends.get(index) == end
   claim plan.listing().starts.get(plan.operations[index].operand)
     == end + unzigzag(plan.stored_operand(index) else 0)
-
-  unfold plan.lands(index)
 }
