@@ -59,16 +59,21 @@ An instruction takes one cycle. At the start of each cycle, the buffer gets one 
 Markers are how an instruction decodes the same however it's reached. Every target of a jump or a call is coded with the base table. If the opcode before it has a table of its own, a marker between them switches back to the base one. A return selects the table that follows `call`, as falling through would.
 
 ## What's proved, and what isn't
-**Proved,** for calls that return:
-- Leaving out any one extra table would make the dense image larger, and adding any one more wouldn't make it smaller. It's never larger than with a single table. These are about sizes as the encoder measures them.
-- The table that's chosen for an instruction is the one that the rules above select, whether it's reached by a jump, a return or falling through. That the encoder and the decoder keep to that choice is only tested.
-- Loading the tables and executing instructions allocate nothing, so they can't expand the program. The decoder's lookup arrays take the same 16 KB of the host's stack for every program.
-- A signed constant or distance can be recovered from the unsigned number that stands for it.
+**Proved,** for every program and machine. These cover the calls that return a result or a fault. That encoding and running never panic or hang is only tested.
+- **Results match.** All three encodings give the same stack, memory, instruction count and fault. They're those of the unencoded program, as [src/meaning.stet](src/meaning.stet) defines them. A finished program has the instructions that you emitted, and each branch leads to where the builder recorded its label.
+- **An instruction decodes the same way** whether it's reached by a jump, a call, a return or falling through ([src/decoder.stet](src/decoder.stet)). Each branch lands on its target's first bit, and each operand, opcode and stored table reads back as it was written.
+- **Each extra table pays.** Written without any one of them, the image that `Image.dense` returns would be longer, by that table's `saved_bits` less its `occupied_bits`. No one more table would make it shorter, and it's never longer than with a single table.
+- **The size is all that's needed.** `image.bits.total()` counts from the first bit of the tables to the last bit of the last instruction, and every table in the bytes is reported.
+- **A commoner opcode never has a longer code** in a table, going by the counts that the table is derived from. Counting a program's opcodes is only tested.
 
-**Checked whenever an image is made:** it has exactly the size that was measured and reported, and each extra table saves more than it occupies.
+**Checked by the compiler: a run doesn't expand the program.** `Image.run` allocates its stacks first, without the image. Loading the tables, making the decoder and executing then allocate nothing, and no other part of a run may open a refill buffer. That wouldn't stop new code that read the bytes some other way. It doesn't count the host's stack either, where the decoder's lookup arrays take the same 16 KB for every program.
 
-**Only tested:**
-- All three encodings give the same results and faults as a plain interpreter, on generated programs and on edge values for each instruction.
-- Every jump, call and return in a generated program decodes what falling through does, with a random choice of tables.
-- The stalls match those of a separate front end, which reads only the image's bytes, a bit at a time.
-- A commoner opcode never has a longer code in the same table, and no code of up to 8 bits would be shorter in total.
+**Checked whenever an image is made:** each table leaves no code unused and has one for every opcode that's written with it, and each distance fits in a word. The proofs rely on those checks, which would panic. The number of bytes is also checked against the reported bits.
+
+**Only tested,** against separate plain models, on generated programs from one instruction to thousands of mixed ones with far calls and jumps:
+- Each instruction computes what [src/instruction.stet](src/instruction.stet) says, on edge values too, and a label names the next instruction.
+- The stalls match those of a front end that reads the image's bytes a bit at a time.
+- The tables fit how often each opcode is written, and the bits are rightly split among tables, opcodes, operands and markers.
+- For generated counts, no code of up to 8 bits would be shorter in total.
+
+test/largest.stet also runs a program of the largest size in each encoding.
