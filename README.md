@@ -60,7 +60,7 @@ Markers are how an instruction decodes the same however it's reached. Every targ
 
 ## What's proved, and what isn't
 **Proved,** for every program and machine. These cover the calls that return a result or a fault. That encoding and running never panic or hang is only tested.
-- **Results match.** All three encodings give the same stack, memory, instruction count and fault. They're those of the unencoded program, as [src/meaning.stet](src/meaning.stet) defines them. A finished program has the instructions that you emitted, and each branch leads to where the builder recorded its label.
+- **Results match.** All three encodings give the same stack, memory, instruction count and fault. They're those of the unencoded program, as [src/meaning.stet](src/meaning.stet) defines them. A finished program has the instructions that you emitted, and each branch leads to where the builder recorded its label. Which opcode stands for each instruction is only tested.
 - **An instruction decodes the same way** whether it's reached by a jump, a call, a return or falling through ([src/decoder.stet](src/decoder.stet)). Each branch lands on its target's first bit, and each operand, opcode and stored table reads back as it was written.
 - **Each extra table pays.** Written without any one of them, the image that `Image.dense` returns would be longer, by that table's `saved_bits` less its `occupied_bits`. No one more table would make it shorter, and it's never longer than with a single table.
 - **The size is all that's needed.** `image.bits.total()` counts from the first bit of the tables to the last bit of the last instruction, and every table in the bytes is reported.
