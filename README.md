@@ -44,7 +44,7 @@ The processor is a 32-bit stack machine, whose 31 instructions are listed in [sr
 
 A tiny program can be larger when it's coded, since it still carries a base table.
 
-bench/main.stet times the package itself. On one Xeon core it runs 100 to 190 million coded instructions a second. `Image.dense` takes about 40 ms for 56,000 instructions, and 23 s for 16.7 million.
+bench/main.stet times the package itself. On one Xeon core it runs 100 to 190 million coded instructions a second. `Image.dense` takes about 40 ms for 56,000 instructions, and 23 s for 16.7 million. Repetitive code in which the branches keep lengthening each other has taken up to 30 times as long for its size.
 
 ## Timing
 An instruction takes one cycle. At the start of each cycle, the buffer gets one aligned word of `bus_bits` (16 by default) if that fits within `buffer_bits` (32). Loading the tables and switching between them are free. Each stall is one more cycle:

@@ -5,9 +5,13 @@
 
 part proofs/branches
 
+import ./cascade { Span }
 import ./number { Orders, unzigzag, zigzag }
 import ./opcode { Opcode }
 import ./program { Operation }
+
+// Most programs settle in a few sweeps, which is far cheaper than following a cascade.
+const sweeps_before_cascade = 16
 
 // `index` and `target` count operations. `target_rank` is how many branches come before the target.
 pub data Branch { opcode: Opcode, index: Size, target: Size, target_rank: Size }
@@ -112,8 +116,8 @@ pub fn distances(branches: [Branch], extents: [Extent], orders: Orders) -> List<
 
   // The difference of two offsets is the size of the codes between them, once a sweep has passed
   // both. Each branch is measured by the sweep that reaches its target first, so a long chain in
-  // which each one lengthens the next settles in one sweep.
-  var offsets = List.filled(branches.size + 1, 0)
+  // which each one lengthens the next settles in one sweep, unless it changes direction.
+  var offsets = List.filled(branches.size + 1, 0), sweep_count = 0
   loop {
     spec settled = sizes
     var has_changed = false
@@ -161,7 +165,26 @@ pub fn distances(branches: [Branch], extents: [Extent], orders: Orders) -> List<
 
       return found
     }
+
+    // A chain that keeps turning would take a sweep for each turn. The next sweep checks these
+    // sizes, so only speed and density depend on them.
+    sweep_count += 1
+    if sweep_count == sweeps_before_cascade {
+      cascade.settle(spans_of(branches, extents, offsets, orders), edit sizes)
+    }
   }
+}
+
+fn spans_of(branches: [Branch], extents: [Extent], offsets: [Int], orders: Orders) -> List<Span> {
+  List.filled_by(branches.size, rank => {
+    branch = branches[rank]
+    Span {
+      from: min(rank + 1, branch.target_rank),
+      to: max(rank + 1, branch.target_rank),
+      distance: branch.distance(extents, offsets, offsets[rank + 1]),
+      order: orders[Int(branch.opcode)],
+    }
+  })
 }
 
 fn Branch.distance(self, extents: [Extent], offsets: [Int], end_offset: Int) -> u32 {

@@ -31,6 +31,12 @@ pub fn size(number: u32, order: Order) -> Int {
   2 * (Int(number) + (1 << order)).bit_width() - order - 1
 }
 
+// How much a number can grow before its code does.
+pub fn room(number: u32, order: Order) -> Int {
+  biased = Int(number) + (1 << order)
+  (1 << biased.bit_width()) - 1 - biased
+}
+
 // Returns the order that codes these numbers in the fewest bits.
 pub fn best_order(numbers: [u32]) -> Order {
   totals = List.filled_by(max_order + 1, order => numbers.sum(number => size(number, order)))

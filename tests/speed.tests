@@ -21,6 +21,6 @@ fn ring_of_states(state_count: Size) -> List<Instruction> {
 
 test "a long ring of states, in which branches of both directions lengthen each other" {
   image = Image.single_table(sources.build(ring_of_states(40_000)))
-  expect image.bits.total() == 1_840_135
+  expect image.bits.total() == 2_160_141
   expect image.run(memory: [1, 1, 1, 1]).results.instructions == 320_001
 }
