@@ -60,7 +60,8 @@ Markers are how an instruction decodes the same however it's reached. Every targ
 
 ## What's proved, and what isn't
 **Proved,** for every program and machine. These cover the calls that return a result or a fault. That encoding and running never panic or hang is only tested.
-- **Results match.** All three encodings give the same stack, memory, instruction count and fault. They're those of the unencoded program, as [src/meaning.stet](src/meaning.stet) defines them. A finished program has the instructions that you emitted, and each branch leads to where the builder recorded its label. Which opcode stands for each instruction is only tested.
+- **Results match.** All three encodings give the same stack, memory, instruction count and fault. They're those of the unencoded program, as [src/meaning.stet](src/meaning.stet) defines them. Which opcode stands for each instruction is only tested.
+- **A finished program has the instructions that you emitted,** in order, and at most a halt more. Each branch leads to the instruction that followed its label. `finish` accepts any program of fewer than 2^24 instructions whose labels are all placed.
 - **An instruction decodes the same way** whether it's reached by a jump, a call, a return or falling through ([src/decoder.stet](src/decoder.stet)). Each branch lands on its target's first bit, and each operand, opcode and stored table reads back as it was written.
 - **Each extra table pays.** Written without any one of them, the image that `Image.dense` returns would be longer, by that table's `saved_bits` less its `occupied_bits`. No one more table would make it shorter, and it's never longer than with a single table.
 - **The size is all that's needed.** `image.bits.total()` counts from the first bit of the tables to the last bit of the last instruction, and every table in the bytes is reported.
@@ -71,7 +72,7 @@ Markers are how an instruction decodes the same however it's reached. Every targ
 **Checked whenever an image is made:** each table leaves no code unused and has one for every opcode that's written with it, and each distance fits in a word. The proofs rely on those checks, which would panic. The number of bytes is also checked against the reported bits.
 
 **Only tested,** against separate plain models, on generated programs from one instruction to thousands of mixed ones with far calls and jumps:
-- Each instruction computes what [src/instruction.stet](src/instruction.stet) says, on edge values too, and a label names the next instruction.
+- Each instruction computes what [src/instruction.stet](src/instruction.stet) says, on edge values too.
 - The stalls match those of a front end that reads the image's bytes a bit at a time.
 - The tables fit how often each opcode is written, and the bits are rightly split among tables, opcodes, operands and markers.
 - For generated counts, no code of up to 8 bits would be shorter in total.

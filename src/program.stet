@@ -44,13 +44,32 @@ pub fn Program.instruction_count(self) -> Size { @operations.size }
 
 pub type Builder { instructions: List<Instruction> = [], labels: Map<Text, Size> = Map() }
 
-pub fn Builder.new() -> Builder { Builder {} }
+pub fn Builder.new() -> Builder {
+  claim result.instructions.is_empty() and result.labels.is_empty()
+
+  Builder {}
+}
 
 // Adds instructions to the end of the program.
-pub fn Builder.emit(edit self, instructions: [Instruction]) { @instructions.extend(instructions) }
+pub fn Builder.emit(edit self, instructions: [Instruction]) {
+  claim @instructions == old @instructions + instructions and @labels == old @labels
+
+  @instructions.extend(instructions)
+}
 
 // Names the next instruction. Jumps and calls may use the name before it's placed.
 pub fn Builder.label(edit self, name: Str) fails BuildError {
+  claim fails == (old @labels).has(name)
+  claim @instructions == old @instructions
+  claim every other: Text {
+    @labels.get(other)
+      == if succeeds and other == name {
+        some(@instructions.size)
+      } else {
+        (old @labels).get(other)
+      }
+  }
+
   if @labels.has(name) { fail :duplicate_label(name) }
   @labels[name] = @instructions.size
 }
@@ -59,13 +78,20 @@ pub fn Builder.label(edit self, name: Str) fails BuildError {
 pub fn Builder.finish(self) -> Program fails BuildError {
   // The program has the instructions that were emitted, and each branch leads to its label.
   claim if succeeds {
-    @instructions.size <= result.operations.size and every index, operation in result.operations {
-      match @instructions.get(index) {
-        some(instruction) =>
-          operation.opcode == instruction.opcode() and @is_operand(operation.operand, instruction)
-        none => operation.opcode is :halt
+    @instructions.size <= result.operations.size <= @instructions.size + 1
+      and every index, operation in result.operations {
+        match @instructions.get(index) {
+          some(instruction) =>
+            operation.opcode == instruction.opcode() and @is_operand(operation.operand, instruction)
+          none => operation.opcode is :halt
+        }
       }
-    }
+  }
+
+  // It's refused only for its length, or for a label that was never placed.
+  claim if @instructions.size < max_program_size
+      and @instructions.all(each => @has_label_of(each)) {
+    succeeds
   }
 
   end = @instructions.size
@@ -79,8 +105,31 @@ pub fn Builder.finish(self) -> Program fails BuildError {
     operations.push(Operation { opcode: :halt })
   }
 
-  for target in targets { operations[target].is_target = true }
+  prove every operation in operations {
+    if operation.opcode.operand is :target { targets.has(operation.operand) }
+  }
+
+  spec unmarked = operations
+  for marked, target in targets {
+    invariant operations.size == unmarked.size and every index, operation in operations {
+      operation.opcode == unmarked[index].opcode and operation.operand == unmarked[index].operand
+    }
+
+    invariant every done in targets[..marked] {
+      done < operations.size and operations[done].is_target
+    }
+
+    operations[target].is_target = true
+  }
+
   Program { operations }
+}
+
+spec fn Builder.has_label_of(self, instruction: Instruction) -> Bool {
+  match instruction {
+    :jump(name) | :jump_if_zero(name) | :jump_if_not_zero(name) | :call(name) => @labels.has(name)
+    else => true
+  }
 }
 
 spec fn Builder.is_operand(self, operand: u32, instruction: Instruction) -> Bool {
@@ -97,6 +146,7 @@ spec fn Builder.is_operand(self, operand: u32, instruction: Instruction) -> Bool
 }
 
 fn Builder.operand(self, instruction: Instruction) -> u32 fails BuildError {
+  claim succeeds == @has_label_of(instruction)
   claim if succeeds { @is_operand(result, instruction) }
 
   match instruction {
