@@ -14,10 +14,8 @@ proof fn zeros_of_window(word: u64, image: [u8], start: Int, count: Int) {
   require is_window(word, image, start, count), word != 0
   claim has_zeros_then_one(image, start, word.leading_zeros())
 
-  unfold is_window(word, image, start, count)
   zeros = word.leading_zeros()
   prove zeros < 64 and has_bit(word, 63 - zeros) by bits
-  prove every i in 0..64 { i >= zeros or not has_bit(word, 63 - i) } by bits
   prove every at in start..start + zeros {
     not has_bit(word, 63 - (at - start)) and bit_at(image, at) == 0
   }
