@@ -32,7 +32,7 @@ fn main() {
 | `image.base_table`, `image.extra_tables` | The codes, and what each extra table occupies and saves. |
 | `image.run(arguments, memory, machine)` | Runs to a halt, and returns the stack, memory, instruction count and stalls. On a fault it fails with `Stopped`, which has the same so far. |
 
-The processor is a 32-bit stack machine, whose 31 instructions are listed in [src/instruction.stet](src/instruction.stet). By default a `Machine` allows 256 words of stack, 256 nested calls and a billion instructions. [src/layout.stet](src/layout.stet) gives the image's format.
+The processor is a 32-bit stack machine, whose 31 instructions are listed in [src/instruction.stet](src/instruction.stet). By default a `Machine` allows 256 words of stack, 256 nested calls and a billion instructions. Both stacks are allocated in full, so a limit that's too large for the host ends your program. [src/layout.stet](src/layout.stet) gives the image's format.
 
 ## The demo
 `stet build demo/main.stet -o tmp/demo && tmp/demo` compares the encodings on three programs, and prints one's tables. This is its controller of 2,767 instructions:
@@ -53,7 +53,7 @@ An instruction takes one cycle. At the start of each cycle, the buffer gets one 
 |-|-|
 | `refill` | The decoder has used all that's in the buffer, and waits for another word. |
 | `jump` | A taken jump, a call, a return or the start empties the buffer, and fetches the word that the target is in. |
-| `long_code` | Once for each further `decode_bits` (4) of a code, or part of that. Fixed-width opcodes never stall this way. |
+| `long_code` | Once for each further `decode_bits` (4) of a code, or part of that. These cycles come after the whole code has been taken from the buffer, and before its operand is. Fixed-width opcodes never stall this way. |
 | `rejoin` | The decoder reads a marker. |
 
 Markers are how an instruction decodes the same however it's reached. Every target of a jump or a call is coded with the base table. If the opcode before it has a table of its own, a marker between them switches back to the base one. A return selects the table that follows `call`, as falling through would.
@@ -74,7 +74,8 @@ Markers are how an instruction decodes the same however it's reached. Every targ
 **Only tested,** against separate plain models, on generated programs from one instruction to thousands of mixed ones with far calls and jumps:
 - Each instruction computes what [src/instruction.stet](src/instruction.stet) says, on edge values too.
 - The stalls match those of a front end that reads the image's bytes a bit at a time.
-- The tables fit how often each opcode is written, and the bits are rightly split among tables, opcodes, operands and markers.
+- The tables fit how often each opcode is written, and the bits are rightly split among tables, opcodes, operands and markers. That includes each table's `occupied_bits`.
+- A branch's distance takes no more bits than it has to, and long chains of branches that lengthen each other are encoded in good time.
 - For generated counts, no code of up to 8 bits would be shorter in total.
 
 test/largest.stet also runs a program of the largest size in each encoding.
