@@ -75,7 +75,7 @@ Markers are how an instruction decodes the same however it's reached. Every targ
 - Each instruction computes what [src/instruction.stet](src/instruction.stet) says, on edge values too.
 - The stalls match those of a front end that reads the image's bytes a bit at a time.
 - The tables fit how often each opcode is written, and the bits are rightly split among tables, opcodes, operands and markers. That includes each table's `occupied_bits`.
-- A branch's distance takes no more bits than it has to, and long chains of branches that lengthen each other are encoded in good time.
+- Distances' codes grow only until they fit, and long chains of branches that lengthen each other are encoded in good time.
 - For generated counts, no code of up to 8 bits would be shorter in total.
 
 test/largest.stet also runs a program of the largest size in each encoding.

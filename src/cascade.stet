@@ -9,7 +9,6 @@
 // So it crosses that block's middle, and a growing code is charged to the end on its own side. The
 // ends that it's charged to at each level are then one range, when they're sorted by place.
 
-import arrays
 import ./allowances { Allowances }
 import ./number { Order }
 
@@ -27,7 +26,7 @@ type Account { ends: [Size; 2] = [0, 0], limit: Int, order: Order }
 
 type Cascade {
   accounts: List<Account>,
-  // The key, the branch and the allowance of each end, in order of their keys.
+  // These three have an item for each end, in order of the keys.
   keys: List<Int>,
   ranks: List<Size>,
   allowances: Allowances,
@@ -74,7 +73,7 @@ fn Cascade.new(spans: [Span]) -> Cascade {
 // Returns the size of a branch's code, and shares out the room that it has left at that size.
 fn Cascade.measure(edit self, rank: Size) -> Int {
   edit account = @accounts[rank]
-  unused = arrays.map(account.ends, end => @allowances.get(end))
+  unused = [@allowances.get(account.ends[0]), @allowances.get(account.ends[1])]
   distance = u32(account.limit - unused.sum())
   share = number.room(distance, account.order) / 2
   for side, end in account.ends { @allowances.add(end, end + 1, share - unused[side]) }
