@@ -1,12 +1,7 @@
 # Notes
 
 ## Open questions
-- **Is an operation "common" if it's often written, or often run?** Taken as often written, since the aim is the smallest program. A rare opcode in a hot loop keeps its long code.
-- **How wide is the fixed-width form?** Taken as the narrowest word that holds every instruction of that program, so that the comparison doesn't flatter the coded form.
-- **What does a table's saving count?** Taken as the whole image, against the image with that one table left out and the others kept. So it includes the changes to the base table and to jump distances.
-- **What is a stall?** SPEC.md gives no instruction set and no timing, so both are invented. README.md describes them. A long code is taken from the buffer whole. Taking it a part each cycle would change the cycles by a few percent, either way, with a small buffer and a slow decoder.
-- **Should a huge stack limit mean no limit?** Taken as the size of a real stack, which is allocated before the run. Stacks that grew would allow it, but a run could no longer be checked to allocate nothing.
-- **Is it worth trying tables in pairs?** Taken as no, so they're added and removed one at a time, and a smaller image that needs two changes at once can be missed. Pairs would save a few bytes on some odd programs, and take about 15 times as long.
+- **Is an escaped operand's "ordinary way" fitted to the escaped operands, or to all of them?** Taken as the same kind of number code, fitted again to just those that are escaped. Otherwise a small constant would still be written 30 bits wide because of the wide ones that the table has taken away.
 
 ## Rules that must always hold
 1. My program gives the same results coded as in fixed-width form, even when it faults.
@@ -14,12 +9,26 @@
 3. I never pay for an extra table that doesn't save more bits than it occupies.
 4. The size that I'm told is all that the processor needs, tables included.
 5. My program runs from its bits, and is never expanded in memory.
-6. Within a table, a commoner opcode never has a longer code than a rarer one.
+6. Within a table, a commoner opcode or operand never has a longer code than a rarer one. An escape counts like a value.
 7. The stalls that I'm told are those that the documented timing gives.
+8. I never pay for an operand table, or a value in one, that doesn't make my image smaller, and a packed image is never larger than the dense one.
+9. Every rule that must hold of a dense image holds of a packed one.
 
 ## Other rules
-- No opcode's code is longer than 8 bits. The only opcode in a table takes none.
-- A table that exactly breaks even is left out.
+- An opcode or an operand is common if it's often written, however often it's run.
+- The fixed-width form uses the narrowest word that holds every instruction of that program.
+- A saving counts the whole image, against the image with that one table or value left out, the others kept and the codes derived again. So it includes the changes to the base table and to jump distances.
+- Tables and values are tried one at a time, and needn't be tried in pairs. The choice needn't be the best possible.
+- A table or a value that exactly breaks even is left out.
+- No code is longer than 8 bits. The only code in a table takes none.
+- A long code is taken from the buffer whole.
+- Each of push, get, set and call may have one operand table in a packed image. Jumps keep their distances.
+- For call, a value is a routine, wherever it's called from. Two labels on one instruction are one routine.
+- An operand that isn't listed is written as an escape code, and then in the ordinary way. A table that lists all of its opcode's operands has no escape.
+- I can set the most values that one table may list, from 0 to 32, which is the default. The escape doesn't count.
+- With no operand table, a packed image is the dense one, byte for byte. The processor learns from the bytes alone which tables there are.
+- An operand's code stalls once for each further `decode_bits` of it, or part of that, before any escaped operand is taken. Looking up a value is free.
+- A stack limit is a real stack's size, which is allocated before the run.
 - A fixed-width image's size leaves out its operand width, which such a core has wired in.
 - A label that nothing jumps to or calls costs no bits. Unreachable code is kept.
 - Dividing the lowest word by -1 wraps, and its remainder is 0.
