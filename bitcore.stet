@@ -5,6 +5,7 @@
 pub module
 
 import ./src/code_table
+import ./src/codebook
 import ./src/image
 import ./src/instruction
 import ./src/layout
@@ -22,7 +23,7 @@ pub type Program = program.Program
 pub type Image = image.Image
 pub type Bits = layout.Bits
 pub type ExtraTable = selection.ExtraTable
-pub type Code = code_table.Code
+pub type Code = codebook.Code
 pub type CodeLength = code_table.CodeLength
 pub type Opcode = opcode.Opcode
 pub type OperandKind = opcode.OperandKind

@@ -1,8 +1,8 @@
-// A prefix code for opcodes: how it's derived, stored and looked up.
+// A prefix code: how it's derived, stored and looked up.
 //
-// The code is canonical, so an image stores only its opcodes, from the shortest code to the
+// The code is canonical, so an image stores only its symbols, from the shortest code to the
 // longest. Each is a one for each bit that its code is longer than the last one's, a zero, and then
-// the opcode in five bits. The table ends when no codes are left. If it has one opcode, that takes
+// the symbol (symbol.stet). The table ends when no codes are left. If it has one symbol, that takes
 // no bits.
 
 part proofs/code_table
@@ -10,72 +10,74 @@ part proofs/code_table
 import cursor/bits { bit_at, number_at }
 import ./bit_writer { BitWriter }
 import ./buffer { Buffer, top_of_window }
-import ./opcode { Opcode, opcode_bits, opcode_count }
+import ./symbol { Symbol }
 
-// With this limit, one lookup by the buffer's top byte decodes any opcode.
+// With this limit, one lookup by the buffer's top byte decodes any symbol.
 pub const max_code_length = 8
 const lookup_size = 1 << max_code_length
 
 pub type CodeLength = u8 where it <= max_code_length
 
-type Lengths = [CodeLength; opcode_count]
+type Lengths<n> = [CodeLength; n]
 
-// How often each opcode is written.
-pub type Counts = [Int; opcode_count]
-
-// An opcode's code is the low `length` bits of `bits`.
-pub data Code { opcode: Opcode, length: CodeLength, bits: u8 }
+// A symbol's code is the low `length` bits of `bits`.
+pub data Codeword<S: Symbol> { symbol: S, length: CodeLength, bits: u8 }
 
 // Whether these are a whole canonical code: in order of length, they share out all of a lookup.
-pub spec fn is_canonical(codes: [Code]) -> Bool {
+pub spec fn is_canonical<S: Symbol>(codes: [Codeword<S>]) -> Bool {
   opaque
 
   fills(codes, lookup_size)
 }
 
-spec fn fills(codes: [Code], filled: Int) -> Bool {
+spec fn fills<S: Symbol>(codes: [Codeword<S>], filled: Int) -> Bool {
   filled_before(codes, codes.size) == filled and every i, code in codes {
     code.length >= length_before(codes, i) and code.first_entry() == filled_before(codes, i)
   }
 }
 
-spec fn Code.first_entry(self) -> Int { @bits * span(@length) }
+spec fn Codeword.first_entry(self) -> Int { @bits * span(@length) }
 
-spec fn filled_before(codes: [Code], index: Int) -> Int {
+spec fn filled_before<S: Symbol>(codes: [Codeword<S>], index: Int) -> Int {
   if codes.get(index - 1) is some(code) { code.first_entry() + span(code.length) } else { 0 }
 }
 
-spec fn length_before(codes: [Code], index: Int) -> Int {
+spec fn length_before<S: Symbol>(codes: [Codeword<S>], index: Int) -> Int {
   if codes.get(index - 1) is some(code) { code.length } else { 0 }
 }
 
-// Returns the codes that take the fewest bits for these counts, shortest first. An opcode that's
-// never written gets none.
-pub fn derive(counts: Counts) -> List<Code> {
+// Returns the codes that take the fewest bits, shortest first, where `counts` says how often each
+// of the symbols is written. One that's never written gets none.
+pub fn derive<S: Symbol, n>(symbols: [S], counts: [Int; n]) -> List<Codeword<S>> {
   require counts.any(count => count > 0)
   claim is_canonical(result) and not result.is_empty()
+  claim every code in result { symbols.has(code.symbol) }
 
-  // A commoner opcode never has a longer code.
-  claim every a in result {
-    every b in result {
-      if counts[Int(a.opcode)] > counts[Int(b.opcode)] { a.length <= b.length }
+  // A commoner symbol never has a longer code.
+  claim if are_distinct(symbols) {
+    every a in result {
+      every b in result {
+        if count_of(a.symbol, symbols, counts) > count_of(b.symbol, symbols, counts) {
+          a.length <= b.length
+        }
+      }
     }
   }
 
-  used = Opcode.all.filter(opcode => counts[Int(opcode)] > 0)
+  used = List.filled_by(n, index => index).filter(index => counts[index] > 0)
   lengths = best_lengths(used, counts)
-  var codes = List<Code>(), filled = 0
-  shortest_first = used.sorted_by(opcode => lengths[Int(opcode)])
-  for index, opcode in shortest_first {
-    invariant codes.size == index and fills(codes, filled)
-    invariant index == 0 or codes[index - 1].opcode == shortest_first[index - 1]
-    invariant every code in codes {
-      counts[Int(code.opcode)] > 0 and code.length == lengths[Int(code.opcode)]
+  var codes = List<Codeword<S>>(), filled = 0
+  shortest_first = used.sorted_by(index => lengths[index])
+  for rank, index in shortest_first {
+    invariant codes.size == rank and fills(codes, filled)
+    invariant every done, code in codes {
+      symbols.get(shortest_first[done]) == code.symbol
+        and code.length == lengths[shortest_first[done]]
     }
 
-    length = lengths[Int(opcode)]
-    proof if index > 0 { next_code_is_aligned(codes[index - 1], length) }
-    codes.push(Code { opcode, length, bits: u8(filled / span(length)) })
+    length = lengths[index]
+    proof if rank > 0 { next_code_is_aligned(codes[rank - 1], length) }
+    codes.push(Codeword { symbol: symbols[index], length, bits: u8(filled / span(length)) })
     filled += span(length)
   }
 
@@ -83,28 +85,38 @@ pub fn derive(counts: Counts) -> List<Code> {
   codes
 }
 
+pub spec fn are_distinct<S: Symbol>(symbols: [S]) -> Bool {
+  every i in 0..symbols.size {
+    every j in 0..i { symbols[i] != symbols[j] }
+  }
+}
+
+spec fn count_of<S: Symbol>(symbol: S, symbols: [S], counts: [Int]) -> Int {
+  counts.get(symbols.find(symbol) else -1) else 0
+}
+
 // How many of a lookup's entries begin with a code of this length.
 fn span(length: CodeLength) -> Int { lookup_size >> length }
 
-// One opcode, or a pair of packages from the level below. Choosing it adds a bit to the code of
-// each opcode in it, and so `cost` bits to the program.
+// One symbol, or a pair of packages from the level below. Choosing it adds a bit to the code of
+// each symbol in it, and so `cost` bits to the program.
 type Package { cost: Int, is_pair: Bool }
 
 // This is the package-merge algorithm, which is Huffman coding with a limit on length.
-fn best_lengths(used: [Opcode], counts: Counts) -> Lengths {
+fn best_lengths<n>(used: [Int], counts: [Int; n]) -> Lengths<n> {
   claim favors_common(used, counts, result)
 
-  rarest_first = used.sorted_by(opcode => counts[Int(opcode)])
-  singles = rarest_first.map(opcode => Package { cost: counts[Int(opcode)], is_pair: false })
+  rarest_first = used.sorted_by(index => counts[index])
+  singles = rarest_first.map(index => Package { cost: counts[index], is_pair: false })
   var levels: List<List<Package>> = [singles]
   for level in 1..max_code_length {
     levels.push((singles + paired(levels[level - 1])).sorted_by(package => package.cost))
   }
 
-  // The cheapest packages of each level are chosen, so its opcodes are always the rarest ones.
-  var lengths = [CodeLength(0); opcode_count], chosen = 2 * used.size - 2
+  // The cheapest packages of each level are chosen, so its symbols are always the rarest ones.
+  var lengths = [CodeLength(0); n], chosen = 2 * used.size - 2
   for packages in reverse levels {
-    // A level that lengthens an opcode's code lengthens every rarer one's too.
+    // A level that lengthens a symbol's code lengthens every rarer one's too.
     invariant favors_common(used, counts, lengths)
 
     pair_count = packages[..chosen].count(package => package.is_pair)
@@ -115,10 +127,10 @@ fn best_lengths(used: [Opcode], counts: Counts) -> Lengths {
   lengths
 }
 
-spec fn favors_common(used: [Opcode], counts: Counts, lengths: Lengths) -> Bool {
+spec fn favors_common<n>(used: [Int], counts: [Int; n], lengths: Lengths<n>) -> Bool {
   every a in used {
     every b in used {
-      if counts[Int(a)] > counts[Int(b)] { lengths[Int(a)] <= lengths[Int(b)] }
+      if 0 <= a < n and 0 <= b < n and counts[a] > counts[b] { lengths[a] <= lengths[b] }
     }
   }
 }
@@ -129,52 +141,52 @@ fn paired(packages: [Package]) -> List<Package> {
   })
 }
 
-fn lengthened(lengths: Lengths, opcodes: [Opcode]) -> Lengths {
-  claim every opcode: Opcode {
-    result[Int(opcode)] == lengths[Int(opcode)] + Int(opcodes.has(opcode))
-  }
+fn lengthened<n>(lengths: Lengths<n>, indexes: [Int]) -> Lengths<n> {
+  claim every index in 0..n { result[index] == lengths[index] + Int(indexes.has(index)) }
 
   var longer = lengths
-  for opcode in opcodes { longer[Int(opcode)] = lengths[Int(opcode)] + 1 }
+  for index in indexes { longer[index] = lengths[index] + 1 }
   longer
 }
 
 // The number of bits that `write` takes.
-pub fn size(codes: [Code]) -> Int {
-  codes.size * (1 + opcode_bits) + Int(codes[codes.size - 1].length)
+pub fn size<S: Symbol>(codes: [Codeword<S>]) -> Int {
+  codes.sum(code => 1 + code.symbol.stored_bits()) + Int(codes[codes.size - 1].length)
 }
 
 // Whether the image has this table at a bit address.
-pub spec fn is_stored(image: [u8], start: Int, codes: [Code]) -> Bool {
+pub spec fn is_stored<S: Symbol>(image: [u8], start: Int, codes: [Codeword<S>]) -> Bool {
   opaque
 
   every i in 0..codes.size { has_row(image, start, codes, i) }
 }
 
-spec fn has_row(image: [u8], start: Int, codes: [Code], index: Int) -> Bool {
+spec fn has_row<S: Symbol>(image: [u8], start: Int, codes: [Codeword<S>], index: Int) -> Bool {
   require 0 <= index < codes.size
 
   growth = codes[index].length - length_before(codes, index)
-  is_row(image, start + size_before(codes, index), growth, codes[index].opcode)
+  is_row(image, start + size_before(codes, index), growth, codes[index].symbol)
 }
 
-spec fn is_row(image: [u8], start: Int, growth: Int, opcode: Opcode) -> Bool {
+spec fn is_row<S: Symbol>(image: [u8], start: Int, growth: Int, symbol: S) -> Bool {
   opaque
 
   growth >= 0
     and (every at in start..start + growth { bit_at(image, at) == 1 })
     and bit_at(image, start + growth) == 0
-    and number_at(image, start + growth + 1, opcode_bits) == Int(opcode)
+    and symbol.is_stored(image, start + growth + 1)
 }
 
 // The bits that the first `index` codes take in a stored table.
-pub spec fn size_before(codes: [Code], index: Int) -> Int {
-  index * (1 + opcode_bits) + length_before(codes, index)
+pub spec fn size_before<S: Symbol>(codes: [Codeword<S>], index: Int) -> Int {
+  if not 0 < index <= codes.size { return 0 }
+  growth = codes[index - 1].length - length_before(codes, index - 1)
+  size_before(codes, index - 1) + growth + 1 + codes[index - 1].symbol.stored_bits()
 }
 
-pub fn write(edit writer: BitWriter, codes: [Code]) {
+pub fn write<S: Symbol>(edit writer: BitWriter, codes: [Codeword<S>]) {
   require not codes.is_empty()
-  claim writer.bit_count == old writer.bit_count + size(codes)
+  claim writer.bit_count == old writer.bit_count + size_before(codes, codes.size)
   claim every image: List<u8> {
     if writer.begins(image) {
       (old writer).begins(image) and is_stored(image, old writer.bit_count, codes)
@@ -186,17 +198,17 @@ pub fn write(edit writer: BitWriter, codes: [Code]) {
     invariant length == length_before(codes, index)
     invariant writer.bit_count == old writer.bit_count + size_before(codes, index)
 
-    write_row(edit writer, code.length - length, code.opcode)
+    write_row(edit writer, code.length - length, code.symbol)
     length = code.length
   }
 }
 
-// Writes an opcode whose code is `growth` bits longer than the last one's.
-fn write_row(edit writer: BitWriter, growth: Size, opcode: Opcode) {
-  claim writer.bit_count == old writer.bit_count + growth + 1 + opcode_bits
+// Writes a symbol whose code is `growth` bits longer than the last one's.
+fn write_row<S: Symbol>(edit writer: BitWriter, growth: Size, symbol: S) {
+  claim writer.bit_count == old writer.bit_count + growth + 1 + symbol.stored_bits()
   claim every image: List<u8> {
     if writer.begins(image) {
-      (old writer).begins(image) and is_row(image, old writer.bit_count, growth, opcode)
+      (old writer).begins(image) and is_row(image, old writer.bit_count, growth, symbol)
     }
   }
 
@@ -213,22 +225,22 @@ fn write_row(edit writer: BitWriter, growth: Size, opcode: Opcode) {
   }
 
   writer.write(0, 1)
-  writer.write(u32(Int(opcode)), opcode_bits)
+  symbol.store(edit writer)
 }
 
-pub data Entry { opcode: Opcode, length: CodeLength }
+pub data Entry<S: Symbol> { symbol: S, length: CodeLength }
 
 // For each value of the next eight bits, the code that they begin with.
-pub type Lookup = [Entry; lookup_size]
+pub type Lookup<S: Symbol> = [Entry<S>; lookup_size]
 
 // Whether the lookup has each of these codes wherever it belongs, and nothing else.
-pub spec fn is_lookup_of(lookup: Lookup, codes: [Code]) -> Bool {
+pub spec fn is_lookup_of<S: Symbol>(lookup: Lookup<S>, codes: [Codeword<S>]) -> Bool {
   opaque
 
   is_filled_with(lookup, codes, codes.size) and filled_before(codes, codes.size) == lookup_size
 }
 
-spec fn is_filled_with(lookup: Lookup, codes: [Code], count: Int) -> Bool {
+spec fn is_filled_with<S: Symbol>(lookup: Lookup<S>, codes: [Codeword<S>], count: Int) -> Bool {
   0 <= count <= codes.size
     and (every i in 0..count { filled_before(codes, i + 1) <= filled_before(codes, count) })
     and every byte in 0..lookup_size {
@@ -239,27 +251,27 @@ spec fn is_filled_with(lookup: Lookup, codes: [Code], count: Int) -> Bool {
     }
 }
 
-spec fn Code.begins(self, byte: Int) -> Bool {
+spec fn Codeword.begins(self, byte: Int) -> Bool {
   @first_entry() <= byte < @first_entry() + span(@length)
 }
 
-internal spec fn Code.entry(self) -> Entry { Entry { opcode: @opcode, length: @length } }
+internal spec fn Codeword.entry(self) -> Entry<S> { Entry { symbol: @symbol, length: @length } }
 
-pub fn read(edit buffer: Buffer) -> Lookup {
+pub fn read<S: Symbol>(edit buffer: Buffer) -> Lookup<S> {
   spec start = (old buffer).position()
 
   claim buffer.image == old buffer.image
-  claim every codes: List<Code> {
+  claim every codes: List<Codeword<S>> {
     if is_canonical(codes) and is_stored(buffer.image, start, codes) {
-      is_lookup_of(result, codes) and buffer.position() == start + size(codes)
+      is_lookup_of(result, codes) and buffer.position() == start + size_before(codes, codes.size)
     }
   }
 
-  var lookup = [Entry { opcode: :halt, length: 0 }; lookup_size]
+  var lookup = [Entry { symbol: S.filler, length: 0 }; lookup_size]
   var length: CodeLength = 0, filled = 0
   spec var count = 0
   while filled < lookup_size {
-    invariant every codes: List<Code> {
+    invariant every codes: List<Codeword<S>> {
       if is_canonical(codes) and is_stored(buffer.image, start, codes) {
         is_filled_with(lookup, codes, count)
           and filled == filled_before(codes, count)
@@ -268,23 +280,23 @@ pub fn read(edit buffer: Buffer) -> Lookup {
       }
     }
 
-    (growth, opcode) = read_row(edit buffer)
+    (growth, symbol) = read_row<S>(edit buffer)
     length += u8(growth)
-    prove every codes: List<Code> {
+    prove every codes: List<Codeword<S>> {
       if is_canonical(codes) and is_stored(buffer.image, start, codes) {
         count < codes.size
           and has_row(buffer.image, start, codes, count)
           and codes[count].first_entry() == filled
-          and codes[count].entry() == Entry { opcode, length }
+          and codes[count].entry() == Entry { symbol, length }
       }
     }
 
-    lookup[filled..filled + span(length)].fill(Entry { opcode, length })
+    lookup[filled..filled + span(length)].fill(Entry { symbol, length })
     filled += span(length)
     spec count += 1
   }
 
-  prove every codes: List<Code> {
+  prove every codes: List<Codeword<S>> {
     if is_canonical(codes) and is_stored(buffer.image, start, codes) { count == codes.size }
   } by {
     only_the_last_fills(codes, count)
@@ -293,14 +305,16 @@ pub fn read(edit buffer: Buffer) -> Lookup {
   lookup
 }
 
-fn read_row(edit buffer: Buffer) -> (Size, Opcode) {
+fn read_row<S: Symbol>(edit buffer: Buffer) -> (Size, S) {
   spec start = (old buffer).position()
 
   claim buffer.image == old buffer.image
-  claim buffer.position() == start + result.0 + 1 + opcode_bits
   claim every growth: Size {
-    every opcode: Opcode {
-      if is_row(buffer.image, start, growth, opcode) { result == (growth, opcode) }
+    every symbol: S {
+      if is_row(buffer.image, start, growth, symbol) {
+        result == (growth, symbol)
+          and buffer.position() == start + growth + 1 + symbol.stored_bits()
+      }
     }
   }
 
@@ -312,21 +326,21 @@ fn read_row(edit buffer: Buffer) -> (Size, Opcode) {
     ones += 1
   }
 
-  (ones, Opcode.all[buffer.read(opcode_bits)])
+  (ones, S.load(edit buffer))
 }
 
 // Whether the image has this code at a bit address.
-internal spec fn Code.is_at(self, image: [u8], start: Int) -> Bool {
+internal spec fn Codeword.is_at(self, image: [u8], start: Int) -> Bool {
   number_at(image, start, @length) == @bits
 }
 
 // Takes one code from the buffer. Bits that haven't arrived look like zeros, so an entry is only
 // trusted once all of its code is held.
-pub inline fn decode(edit buffer: Buffer, lookup: Lookup) -> Entry {
+pub inline fn decode<S: Symbol>(edit buffer: Buffer, lookup: Lookup<S>) -> Entry<S> {
   spec start = (old buffer).position()
 
   claim buffer.image == old buffer.image and buffer.position() == start + result.length
-  claim every codes: List<Code> {
+  claim every codes: List<Codeword<S>> {
     every code in codes {
       if is_lookup_of(lookup, codes) and code.is_at(buffer.image, start) { result == code.entry() }
     }
@@ -335,7 +349,7 @@ pub inline fn decode(edit buffer: Buffer, lookup: Lookup) -> Entry {
   loop {
     entry = lookup[Int(buffer.peek() >> (64 - max_code_length))]
     if entry.length <= buffer.held {
-      prove every codes: List<Code> {
+      prove every codes: List<Codeword<S>> {
         every code in codes {
           if is_lookup_of(lookup, codes) and code.is_at(buffer.image, start) {
             entry == code.entry()

@@ -1,5 +1,8 @@
 import random
 import ./machine { Machine }
+import ./opcode { Opcode, opcode_count }
+
+type Counts = [Int; opcode_count]
 
 fn counts_of(first: [Int]) -> Counts {
   var counts = [0; opcode_count]
@@ -8,11 +11,11 @@ fn counts_of(first: [Int]) -> Counts {
 }
 
 test "a table, worked by hand" {
-  codes = derive(counts_of([1, 0, 5, 2]))
+  codes = derive(Opcode.all, counts_of([1, 0, 5, 2]))
   expect codes == [
-    Code { opcode: :set, length: 1, bits: 0b0 },
-    Code { opcode: :push, length: 2, bits: 0b10 },
-    Code { opcode: :load, length: 2, bits: 0b11 },
+    Codeword { symbol: :set, length: 1, bits: 0b0 },
+    Codeword { symbol: :push, length: 2, bits: 0b10 },
+    Codeword { symbol: :load, length: 2, bits: 0b11 },
   ]
 
   var writer = BitWriter.new()
@@ -21,7 +24,7 @@ test "a table, worked by hand" {
 }
 
 test "a lone opcode takes no bits" {
-  expect derive(counts_of([0, 9])) == [Code { opcode: :get, length: 0, bits: 0 }]
+  expect derive(Opcode.all, counts_of([0, 9])) == [Codeword { symbol: :get, length: 0, bits: 0 }]
 }
 
 // Tries every number of leaves at each depth of the tree. The counts are largest first.
@@ -47,12 +50,12 @@ fn fewest_bits(
 }
 
 fn check_table(counts: Counts) {
-  codes = derive(counts)
+  codes = derive(Opcode.all, counts)
   var known = Map<(Int, Int, Int), Int?>()
   best = fewest_bits(counts.filter(count => count > 0).sorted().reversed(), 1, 0, edit known)
-  expect best == codes.sum(code => counts[Int(code.opcode)] * code.length)
+  expect best == codes.sum(code => counts[Int(code.symbol)] * code.length)
   expect Opcode.all.all(
-    opcode => codes.any(code => code.opcode == opcode) == (counts[Int(opcode)] > 0)
+    opcode => codes.any(code => code.symbol == opcode) == (counts[Int(opcode)] > 0)
   )
 
   var writer = BitWriter.new()
@@ -61,8 +64,8 @@ fn check_table(counts: Counts) {
   for code in codes { writer.write(code.bits, code.length) }
 
   var buffer = Buffer.new(writer.bytes, Machine { bus_bits: 8 })
-  lookup = read(edit buffer)
-  for code in codes { expect decode(edit buffer, lookup).opcode == code.opcode }
+  lookup = read<Opcode>(edit buffer)
+  for code in codes { expect decode(edit buffer, lookup).symbol == code.symbol }
   expect buffer.position() == writer.bit_count
 }
 

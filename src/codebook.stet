@@ -1,46 +1,53 @@
-// All of a program's tables.
+// All of a program's opcode tables.
 
 import ./bit_writer { BitWriter }
-import ./code_table { Code }
+import ./code_table { CodeLength, Codeword }
 import ./context { base }
 import ./opcode { Opcode, opcode_count }
 
+// An opcode's code, as it's reported. It's the low `length` bits of `bits`.
+pub data Code { opcode: Opcode, length: CodeLength, bits: u8 }
+
 pub type Codebook {
   // The codes that follow each opcode. There are none for one that owns no table.
-  pub readonly tables: List<List<Code>>,
+  pub readonly tables: List<List<Codeword<Opcode>>>,
   // The same codes, by their table and opcode.
-  codes: [[Code?; opcode_count]; opcode_count],
+  codes: [[Codeword<Opcode>?; opcode_count]; opcode_count],
 }
   claim are_tables(@tables)
   claim is_index_of(@codes, @tables)
 
-pub spec fn are_tables(tables: [List<Code>]) -> Bool {
+pub spec fn are_tables(tables: [List<Codeword<Opcode>>]) -> Bool {
   tables.size == opcode_count
     and every codes in tables { codes.is_empty() or code_table.is_canonical(codes) }
 }
 
-spec fn is_index_of(codes: [[Code?; opcode_count]; opcode_count], tables: [List<Code>]) -> Bool {
+spec fn is_index_of(
+  codes: [[Codeword<Opcode>?; opcode_count]; opcode_count],
+  tables: [List<Codeword<Opcode>>],
+) -> Bool {
   tables.size == opcode_count and every table in 0..tables.size {
     every opcode in 0..tables.size {
       if codes[table][opcode] is some(code) {
-        Int(code.opcode) == opcode and tables[table].has(code)
+        Int(code.symbol) == opcode and tables[table].has(code)
       }
     }
   }
 }
 
-pub fn Codebook.new(take tables: List<List<Code>>) -> Codebook {
+pub fn Codebook.new(take tables: List<List<Codeword<Opcode>>>) -> Codebook {
   proved require are_tables(tables)
   claim result.tables == tables
 
-  var codes: [[Code?; opcode_count]; opcode_count] = [[none; opcode_count]; opcode_count]
+  var codes: [[Codeword<Opcode>?; opcode_count]; opcode_count] =
+    [[none; opcode_count]; opcode_count]
   for table, table_codes in tables {
     invariant is_index_of(codes, tables)
 
     for code in table_codes {
       invariant is_index_of(codes, tables)
 
-      codes[table][Int(code.opcode)] = code
+      codes[table][Int(code.symbol)] = code
     }
   }
 
@@ -51,13 +58,29 @@ pub fn Codebook.has_extra_table(self, owner: Int) -> Bool {
   owner != Int(base) and @tables.get(owner) is some(codes) and not codes.is_empty()
 }
 
-pub spec fn Codebook.find(self, table: Opcode, opcode: Opcode) -> Code? {
-  claim if result is some(code) { code.opcode == opcode and @tables[Int(table)].has(code) }
+pub fn Codebook.report(self, table: Opcode) -> List<Code> {
+  claim @is_reported_as(Int(table), result)
+
+  @tables[Int(table)].map(code => Code {
+    opcode: code.symbol,
+    length: code.length,
+    bits: code.bits,
+  })
+}
+
+pub spec fn Codebook.is_reported_as(self, table: Int, codes: [Code]) -> Bool {
+  @tables.get(table) is some(stored) and stored.size == codes.size and every index, code in codes {
+    stored[index] == Codeword { symbol: code.opcode, length: code.length, bits: code.bits }
+  }
+}
+
+pub spec fn Codebook.find(self, table: Opcode, opcode: Opcode) -> Codeword<Opcode>? {
+  claim if result is some(code) { code.symbol == opcode and @tables[Int(table)].has(code) }
 
   @codes[Int(table)][Int(opcode)]
 }
 
-pub fn Codebook.code(self, table: Opcode, opcode: Opcode) -> Code {
+pub fn Codebook.code(self, table: Opcode, opcode: Opcode) -> Codeword<Opcode> {
   @codes[Int(table)][Int(opcode)] else panic("a table has a code for all that was counted for it")
 }
 

@@ -68,8 +68,8 @@ inline fn CodedDecoder.next_code(edit self) -> Opcode {
     unresolved -= @decode_bits
   }
 
-  @previous = entry.opcode
-  entry.opcode
+  @previous = entry.symbol
+  entry.symbol
 }
 
 // Reads an operand as it's stored.

@@ -135,7 +135,7 @@ fn write_tables(edit writer: BitWriter, codebook: Codebook) {
 }
 
 // The lookup to use after each opcode. One that owns no table has a copy of the base table's.
-pub type Lookups = [Lookup; opcode_count]
+pub type Lookups = [Lookup<Opcode>; opcode_count]
 
 // What the decoder loads before a run. It has the same size for every program.
 pub type Header {
@@ -201,7 +201,7 @@ inline fn read_tables(edit buffer: Buffer) -> Lookups {
     }
   }
 
-  base_lookup = code_table.read(edit buffer)
+  base_lookup = code_table.read<Opcode>(edit buffer)
   var lookups = [base_lookup; opcode_count]
   spec var done = 0
   while buffer.read(1) == 1 {
@@ -220,7 +220,7 @@ inline fn read_tables(edit buffer: Buffer) -> Lookups {
       }
     }
 
-    lookups[owner] = code_table.read(edit buffer)
+    lookups[owner] = code_table.read<Opcode>(edit buffer)
     spec done = owner + 1
   }
 

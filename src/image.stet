@@ -1,7 +1,7 @@
 // A program's encoded bytes, and how to run them.
 
 import ./buffer { Buffer }
-import ./code_table { Code }
+import ./codebook { Code }
 import ./coded { CodedDecoder }
 import ./context { Owners, base, no_owners }
 import ./fixed { FixedDecoder, FixedImage }
@@ -51,10 +51,10 @@ pub type Image {
   claim @bits.tables + @bits.opcodes + @bits.operands + @bits.markers == @form.bit_count()
   // Every table in the bytes is reported.
   claim if @form is :coded(image) {
-    @base_table == image.plan.codebook.tables[Int(base)] and every owner: Opcode {
+    image.plan.codebook.is_reported_as(Int(base), @base_table) and every owner: Opcode {
       if image.plan.codebook.has_extra_table(Int(owner)) {
         any extra in @extra_tables {
-          extra.after == owner and extra.codes == image.plan.codebook.tables[Int(owner)]
+          extra.after == owner and image.plan.codebook.is_reported_as(Int(owner), extra.codes)
         }
       }
     }
@@ -129,7 +129,7 @@ fn coded_image(coder: Coder, owners: Owners) -> Image {
   chosen = coder.lay_out(owners)
   Image {
     bits: chosen.bits,
-    base_table: chosen.codebook.tables[Int(base)],
+    base_table: chosen.codebook.report(base),
     extra_tables: selection.describe(coder, chosen),
     form: :coded(coder.encode(chosen)),
   }

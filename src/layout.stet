@@ -10,7 +10,7 @@
 
 import ./bit_writer { BitWriter }
 import ./branches { Branch, Extent, distance_bits, is_branch, rank_of }
-import ./code_table { Code }
+import ./code_table { Codeword }
 import ./codebook { Codebook, are_tables }
 import ./context { Context, Owners, base, context_of, no_owners }
 import ./header { opcodes_with_operands }
@@ -116,7 +116,7 @@ fn Coder.measure(self, owners: Owners, codebook: Codebook) -> (List<Extent>, Bit
   (extents, bits)
 }
 
-fn Coder.derive_tables(self, owners: Owners) -> List<List<Code>> {
+fn Coder.derive_tables(self, owners: Owners) -> List<List<Codeword<Opcode>>> {
   claim are_tables(result)
   claim every owner, codes in result { owners[owner] or owner == Int(base) or codes.is_empty() }
 
@@ -127,7 +127,11 @@ fn Coder.derive_tables(self, owners: Owners) -> List<List<Code>> {
     counts[Int(table)][Int(operation.opcode)] += 1
   }
 
-  counts.map(row => if row.any(count => count > 0) { code_table.derive(row) } else { List<Code>() })
+  counts.map(row => if row.any(count => count > 0) {
+    code_table.derive(Opcode.all, row)
+  } else {
+    List<Codeword<Opcode>>()
+  })
 }
 
 // Only `encode` can make one, so the decoder never meets a malformed image.

@@ -1,6 +1,7 @@
 // Chooses which opcodes get a table of their own.
 
-import ./code_table { Code }
+import ./code_table
+import ./codebook { Code }
 import ./context { Owners, no_owners }
 import ./layout { Coder, Layout }
 import ./opcode { Opcode, opcode_bits, opcode_count }
@@ -65,7 +66,7 @@ pub fn describe(coder: Coder, chosen: Layout) -> List<ExtraTable> {
   }
 
   claim every extra in result {
-    extra.codes == chosen.codebook.tables[Int(extra.after)]
+    chosen.codebook.is_reported_as(Int(extra.after), extra.codes)
       and image_bits(coder, toggled(chosen.owners, Int(extra.after)))
         == chosen.bits.total() - extra.occupied_bits + extra.saved_bits
   }
@@ -77,14 +78,14 @@ pub fn describe(coder: Coder, chosen: Layout) -> List<ExtraTable> {
     }
 
     invariant every extra in extras {
-      extra.codes == chosen.codebook.tables[Int(extra.after)]
+      chosen.codebook.is_reported_as(Int(extra.after), extra.codes)
         and image_bits(coder, toggled(chosen.owners, Int(extra.after)))
           == chosen.bits.total() - extra.occupied_bits + extra.saved_bits
     }
 
     if not chosen.owners[owner] { continue }
-    codes = chosen.codebook.tables[owner]
-    occupied_bits = 1 + opcode_bits + code_table.size(codes)
+    codes = chosen.codebook.report(after)
+    occupied_bits = 1 + opcode_bits + code_table.size(chosen.codebook.tables[owner])
     bits_without = image_bits(coder, toggled(chosen.owners, owner))
     saved_bits = bits_without - (chosen.bits.total() - occupied_bits)
     extras.push(ExtraTable { after, codes, occupied_bits, saved_bits })

@@ -1,8 +1,8 @@
-// Why a canonical code's lookup finds each opcode.
+// Why a canonical code's lookup finds each symbol.
 
 part of code_table
 
-proof fn next_code_is_aligned(previous: Code, length: CodeLength) {
+proof fn next_code_is_aligned<S: Symbol>(previous: Codeword<S>, length: CodeLength) {
   spec filled = previous.first_entry() + span(previous.length)
 
   require previous.length <= length
@@ -12,7 +12,7 @@ proof fn next_code_is_aligned(previous: Code, length: CodeLength) {
   cases length, previous.length
 }
 
-proof fn only_the_last_fills(codes: [Code], count: Int) {
+proof fn only_the_last_fills<S: Symbol>(codes: [Codeword<S>], count: Int) {
   require is_canonical(codes), 0 <= count <= codes.size
   decreases codes.size - count
   claim filled_before(codes, count) + codes.size - count <= lookup_size
@@ -20,7 +20,7 @@ proof fn only_the_last_fills(codes: [Code], count: Int) {
   if count < codes.size { only_the_last_fills(codes, count + 1) }
 }
 
-proof fn held_entry_is_right(buffer: Buffer, lookup: Lookup, codes: [Code]) {
+proof fn held_entry_is_right<S: Symbol>(buffer: Buffer, lookup: Lookup<S>, codes: [Codeword<S>]) {
   spec byte = Int(buffer.peek() >> (64 - max_code_length))
 
   require lookup[byte].length <= buffer.held
@@ -39,7 +39,7 @@ proof fn held_entry_is_right(buffer: Buffer, lookup: Lookup, codes: [Code]) {
   }
 }
 
-proof fn begins_next_byte(code: Code, image: [u8], start: Int) {
+proof fn begins_next_byte<S: Symbol>(code: Codeword<S>, image: [u8], start: Int) {
   require code.is_at(image, start)
   claim code.begins(number_at(image, start, 8)) and number_at(image, start, 8) < lookup_size
 }
