@@ -1,7 +1,7 @@
 // Decodes the image that layout.stet writes. It's given nothing but the image's bytes.
 
 import ./buffer { Buffer }
-import ./code_table
+import ./code_table { CodeLength }
 import ./context { Context, base, context_of }
 import ./decoder { Decoder, Listing }
 import ./header { Header }
@@ -9,6 +9,7 @@ import ./layout { CodedImage }
 import ./machine { DecodeBits, Machine, Stalls }
 import ./number { unzigzag }
 import ./opcode { Opcode }
+import ./operand_table { slot_of }
 import ./plan { Plan, listed_branch_lands }
 
 pub type CodedDecoder {
@@ -18,17 +19,18 @@ pub type CodedDecoder {
   previous: Opcode = base,
   long_code_stalls: Int = 0,
   rejoin_stalls: Int = 0,
+  operand_code_stalls: Int = 0,
   plan: ProofOnly<Plan>,
 }
   claim @plan.is_sound() and @plan.is_stored(@buffer.image)
-  claim @header.has(@plan.orders, @plan.codebook)
+  claim @header.has(@plan.orders, @plan.tables())
 
 pub inline fn CodedDecoder.new(
   image: CodedImage,
   header: Header,
   machine: Machine,
 ) -> CodedDecoder {
-  proved require header.has(image.plan.orders, image.plan.codebook)
+  proved require header.has(image.plan.orders, image.plan.tables())
   claim result.listing().operations == image.plan.operations and result.is_at(0)
 
   var buffer = Buffer.new(image.bytes, machine)
@@ -59,17 +61,33 @@ inline fn CodedDecoder.next_code(edit self) -> Opcode {
 
   @buffer.tick()
   entry = code_table.decode(edit @buffer, @header.lookups[Int(@previous)])
-  var unresolved = Int(entry.length) - @decode_bits
-  while unresolved > 0 {
-    invariant @buffer.position() == start + entry.length and @buffer.image == old @buffer.image
-
-    @buffer.tick()
-    @long_code_stalls += 1
-    unresolved -= @decode_bits
-  }
-
+  @long_code_stalls += resolve(edit @buffer, entry.length, @decode_bits)
   @previous = entry.symbol
   entry.symbol
+}
+
+// Passes the further cycles that a code of this length needs, and returns how many there were.
+inline fn resolve(edit buffer: Buffer, length: CodeLength, decode_bits: DecodeBits) -> Int {
+  claim buffer.position() == (old buffer).position() and buffer.image == old buffer.image
+
+  var unresolved = Int(length) - decode_bits, stalls = 0
+  while unresolved > 0 {
+    invariant buffer.position() == (old buffer).position() and buffer.image == old buffer.image
+
+    buffer.tick()
+    stalls += 1
+    unresolved -= decode_bits
+  }
+
+  stalls
+}
+
+// Decodes an operand's code, if its opcode has a table. If this returns none, a number follows.
+inline fn CodedDecoder.next_listed(edit self, opcode: Opcode) -> u32? {
+  some(lookup) = @header.operand_lookups[try slot_of(opcode)] else return none
+  entry = code_table.decode(edit @buffer, lookup)
+  @operand_code_stalls += resolve(edit @buffer, entry.length, @decode_bits)
+  if entry.symbol is :value(value) { value } else { none }
 }
 
 // Reads an operand as it's stored.
@@ -119,7 +137,9 @@ pub CodedDecoder is Decoder {
     }
   }
 
-  inline fn operand(edit self, opcode: Opcode) -> u32 { @next_number(opcode) }
+  inline fn operand(edit self, opcode: Opcode) -> u32 {
+    @next_listed(opcode) else @next_number(opcode)
+  }
 
   inline fn target(edit self, opcode: Opcode) -> Size {
     distance = unzigzag(@next_number(opcode))
@@ -155,6 +175,7 @@ pub CodedDecoder is Decoder {
       jump: @buffer.jump_stalls,
       long_code: @long_code_stalls,
       rejoin: @rejoin_stalls,
+      operand_code: @operand_code_stalls,
     }
   }
 }

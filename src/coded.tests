@@ -1,4 +1,4 @@
-// These give tables to any opcodes, whether or not that saves bits.
+// These give tables to any opcodes and operands, whether or not that saves bits.
 
 import random
 import /tests/firmware
@@ -6,6 +6,7 @@ import /tests/sources
 import ./context { Owners, no_owners }
 import ./layout { Coder }
 import ./opcode { opcode_count }
+import ./operand_table { Operand, slot_opcodes }
 import ./program { Operation }
 
 // A branch's operand is the bit address that it leads to.
@@ -22,10 +23,34 @@ fn decode_next(edit decoder: CodedDecoder) -> Decoded {
   Decoded { opcode, operand, end: decoder.position() }
 }
 
+// Lists any of the operands, with codes of any length.
+fn with_any_tables(edit rng: random.Rng, operations: [Operation]) -> Coder {
+  var coder = Coder.new(operations)
+  for slot, opcode in slot_opcodes {
+    var values =
+      Set.of(operations.filter(each => each.opcode == opcode).map(each => each.operand)).keys()
+    if values.is_empty() or rng.below(4) == 0 { continue }
+    rng.shuffle(edit values)
+    var symbols = values.first_items(1 + rng.below(32)).map(value => Operand.value(value))
+    if symbols.size < values.size { symbols.push(:escape) }
+    var counts = [0; 33]
+    for edit count in counts[..symbols.size] { count = 1 << rng.below(12) }
+    coder = coder.with_table(slot, code_table.derive(symbols, counts), rng.below(32))
+  }
+
+  coder
+}
+
+fn expect_one_decoding(operations: [Operation], owners: Owners) {
+  var rng = random.new(u64(operations.size))
+  expect_decodes_one_way(Coder.new(operations), owners)
+  expect_decodes_one_way(with_any_tables(edit rng, operations), owners)
+}
+
 // Reads the image from start to end, and then follows every jump, call and return that it could
 // make.
-fn expect_one_decoding(operations: [Operation], owners: Owners) {
-  coder = Coder.new(operations)
+fn expect_decodes_one_way(coder: Coder, owners: Owners) {
+  operations = coder.operations
   image = coder.encode(coder.lay_out(owners))
   header = Header.read(image)
   var decoder = CodedDecoder.new(image, header, Machine {})

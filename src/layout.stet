@@ -3,19 +3,22 @@
 //   the order of the operands of each opcode that has them, as a number (number.stet)
 //   the base table (code_table.stet)
 //   for each extra table, a one, the opcode that owns it, and the table
+//   for each operand table, a one, the opcode `rejoin`, its slot, and the table (operand_table.stet)
 //   a zero
 //   the instructions, each an opcode's code and any operand, with markers among them (context.stet)
 //
-// A branch's operand is its distance (branches.stet).
+// An operand is a number, unless its opcode has a table. Then it's a code, and a number only
+// follows an escape. A branch's number is its distance (branches.stet).
 
 import ./bit_writer { BitWriter }
 import ./branches { Branch, Extent, distance_bits, is_branch, rank_of }
 import ./code_table { Codeword }
 import ./codebook { Codebook, are_tables }
 import ./context { Context, Owners, base, context_of, no_owners }
-import ./header { opcodes_with_operands }
+import ./header { Tables, opcodes_with_operands }
 import ./number { Order, Orders }
 import ./opcode { Opcode, opcode_count }
+import ./operand_table { OperandCodes, OperandTables, Slot, slot_opcodes }
 import ./plan { Plan, branch_lands, distances_add_up }
 import ./program { Operation, is_closed }
 
@@ -27,15 +30,27 @@ pub data Bits { tables: Int = 0, opcodes: Int = 0, operands: Int = 0, markers: I
 
 pub fn Bits.total(self) -> Int { @tables + @opcodes + @operands + @markers }
 
-// A program, with the parts of its coding that don't depend on its tables.
-pub type Coder { pub readonly operations: [Operation], branches: List<Branch>, orders: Orders }
+// A program, with the parts of its coding that don't depend on its opcodes' tables.
+pub type Coder {
+  pub readonly operations: [Operation],
+  pub readonly operand_tables: OperandTables,
+  branches: List<Branch>,
+  pub readonly orders: Orders,
+}
   claim is_closed(@operations) and branches.are_all(@branches, @operations)
 
 pub data Layout { owners: Owners, codebook: Codebook, distances: List<u32>, bits: Bits }
 
 pub spec fn Coder.plan(self, layout: Layout) -> Plan {
   Layout { owners, codebook, distances, .. } = layout
-  Plan { operations: @operations, orders: @orders, owners, codebook, distances }
+  Plan {
+    operations: @operations,
+    orders: @orders,
+    owners,
+    codebook,
+    operand_tables: @operand_tables,
+    distances,
+  }
 }
 
 pub fn Coder.new(operations: [Operation]) -> Coder {
@@ -48,7 +63,13 @@ pub fn Coder.new(operations: [Operation]) -> Coder {
     orders[Int(opcode)] = number.best_order(operands)
   }
 
-  var coder = Coder { operations, branches: branches.find(operations), orders }
+  var coder = Coder {
+    operations,
+    operand_tables: OperandTables.empty(),
+    branches: branches.find(operations),
+    orders,
+  }
+
   trial = coder.lay_out(no_owners)
   for opcode in Opcode.all.filter(each => each.operand is :target) {
     var distances = List<u32>()
@@ -60,6 +81,17 @@ pub fn Coder.new(operations: [Operation]) -> Coder {
   }
 
   coder
+}
+
+// The same coder, but with these codes for one opcode's operands, and this order for those that
+// are still written as numbers.
+pub fn Coder.with_table(take self, slot: Slot, take codes: OperandCodes, order: Order) -> Coder {
+  proved require codes.is_empty() or code_table.is_canonical(codes)
+  claim result.operations == old @operations
+
+  @operand_tables = @operand_tables.with_table(slot, codes)
+  @orders[Int(slot_opcodes[slot])] = order
+  self
 }
 
 // Derives the codes and measures the image, without writing it.
@@ -78,7 +110,15 @@ pub fn Coder.lay_out(self, owners: Owners) -> Layout {
     bits.operands += number.size(distances[rank], @orders[Int(branch.opcode)])
   }
 
-  spec plan = Plan { operations: @operations, orders: @orders, owners, codebook, distances }
+  spec plan = Plan {
+    operations: @operations,
+    orders: @orders,
+    owners,
+    codebook,
+    operand_tables: @operand_tables,
+    distances,
+  }
+
   proof distances_add_up(plan, @branches, @operations.size)
   prove every index in 0..@operations.size {
     if is_branch(@operations, index) { plan.lands(index) }
@@ -91,12 +131,20 @@ pub fn Coder.lay_out(self, owners: Owners) -> Layout {
 
 // Measures all but the distances.
 fn Coder.measure(self, owners: Owners, codebook: Codebook) -> (List<Extent>, Bits) {
-  spec plan = Plan { operations: @operations, orders: @orders, owners, codebook, distances: [] }
+  spec plan = Plan {
+    operations: @operations,
+    orders: @orders,
+    owners,
+    codebook,
+    operand_tables: @operand_tables,
+    distances: [],
+  }
 
   claim result.0.size == @operations.size and plan.has_extents(result.0)
   claim result.1.total() == plan.size_before(@operations.size)
 
-  var bits = Bits { tables: header.write(@orders, codebook).bit_count }
+  tables = Tables { codebook, operands: @operand_tables }
+  var bits = Bits { tables: header.write(@orders, tables).bit_count }
   var extents = List<Extent>()
   extents.reserve(@operations.size)
   for index, operation in @operations {
@@ -106,7 +154,9 @@ fn Coder.measure(self, owners: Owners, codebook: Codebook) -> (List<Extent>, Bit
     if marker_table is some(previous) { bits.markers += codebook.code(previous, :rejoin).length }
     start = bits.total()
     bits.opcodes += codebook.code(table, operation.opcode).length
-    if operation.opcode.operand is :constant | :address {
+    code = @operand_tables.code(operation)
+    bits.operands += code?.length else 0
+    if operation.opcode.operand is :constant | :address and code?.symbol is not some(:value(_)) {
       bits.operands += number.size(operation.operand, @orders[Int(operation.opcode)])
     }
 
@@ -145,13 +195,14 @@ pub fn Coder.encode(self, layout: Layout) -> CodedImage {
   proved require plan.is_sound()
   claim result.plan == plan
 
-  var writer = header.write(@orders, layout.codebook), rank = 0
+  tables = Tables { codebook: layout.codebook, operands: @operand_tables }
+  var writer = header.write(@orders, tables), rank = 0
   for index, operation in @operations {
     // Each operation is written where it was measured to be, so the distances are right.
     invariant writer.bit_count == plan.size_before(index) and rank == rank_of(@operations, index)
     invariant every image: List<u8> {
       if writer.begins(image) {
-        header.is_stored(image, @orders, layout.codebook)
+        header.is_stored(image, @orders, tables)
           and every done in 0..index { plan.has_operation(image, done) }
       }
     }
@@ -187,6 +238,12 @@ inline fn Coder.write_operation(
   Context { table, marker_table } = context_of(@operations, index, layout.owners)
   if marker_table is some(previous) { layout.codebook.write(edit writer, previous, :rejoin) }
   layout.codebook.write(edit writer, table, opcode)
+  if @operand_tables.has_table(opcode) {
+    code = @operand_tables.code(@operations[index]) else panic("a table lists all or has an escape")
+    writer.write(code.bits, code.length)
+    if code.symbol is :value(_) { return }
+  }
+
   match opcode.operand {
     :absent => {}
     :constant | :address => number.write(edit writer, operand, @orders[Int(opcode)])

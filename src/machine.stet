@@ -9,7 +9,7 @@ pub data Machine {
   bus_bits: BusBits = 16,
   // The capacity of the refill buffer.
   buffer_bits: BufferBits = 32,
-  // How many bits of an opcode's code the decoder resolves in a cycle. At 8, no code stalls it.
+  // How many bits of a code the decoder resolves in a cycle. At 8, no code stalls it.
   decode_bits: DecodeBits = 4,
   // A run allocates both stacks in full before it starts.
   max_stack_depth: Size = 256,
@@ -28,6 +28,8 @@ pub data Stalls {
   long_code: Int = 0,
   // The decoder read a marker that switched it to the base table.
   rejoin: Int = 0,
+  // An operand's code was too long to resolve in one cycle.
+  operand_code: Int = 0,
 }
 
-pub fn Stalls.total(self) -> Int { @refill + @jump + @long_code + @rejoin }
+pub fn Stalls.total(self) -> Int { @refill + @jump + @long_code + @rejoin + @operand_code }

@@ -7,8 +7,9 @@ import ./branches { distance_bits, is_branch, rank_of }
 import ./codebook { Codebook }
 import ./context { Context, Owners, context_of }
 import ./decoder { Listing }
-import ./header
+import ./header { Tables }
 import ./number { Orders, unzigzag }
+import ./operand_table { OperandTables }
 import ./program { Operation, is_closed }
 
 // A program, and all that the encoder chose for it. `distances` has one for each branch.
@@ -17,7 +18,12 @@ pub data Plan {
   orders: Orders,
   owners: Owners,
   codebook: Codebook,
+  operand_tables: OperandTables,
   distances: List<u32>,
+}
+
+pub spec fn Plan.tables(self) -> Tables {
+  Tables { codebook: @codebook, operands: @operand_tables }
 }
 
 pub spec fn Plan.listing(self) -> Listing {
@@ -30,7 +36,7 @@ pub spec fn Plan.listing(self) -> Listing {
 }
 
 pub spec fn Plan.is_stored(self, image: [u8]) -> Bool {
-  header.is_stored(image, @orders, @codebook)
+  header.is_stored(image, @orders, @tables())
     and every index in 0..@operations.size { @has_operation(image, index) }
 }
 
@@ -63,9 +69,13 @@ pub spec fn Plan.has_operation(self, image: [u8], index: Int) -> Bool {
     @codebook.is_stored(image, @size_before(index), previous, :rejoin)
   })
     and @codebook.is_stored(image, @start(index), table, opcode)
-    and if opcode.operand is not :absent {
+    and (if @operand_tables.has_table(opcode) {
+      @operand_tables.code(@operations[index]) is some(code)
+        and code.is_at(image, @operand_start(index))
+    })
+    and if opcode.operand is not :absent and not @operand_tables.lists(@operations[index]) {
       @stored_operand(index) is some(operand)
-        and number.is_stored(image, @operand_start(index), operand, @orders[Int(opcode)])
+        and number.is_stored(image, @number_start(index), operand, @orders[Int(opcode)])
     }
 }
 
@@ -74,11 +84,12 @@ pub spec fn Plan.size(self) -> Int { @size_before(@operations.size) }
 
 // The bits that precede an operation and any marker of its own. Falling through arrives here.
 pub spec fn Plan.size_before(self, index: Int) -> Int {
-  if index <= 0 { return header.size(@orders, @codebook) }
+  if index <= 0 { return header.size(@orders, @tables()) }
   @size_before(index - 1)
     + @marker_size(index - 1)
     + @opcode_size(index - 1)
-    + @operand_size(index - 1)
+    + @operand_code_size(index - 1)
+    + @number_size(index - 1)
 }
 
 // The address of an operation's first bit. A jump arrives here.
@@ -86,8 +97,14 @@ pub spec fn Plan.start(self, index: Int) -> Int { @size_before(index) + @marker_
 
 pub spec fn Plan.operand_start(self, index: Int) -> Int { @start(index) + @opcode_size(index) }
 
+pub spec fn Plan.number_start(self, index: Int) -> Int {
+  @operand_start(index) + @operand_code_size(index)
+}
+
+// The number that's written for an operand, unless a table lists it.
 pub spec fn Plan.stored_operand(self, index: Int) -> u32? {
   operation = try @operations.get(index)
+  if @operand_tables.lists(operation) { return none }
   match operation.opcode.operand {
     :absent => none
     :constant | :address => operation.operand
@@ -106,7 +123,12 @@ spec fn Plan.opcode_size(self, index: Int) -> Int {
   @codebook.length(context_of(@operations, index, @owners).table, @operations[index].opcode)
 }
 
-spec fn Plan.operand_size(self, index: Int) -> Int {
+spec fn Plan.operand_code_size(self, index: Int) -> Int {
+  operation = @operations.get(index) else return 0
+  if @operand_tables.code(operation) is some(code) { code.length } else { 0 }
+}
+
+spec fn Plan.number_size(self, index: Int) -> Int {
   operand = @stored_operand(index) else return 0
   number.size(operand, @orders[Int(@operations[index].opcode)])
 }
