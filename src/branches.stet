@@ -2,12 +2,16 @@
 //
 // A longer distance has a longer code, which lengthens the other branches that pass over it. So the
 // codes start at no size, and grow until they all fit.
+//
+// A call to a routine that the call table lists has no distance, so it isn't a branch here.
 
 part proofs/branches
 
 import ./cascade { Span }
+import ./code_table { Codeword }
 import ./number { Orders, unzigzag, zigzag }
 import ./opcode { Opcode }
+import ./operand_table { Operand, is_listed }
 import ./program { Operation }
 
 // Most programs settle in a few sweeps, which is far cheaper than following a cascade.
@@ -16,55 +20,65 @@ const sweeps_before_cascade = 16
 // `index` and `target` count operations. `target_rank` is how many branches come before the target.
 pub data Branch { opcode: Opcode, index: Size, target: Size, target_rank: Size }
 
+pub type Routines = [Codeword<Operand>]
+
 // How many branches come before an operation.
-pub spec fn rank_of(operations: [Operation], index: Int) -> Int {
+pub spec fn rank_of(operations: [Operation], routines: Routines, index: Int) -> Int {
   claim result >= 0
 
   if index <= 0 { return 0 }
-  rank_of(operations, index - 1) + Int(is_branch(operations, index - 1))
+  rank_of(operations, routines, index - 1) + Int(is_branch(operations, routines, index - 1))
 }
 
-pub spec fn is_branch(operations: [Operation], index: Int) -> Bool {
-  operations.get(index) is some(operation) and operation.opcode.operand is :target
+pub spec fn is_branch(operations: [Operation], routines: Routines, index: Int) -> Bool {
+  operations.get(index) is some(operation) and has_distance(operation, routines)
+}
+
+pub inline fn has_distance(operation: Operation, routines: Routines) -> Bool {
+  operation.opcode.operand is :target
+    and not (operation.opcode is :call and is_listed(routines, operation.operand))
 }
 
 // Whether these are the program's branches, in order.
-pub spec fn are_all(branches: [Branch], operations: [Operation]) -> Bool {
+pub spec fn are_all(branches: [Branch], operations: [Operation], routines: Routines) -> Bool {
   opaque
 
-  branches.size == rank_of(operations, operations.size)
+  branches.size == rank_of(operations, routines, operations.size)
     and (every index in 0..operations.size {
-      if is_branch(operations, index) {
-        branches.get(rank_of(operations, index)) is some(branch) and branch.index == index
+      if is_branch(operations, routines, index) {
+        branches.get(rank_of(operations, routines, index)) is some(branch) and branch.index == index
       }
     })
     and every rank, branch in branches {
-      is_branch(operations, branch.index)
+      is_branch(operations, routines, branch.index)
+        and rank_of(operations, routines, branch.index) == rank
         and branch.opcode == operations[branch.index].opcode
         and branch.target == operations[branch.index].operand
-        and branch.target_rank == rank_of(operations, branch.target)
+        and branch.target_rank == rank_of(operations, routines, branch.target)
         and (branch.target <= branch.index) == (branch.target_rank <= rank)
     }
 }
 
-pub fn find(operations: [Operation]) -> List<Branch> {
-  claim are_all(result, operations)
+pub fn find(operations: [Operation], routines: Routines) -> List<Branch> {
+  claim are_all(result, operations, routines)
 
   var indexes = List<Size>()
   for index, operation in operations {
-    invariant indexes.size == rank_of(operations, index)
+    invariant indexes.size == rank_of(operations, routines, index)
 
     invariant every other in 0..index {
-      if is_branch(operations, other) { indexes.get(rank_of(operations, other)) == other }
+      if is_branch(operations, routines, other) {
+        indexes.get(rank_of(operations, routines, other)) == other
+      }
     }
 
-    if operation.opcode.operand is :target { indexes.push(index) }
+    if has_distance(operation, routines) { indexes.push(index) }
   }
 
   indexes.map(index => {
     target = operations[index].operand
     target_rank = indexes.partition_point(other => other < target)
-    proof search_finds_rank(operations, indexes, target, target_rank)
+    proof search_finds_rank(operations, routines, indexes, target, target_rank)
     Branch { opcode: operations[index].opcode, index, target, target_rank }
   })
 }
@@ -78,6 +92,23 @@ pub spec fn distance_bits(branches: [Branch], found: [u32], orders: Orders, coun
   if not 0 < count <= min(branches.size, found.size) { return 0 }
   distance_bits(branches, found, orders, count - 1)
     + number.size(found[count - 1], orders[Int(branches[count - 1].opcode)])
+}
+
+// Returns `distance_bits` for each count of branches.
+pub fn running_totals(branches: [Branch], found: [u32], orders: Orders) -> List<Int> {
+  claim every count, bits in result { bits == distance_bits(branches, found, orders, count) }
+
+  var totals: List<Int> = [0]
+  for rank, branch in branches {
+    totals.push(totals[rank] + number.size(found[rank], orders[Int(branch.opcode)]))
+  }
+
+  totals
+}
+
+// How many branches come before the operation with this index.
+pub fn count_before(branches: [Branch], index: Size) -> Size {
+  branches.partition_point(branch => branch.index < index)
 }
 
 // Whether a branch leads to the start of its target, once distances have added these many bits

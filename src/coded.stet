@@ -142,6 +142,7 @@ pub CodedDecoder is Decoder {
   }
 
   inline fn target(edit self, opcode: Opcode) -> Size {
+    if @next_listed(opcode) is some(address) { return @header.code_start + address }
     distance = unzigzag(@next_number(opcode))
     prove every index, operation in @plan.operations {
       if (old self).is_at_operand(index)

@@ -100,3 +100,10 @@ test "instructions that take no bits share an address with a target" {
   program = sources.build([:dup, :negate, :swap, :dup, :negate, :swap, :jump_if_zero("3"), :halt])
   expect_one_decoding(program.operations, [true; opcode_count])
 }
+
+test "a listed routine that's also fallen into starts after its marker, and after any distances" {
+  program = sources.build([:call("4"), :call("3"), :jump_if_zero("0"), :dup, :negate, :ret])
+  codes = code_table.derive([Operand.value(4), each(Operand.value(3), :escape)], [1, 1])
+  coder = Coder.new(program.operations).with_table(operand_table.call_slot, codes, 0)
+  expect_decodes_one_way(coder, [each(false, true); opcode_count])
+}

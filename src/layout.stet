@@ -11,14 +11,14 @@
 // follows an escape. A branch's number is its distance (branches.stet).
 
 import ./bit_writer { BitWriter }
-import ./branches { Branch, Extent, distance_bits, is_branch, rank_of }
+import ./branches { Branch, Extent, distance_bits, has_distance, is_branch, rank_of }
 import ./code_table { Codeword }
 import ./codebook { Codebook, are_tables }
 import ./context { Context, Owners, base, context_of, no_owners }
 import ./header { Tables, opcodes_with_operands }
 import ./number { Order, Orders }
 import ./opcode { Opcode, opcode_count }
-import ./operand_table { OperandCodes, OperandTables, Slot, slot_opcodes }
+import ./operand_table { OperandCodes, OperandTables, Slot, call_slot, slot_opcodes }
 import ./plan { Plan, branch_lands, distances_add_up }
 import ./program { Operation, is_closed }
 
@@ -37,19 +37,36 @@ pub type Coder {
   branches: List<Branch>,
   pub readonly orders: Orders,
 }
-  claim is_closed(@operations) and branches.are_all(@branches, @operations)
+  claim is_closed(@operations)
+    and branches.are_all(@branches, @operations, @operand_tables.routines())
 
-pub data Layout { owners: Owners, codebook: Codebook, distances: List<u32>, bits: Bits }
+pub data Layout {
+  owners: Owners,
+  codebook: Codebook,
+  stored_tables: OperandTables,
+  distances: List<u32>,
+  bits: Bits,
+}
 
 pub spec fn Coder.plan(self, layout: Layout) -> Plan {
-  Layout { owners, codebook, distances, .. } = layout
+  Plan {
+    ..@first_plan(layout.owners, layout.codebook),
+    stored_tables: layout.stored_tables,
+    code_start: layout.bits.tables,
+    distances: layout.distances,
+  }
+}
+
+spec fn Coder.first_plan(self, owners: Owners, codebook: Codebook) -> Plan {
   Plan {
     operations: @operations,
     orders: @orders,
     owners,
     codebook,
     operand_tables: @operand_tables,
-    distances,
+    stored_tables: @operand_tables,
+    code_start: 0,
+    distances: [],
   }
 }
 
@@ -66,7 +83,7 @@ pub fn Coder.new(operations: [Operation]) -> Coder {
   var coder = Coder {
     operations,
     operand_tables: OperandTables.empty(),
-    branches: branches.find(operations),
+    branches: branches.find(operations, []),
     orders,
   }
 
@@ -89,9 +106,19 @@ pub fn Coder.with_table(take self, slot: Slot, take codes: OperandCodes, order: 
   proved require codes.is_empty() or code_table.is_canonical(codes)
   claim result.operations == old @operations
 
-  @operand_tables = @operand_tables.with_table(slot, codes)
-  @orders[Int(slot_opcodes[slot])] = order
-  self
+  operand_tables = @operand_tables.with_table(slot, codes)
+  var orders = @orders
+  orders[Int(slot_opcodes[slot])] = order
+  Coder {
+    operations: @operations,
+    branches: if slot == call_slot {
+      branches.find(@operations, operand_tables.routines())
+    } else {
+      take @branches
+    },
+    operand_tables,
+    orders,
+  }
 }
 
 // Derives the codes and measures the image, without writing it.
@@ -102,49 +129,51 @@ pub fn Coder.lay_out(self, owners: Owners) -> Layout {
   codebook = Codebook.new(@derive_tables(owners))
   (extents, other_bits) = @measure(owners, codebook)
   distances = branches.distances(@branches, extents, @orders)
-  var bits = other_bits
+  stored_tables = @stored_tables(extents, distances)
+  header_bits = header.write(@orders, Tables { codebook, operands: stored_tables }).bit_count
+  var bits = Bits { ..other_bits, tables: header_bits }
   for rank, branch in @branches {
-    invariant bits.total()
-      == other_bits.total() + distance_bits(@branches, distances, @orders, rank)
+    invariant bits.tables == header_bits
+      and bits.total()
+        == header_bits + other_bits.total() + distance_bits(@branches, distances, @orders, rank)
 
     bits.operands += number.size(distances[rank], @orders[Int(branch.opcode)])
   }
 
-  spec plan = Plan {
-    operations: @operations,
-    orders: @orders,
-    owners,
-    codebook,
-    operand_tables: @operand_tables,
-    distances,
-  }
-
+  layout = Layout { owners, codebook, stored_tables, distances, bits }
+  spec plan = @plan(layout)
   proof distances_add_up(plan, @branches, @operations.size)
   prove every index in 0..@operations.size {
-    if is_branch(@operations, index) { plan.lands(index) }
+    if is_branch(@operations, @operand_tables.routines(), index) { plan.lands(index) }
   } by {
     branch_lands(plan, @branches, extents, index)
   }
 
-  Layout { owners, codebook, distances, bits }
+  layout
 }
 
-// Measures all but the distances.
+// Replaces each listed routine with its address. That counts from the first instruction, so it
+// doesn't depend on the size of the table that it's stored in.
+fn Coder.stored_tables(self, extents: [Extent], distances: [u32]) -> OperandTables {
+  if not @operand_tables.has_table(:call) { return @operand_tables }
+  totals = branches.running_totals(@branches, distances, @orders)
+  stored = @operand_tables.routines().map(code => {
+    :value(routine) = code.symbol else return code
+    address = extents[routine].start + totals[branches.count_before(@branches, routine)]
+    Codeword { ..code, symbol: :value(u32(address)) }
+  })
+
+  @operand_tables.with_table(call_slot, stored)
+}
+
+// Measures all but the header and the distances.
 fn Coder.measure(self, owners: Owners, codebook: Codebook) -> (List<Extent>, Bits) {
-  spec plan = Plan {
-    operations: @operations,
-    orders: @orders,
-    owners,
-    codebook,
-    operand_tables: @operand_tables,
-    distances: [],
-  }
+  spec plan = @first_plan(owners, codebook)
 
   claim result.0.size == @operations.size and plan.has_extents(result.0)
-  claim result.1.total() == plan.size_before(@operations.size)
+  claim result.1.tables == 0 and result.1.total() == plan.size_before(@operations.size)
 
-  tables = Tables { codebook, operands: @operand_tables }
-  var bits = Bits { tables: header.write(@orders, tables).bit_count }
+  var bits = Bits {}
   var extents = List<Extent>()
   extents.reserve(@operations.size)
   for index, operation in @operations {
@@ -195,11 +224,12 @@ pub fn Coder.encode(self, layout: Layout) -> CodedImage {
   proved require plan.is_sound()
   claim result.plan == plan
 
-  tables = Tables { codebook: layout.codebook, operands: @operand_tables }
+  tables = Tables { codebook: layout.codebook, operands: layout.stored_tables }
   var writer = header.write(@orders, tables), rank = 0
   for index, operation in @operations {
     // Each operation is written where it was measured to be, so the distances are right.
-    invariant writer.bit_count == plan.size_before(index) and rank == rank_of(@operations, index)
+    invariant writer.bit_count == plan.size_before(index)
+      and rank == rank_of(@operations, @operand_tables.routines(), index)
     invariant every image: List<u8> {
       if writer.begins(image) {
         header.is_stored(image, @orders, tables)
@@ -208,7 +238,7 @@ pub fn Coder.encode(self, layout: Layout) -> CodedImage {
     }
 
     @write_operation(edit writer, layout, index, rank)
-    if operation.opcode.operand is :target { rank += 1 }
+    if has_distance(operation, @operand_tables.routines()) { rank += 1 }
   }
 
   if writer.bit_count != layout.bits.total() { panic("an image has the size that was measured") }
@@ -225,7 +255,8 @@ inline fn Coder.write_operation(
 ) {
   spec plan = @plan(layout)
 
-  proved require index < @operations.size, rank == rank_of(@operations, index)
+  proved require index < @operations.size,
+    rank == rank_of(@operations, @operand_tables.routines(), index)
   proved require writer.bit_count == plan.size_before(index)
   claim writer.bit_count == plan.size_before(index + 1)
   claim every image: List<u8> {

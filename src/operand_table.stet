@@ -9,9 +9,10 @@ import ./program { Operation }
 import ./symbol { Symbol }
 
 // The opcodes that may have a table. A slot is a place in this list.
-pub const slot_opcodes: [Opcode; 3] = [:push, :get, :set]
+pub const slot_opcodes: [Opcode; 4] = [:push, :get, :set, :call]
 pub const slot_count = slot_opcodes.size
 pub const slot_bits = 2
+pub const call_slot = 3
 
 pub type Slot = Int where 0 <= it < slot_count
 
@@ -19,10 +20,12 @@ pub inline table slot_of(opcode: Opcode) -> Slot? {
   :push => 0
   :get  => 1
   :set  => 2
+  :call => call_slot
   else  => none
 }
 
-// An escape is followed by an operand that's written in the ordinary way.
+// An escape is followed by an operand that's written in the ordinary way. A call's value is a
+// routine: its index to the encoder, and in the image its address from the first instruction.
 pub type Operand = value(u32) | escape
 
 const width_bits = 6
@@ -94,6 +97,13 @@ pub inline fn OperandTables.has_table(self, opcode: Opcode) -> Bool {
 pub inline fn OperandTables.code(self, operation: Operation) -> Codeword<Operand>? {
   codes = @slots[try slot_of(operation.opcode)]
   find(codes, :value(operation.operand)) else find(codes, :escape)
+}
+
+// The call table, which is all that distances depend on.
+pub inline fn OperandTables.routines(self) -> [Codeword<Operand>] { @slots[call_slot] }
+
+pub inline fn is_listed(codes: [Codeword<Operand>], operand: u32) -> Bool {
+  find(codes, :value(operand)) is not none
 }
 
 // Whether an operation's code is all that's written of its operand.

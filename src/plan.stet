@@ -4,27 +4,29 @@
 part proofs/plan
 
 import ./branches { distance_bits, is_branch, rank_of }
+import ./code_table { Codeword }
 import ./codebook { Codebook }
 import ./context { Context, Owners, context_of }
 import ./decoder { Listing }
 import ./header { Tables }
 import ./number { Orders, unzigzag }
-import ./operand_table { OperandTables }
+import ./operand_table { Operand, OperandTables, call_slot, slot_count }
 import ./program { Operation, is_closed }
 
 // A program, and all that the encoder chose for it. `distances` has one for each branch.
+// `stored_tables` are the operand tables with addresses in place of routines.
 pub data Plan {
   operations: List<Operation>,
   orders: Orders,
   owners: Owners,
   codebook: Codebook,
   operand_tables: OperandTables,
+  stored_tables: OperandTables,
+  code_start: Int,
   distances: List<u32>,
 }
 
-pub spec fn Plan.tables(self) -> Tables {
-  Tables { codebook: @codebook, operands: @operand_tables }
-}
+pub spec fn Plan.tables(self) -> Tables { Tables { codebook: @codebook, operands: @stored_tables } }
 
 pub spec fn Plan.listing(self) -> Listing {
   indexes = range_list(0, @operations.size)
@@ -40,14 +42,39 @@ pub spec fn Plan.is_stored(self, image: [u8]) -> Bool {
     and every index in 0..@operations.size { @has_operation(image, index) }
 }
 
-// Whether a decoder can follow it: only an owner has a table, and every branch lands on the first
-// bit of its target.
+// Whether a decoder can follow it: only an owner has a table, and every branch and listed routine
+// leads to the first bit of its target.
 pub spec fn Plan.is_sound(self) -> Bool {
   is_closed(@operations)
+    and @code_start == header.size(@orders, @tables())
+    and @has_stored_tables()
     and (every owner, is_owner in @owners { is_owner or not @codebook.has_extra_table(owner) })
     and every index in 0..@operations.size {
-      if is_branch(@operations, index) { @lands(index) }
+      if is_branch(@operations, @operand_tables.routines(), index) { @lands(index) }
     }
+}
+
+pub spec fn Plan.has_stored_tables(self) -> Bool {
+  opaque
+
+  every slot, codes in @operand_tables.slots {
+    codes.size == @stored_tables.slots[slot].size
+      and every row, code in codes { @is_stored_as(slot, code, @stored_tables.slots[slot][row]) }
+  }
+}
+
+pub spec fn Plan.is_stored_as(
+  self,
+  slot: Int,
+  code: Codeword<Operand>,
+  stored: Codeword<Operand>,
+) -> Bool {
+  code.length == stored.length and code.bits == stored.bits and match code.symbol {
+    :value(routine) if slot == call_slot => {
+      stored.symbol is :value(address) and @code_start + address == @start(routine)
+    }
+    else => stored.symbol == code.symbol
+  }
 }
 
 pub spec fn Plan.lands(self, index: Int) -> Bool {
@@ -84,7 +111,7 @@ pub spec fn Plan.size(self) -> Int { @size_before(@operations.size) }
 
 // The bits that precede an operation and any marker of its own. Falling through arrives here.
 pub spec fn Plan.size_before(self, index: Int) -> Int {
-  if index <= 0 { return header.size(@orders, @tables()) }
+  if index <= 0 { return @code_start }
   @size_before(index - 1)
     + @marker_size(index - 1)
     + @opcode_size(index - 1)
@@ -108,7 +135,7 @@ pub spec fn Plan.stored_operand(self, index: Int) -> u32? {
   match operation.opcode.operand {
     :absent => none
     :constant | :address => operation.operand
-    :target => @distances.get(rank_of(@operations, index))
+    :target => @distances.get(rank_of(@operations, @operand_tables.routines(), index))
   }
 }
 

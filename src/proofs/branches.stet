@@ -2,15 +2,21 @@
 
 part of branches
 
-proof fn search_finds_rank(operations: [Operation], indexes: [Size], target: Int, found: Int) {
-  require indexes.size == rank_of(operations, operations.size), 0 <= found <= indexes.size
+proof fn search_finds_rank(
+  operations: [Operation],
+  routines: Routines,
+  indexes: [Size],
+  target: Int,
+  found: Int,
+) {
+  require indexes.size == rank_of(operations, routines, operations.size), 0 <= found <= indexes.size
   require every rank, index in indexes {
-    is_branch(operations, index) and rank_of(operations, index) == rank
+    is_branch(operations, routines, index) and rank_of(operations, routines, index) == rank
   }
 
   require found == 0 or indexes[found - 1] < target,
     found == indexes.size or target <= indexes[found]
-  claim found == rank_of(operations, target)
+  claim found == rank_of(operations, routines, target)
   claim every rank, index in indexes { (target <= index) == (found <= rank) }
 }
 
