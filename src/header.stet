@@ -10,7 +10,7 @@ import ./layout { CodedImage }
 import ./machine { Machine }
 import ./number { Order, Orders }
 import ./opcode { Opcode, opcode_bits, opcode_count }
-import ./operand_table { Operand, OperandTables, slot_bits, slot_count }
+import ./operand_table { Operand, OperandCodes, OperandTables, slot_bits, slot_count }
 
 // The order with which the orders themselves are coded.
 const header_order = 1
@@ -22,7 +22,11 @@ pub const opcodes_with_operands: List<Opcode> =
 const table_count = opcode_count + slot_count
 
 // An operand table starts with a one, the marker as its owner, and its slot.
-pub const operand_table_prefix_bits = 1 + opcode_bits + slot_bits
+const operand_table_prefix_bits = 1 + opcode_bits + slot_bits
+
+pub fn operand_table_bits(codes: OperandCodes) -> Int {
+  operand_table_prefix_bits + code_table.size(codes)
+}
 
 pub data Tables { codebook: Codebook, operands: OperandTables }
 

@@ -38,8 +38,13 @@ pub fn room(number: u32, order: Order) -> Int {
 }
 
 // Returns the order that codes these numbers in the fewest bits.
-pub fn best_order(numbers: [u32]) -> Order {
-  totals = List.filled_by(max_order + 1, order => numbers.sum(number => size(number, order)))
+pub fn best_order(numbers: [u32]) -> Order { cheapest_order(sizes_by_order(numbers)) }
+
+pub fn sizes_by_order(numbers: [u32]) -> List<Int> {
+  List.filled_by(max_order + 1, order => numbers.sum(number => size(number, order)))
+}
+
+pub fn cheapest_order(totals: [Int]) -> Order {
   totals.find_min_by(total => total) else panic("there's a total for each order")
 }
 

@@ -1,0 +1,115 @@
+// Counts one opcode's operands, so that a table of any of the costliest can be derived without
+// reading the program again.
+
+import ./code_table
+import ./header
+import ./layout { Coder }
+import ./number { Order }
+import ./operand_table { Operand, OperandCodes, Slot, slot_opcodes }
+
+const largest_table = 32
+
+// The most values that one table may list. The escape doesn't count.
+pub type MaxValues = Int where 0 <= it <= largest_table
+
+// How many operands there are, and the bits that they take as numbers of each order.
+data Tally { count: Int, bits: List<Int> }
+
+fn Tally.of(numbers: [u32]) -> Tally {
+  Tally { count: numbers.size, bits: number.sizes_by_order(numbers) }
+}
+
+data Candidate { value: u32, tally: Tally }
+
+pub type Census {
+  pub readonly slot: Slot,
+  // The order that the opcode has without a table.
+  plain_order: Order,
+  all: Tally,
+  // The values that may be listed, with the costliest first.
+  candidates: List<Candidate>,
+}
+
+// The coder has no operand tables, and `distances` are those of its branches.
+pub fn Census.new(coder: Coder, distances: [u32], slot: Slot, max_values: MaxValues) -> Census {
+  opcode = slot_opcodes[slot]
+  var uses = List<(u32, u32)>(), rank = 0
+  for operation in coder.operations {
+    is_branch = operation.opcode.operand is :target
+    if operation.opcode == opcode {
+      uses.push((operation.operand, if is_branch { distances[rank] } else { operation.operand }))
+    }
+
+    rank += Int(is_branch)
+  }
+
+  plain_order = coder.orders[Int(opcode)]
+  candidates = costliest(uses, plain_order, max_values).map(value => {
+    numbers = uses.filter(use => use.0 == value).map(use => use.1)
+    Candidate { value, tally: Tally.of(numbers) }
+  })
+
+  Census { slot, plain_order, all: Tally.of(uses.map(use => use.1)), candidates }
+}
+
+// Each use is a value, and the number that's written for it. A table has to store a value once, so
+// what it can save is the bits of the later uses.
+fn costliest(uses: [(u32, u32)], order: Order, count: MaxValues) -> List<u32> {
+  var repeated_bits = Map<u32, Int>()
+  for (value, written) in uses {
+    size = number.size(written, order)
+    repeated_bits.get_or_insert(value, -size) += size
+  }
+
+  var ranked = repeated_bits.into_list()
+  ranked.sort_by_int(((_, bits)) => -bits)
+  ranked.first_items(count).map(((value, _)) => value)
+}
+
+// A table, the order of the operands that it leaves as numbers, and the bits of all the operands.
+data Coding { codes: OperandCodes, order: Order, operand_bits: Int }
+
+fn Census.coding(self, values: [u32]) -> Coding {
+  listed = @candidates.filter(candidate => values.has(candidate.value))
+  if listed.is_empty() {
+    return Coding { codes: [], order: @plain_order, operand_bits: @all.bits[@plain_order] }
+  }
+
+  var counts = [0; largest_table + 1], escaped = copy @all
+  for index, candidate in listed {
+    counts[index] = candidate.tally.count
+    escaped.count -= candidate.tally.count
+    for order, bits in candidate.tally.bits { escaped.bits[order] -= bits }
+  }
+
+  counts[listed.size] = escaped.count
+  var symbols = listed.map(candidate => Operand.value(candidate.value))
+  symbols.push(:escape)
+  order = number.cheapest_order(escaped.bits)
+  codes = code_table.derive(symbols, counts)
+  code_bits = codes.sum(code => {
+    code.length
+      * counts[symbols.find(code.symbol) else panic("each code is for one of the symbols")]
+  })
+
+  Coding { codes, order, operand_bits: code_bits + escaped.bits[order] }
+}
+
+// Gives the coder a table of just these candidates, or no table if there are none.
+pub fn Census.list(self, take coder: Coder, values: [u32]) -> Coder {
+  Coding { codes, order, .. } = @coding(values)
+  coder.with_table(@slot, codes, order)
+}
+
+// Returns as many of the first candidates as look best. It ignores what a table does to distances
+// and addresses, so the whole image has the last word.
+pub fn Census.propose(self) -> List<u32> {
+  values = @candidates.map(candidate => candidate.value)
+  estimates = List.filled_by(values.size + 1, count => @estimate(values[..count]))
+  values[..estimates.find_min_by(bits => bits) else panic("listing nothing has an estimate")]
+}
+
+fn Census.estimate(self, values: [u32]) -> Int {
+  Coding { codes, operand_bits, .. } = @coding(values)
+  operand_bits + if codes.is_empty() { 0 } else { header.operand_table_bits(codes) }
+}
