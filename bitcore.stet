@@ -4,6 +4,7 @@
 
 pub module
 
+import ./src/census
 import ./src/code_table
 import ./src/codebook
 import ./src/image
@@ -12,6 +13,7 @@ import ./src/layout
 import ./src/machine
 import ./src/opcode
 import ./src/outcome
+import ./src/packing
 import ./src/program
 import ./src/selection
 
@@ -24,6 +26,10 @@ pub type Image = image.Image
 pub type Bits = layout.Bits
 pub type ExtraTable = selection.ExtraTable
 pub type Code = codebook.Code
+pub type OperandTable = packing.OperandTable
+pub type ValueCode = packing.ValueCode
+pub type EscapeCode = packing.EscapeCode
+pub type MaxValues = census.MaxValues
 pub type CodeLength = code_table.CodeLength
 pub type Opcode = opcode.Opcode
 pub type OperandKind = opcode.OperandKind

@@ -97,8 +97,18 @@ fn Census.coding(self, values: [u32]) -> Coding {
 
 // Gives the coder a table of just these candidates, or no table if there are none.
 pub fn Census.list(self, take coder: Coder, values: [u32]) -> Coder {
+  from coder
+
   Coding { codes, order, .. } = @coding(values)
   coder.with_table(@slot, codes, order)
+}
+
+// Derives the coder's table again, without one of its values.
+pub fn Census.unlist(self, take coder: Coder, value: u32) -> Coder {
+  from coder
+
+  others = coder.operand_tables.values(@slot).filter(other => other != value)
+  @list(coder, others)
 }
 
 // Returns as many of the first candidates as look best. It ignores what a table does to distances

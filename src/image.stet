@@ -1,6 +1,7 @@
 // A program's encoded bytes, and how to run them.
 
 import ./buffer { Buffer }
+import ./census { MaxValues }
 import ./codebook { Code }
 import ./coded { CodedDecoder }
 import ./context { Owners, base, no_owners }
@@ -11,6 +12,7 @@ import ./machine { Machine, Stalls }
 import ./meaning { ending_of }
 import ./opcode { Opcode, opcode_bits, opcode_count }
 import ./outcome { Fault, Outcome, Results, Stopped }
+import ./packing { OperandTable }
 import ./processor { Core }
 import ./program { Operation, Program }
 import ./selection { ExtraTable, image_bits, toggled }
@@ -44,6 +46,7 @@ pub type Image {
   // These describe the tables for the caller. A run reads them from the bytes.
   pub readonly base_table: List<Code> = [],
   pub readonly extra_tables: List<ExtraTable> = [],
+  pub readonly operand_tables: List<OperandTable> = [],
   form: Form,
 } where form.bytes().size == bits.total().ceil_div(8)
   // The reported size runs from the first bit of the tables to the last bit of the last
@@ -82,8 +85,7 @@ pub fn Image.single_table(program: Program) -> Image {
   coded_image(Coder.new(program.operations), no_owners)
 }
 
-// The densest form. It adds a table for what follows an opcode, wherever that saves more bits than
-// the table occupies.
+// Adds a table for what follows an opcode, wherever that saves more bits than the table occupies.
 pub fn Image.dense(program: Program) -> Image {
   claim result.form.operations() == program.operations
 
@@ -109,6 +111,15 @@ pub fn Image.dense(program: Program) -> Image {
   coded_image(coder, selection.choose(coder))
 }
 
+// The densest form. It codes opcodes as `dense` does, and also gives short codes to the common
+// operands of push, get, set and call. Each of those may have a table of up to `max_values` values.
+pub fn Image.packed(program: Program, max_values: MaxValues = 32) -> Image {
+  claim result.form.operations() == program.operations
+
+  chosen = packing.choose(program.operations, max_values)
+  coded_image(chosen.coder, chosen.owners, chosen.describe())
+}
+
 // The image that another choice of tables would give.
 fn written(coder: Coder, owners: Owners) -> CodedImage {
   claim result.plan.size() == image_bits(coder, owners)
@@ -116,7 +127,11 @@ fn written(coder: Coder, owners: Owners) -> CodedImage {
   coder.encode(coder.lay_out(owners))
 }
 
-fn coded_image(coder: Coder, owners: Owners) -> Image {
+fn coded_image(
+  coder: Coder,
+  owners: Owners,
+  take operand_tables: List<OperandTable> = [],
+) -> Image {
   claim result.form is :coded(image)
     and image.plan.operations == coder.operations
     and image.plan.owners == owners
@@ -131,6 +146,7 @@ fn coded_image(coder: Coder, owners: Owners) -> Image {
     bits: chosen.bits,
     base_table: chosen.codebook.report(base),
     extra_tables: selection.describe(coder, chosen),
+    operand_tables,
     form: :coded(coder.encode(chosen)),
   }
 }

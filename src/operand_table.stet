@@ -89,6 +89,8 @@ pub fn OperandTables.with_table(self, slot: Slot, take codes: OperandCodes) -> O
   OperandTables { slots }
 }
 
+pub fn OperandTables.is_empty(self) -> Bool { @slots.all(codes => codes.is_empty()) }
+
 pub inline fn OperandTables.has_table(self, opcode: Opcode) -> Bool {
   slot_of(opcode) is some(slot) and not @slots[slot].is_empty()
 }
@@ -97,6 +99,11 @@ pub inline fn OperandTables.has_table(self, opcode: Opcode) -> Bool {
 pub inline fn OperandTables.code(self, operation: Operation) -> Codeword<Operand>? {
   codes = @slots[try slot_of(operation.opcode)]
   find(codes, :value(operation.operand)) else find(codes, :escape)
+}
+
+// The listed values, from the shortest code to the longest.
+pub fn OperandTables.values(self, slot: Slot) -> List<u32> {
+  @slots[slot].filter_map(code => if code.symbol is :value(value) { value } else { none })
 }
 
 // The call table, which is all that distances depend on.

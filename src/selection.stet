@@ -6,25 +6,36 @@ import ./context { Owners, no_owners }
 import ./layout { Coder, Layout }
 import ./opcode { Opcode, opcode_bits, opcode_count }
 
-// Adds and removes tables one at a time, until no such change helps. Tables affect each other
-// through the base table, so one that paid when it was added may stop paying. Each choice is judged
-// by the exact size of the whole image.
 pub fn choose(coder: Coder) -> Owners {
-  // Without any one of the chosen tables the image would be larger, and no other would shrink it.
-  claim every owner in 0..opcode_count {
-    if result[owner] {
-      image_bits(coder, toggled(result, owner)) > image_bits(coder, result)
-    } else {
-      image_bits(coder, toggled(result, owner)) >= image_bits(coder, result)
-    }
-  }
+  claim is_settled(coder, result)
 
   // Asking for extra tables never costs memory.
   claim image_bits(coder, result) <= image_bits(coder, no_owners)
 
-  var owners = no_owners, best = image_bits(coder, no_owners)
+  improve(coder, no_owners)
+}
+
+// Without any one of the chosen tables the image would be larger, and no other would shrink it.
+pub spec fn is_settled(coder: Coder, owners: Owners) -> Bool {
+  every owner in 0..opcode_count {
+    if owners[owner] {
+      image_bits(coder, toggled(owners, owner)) > image_bits(coder, owners)
+    } else {
+      image_bits(coder, toggled(owners, owner)) >= image_bits(coder, owners)
+    }
+  }
+}
+
+// Adds and removes tables one at a time, until no such change helps. Tables affect each other
+// through the base table, so one that paid when it was added may stop paying. Each choice is judged
+// by the exact size of the whole image.
+pub fn improve(coder: Coder, first: Owners) -> Owners {
+  claim is_settled(coder, result)
+  claim image_bits(coder, result) <= image_bits(coder, first)
+
+  var owners = first, best = image_bits(coder, first)
   loop {
-    invariant best == image_bits(coder, owners) and best <= image_bits(coder, no_owners)
+    invariant best == image_bits(coder, owners) and best <= image_bits(coder, first)
 
     var has_changed = false
     for owner in 0..opcode_count {

@@ -1,0 +1,120 @@
+// Chooses a packed image's operand tables, and the values in them.
+
+import ./census { Census, MaxValues }
+import ./code_table { CodeLength }
+import ./context { Owners }
+import ./header
+import ./layout { Coder }
+import ./number { unzigzag }
+import ./opcode { Opcode }
+import ./operand_table { OperandCodes, slot_count, slot_opcodes }
+import ./program { Operation, is_closed }
+import ./selection { image_bits }
+
+// What was chosen. The coder has the operand tables, and there's a census for each slot.
+pub data Packing { coder: Coder, owners: Owners, censuses: List<Census> }
+
+// Starts from the dense image and the tables that look best, and removes what doesn't pay.
+pub fn choose(operations: [Operation], max_values: MaxValues) -> Packing {
+  proved require is_closed(operations)
+
+  plain = Coder.new(operations)
+  dense_owners = selection.choose(plain)
+  dense = plain.lay_out(dense_owners)
+  censuses =
+    List.filled_by(slot_count, slot => Census.new(plain, dense.distances, slot, max_values))
+
+  var coder = copy plain, owners = dense_owners
+  for census in censuses { coder = census.list(coder, census.propose()) }
+  settle(censuses, edit coder, edit owners)
+
+  // Tables that each pay when the others are there might still not pay together.
+  if coder.operand_tables.is_empty() or image_bits(coder, owners) >= dense.bits.total() {
+    return Packing { coder: plain, owners: dense_owners, censuses }
+  }
+
+  Packing { coder, owners, censuses }
+}
+
+// Each change moves addresses, and so can stop another table or value from paying. So this goes on
+// until a whole round changes nothing.
+fn settle(censuses: [Census], edit coder: Coder, edit owners: Owners) {
+  while not coder.operand_tables.is_empty() {
+    var has_changed = false
+    for census in censuses {
+      if prune(census, edit coder, owners) { has_changed = true }
+    }
+
+    if has_changed { continue }
+    improved = selection.improve(coder, owners)
+    if improved == owners { return }
+    owners = improved
+  }
+}
+
+// Removes each of a table's values that doesn't pay, and then the table if that doesn't. Each is
+// judged by the exact size of the whole image. Returns whether anything was removed.
+fn prune(census: Census, edit coder: Coder, owners: Owners) -> Bool {
+  if coder.operand_tables.slots[census.slot].is_empty() { return false }
+  var best = image_bits(coder, owners), has_changed = false
+  values = coder.operand_tables.values(census.slot)
+  for value in reverse values {
+    candidate = census.unlist(coder, value)
+    bits = image_bits(candidate, owners)
+    if bits <= best { (coder, best, has_changed) = (candidate, bits, true) }
+  }
+
+  without_table = census.list(coder, [])
+  if image_bits(without_table, owners) > best { return has_changed }
+  coder = without_table
+  true
+}
+
+// A value is a constant, an address, or the number of a routine's first instruction, counting from
+// 0. Its code is the low `length` bits of `bits`.
+pub data ValueCode { value: Int, length: CodeLength, bits: u8 }
+
+pub data EscapeCode { length: CodeLength, bits: u8 }
+
+// The table for one opcode's operands, with the shortest codes first. Without it, the rest of the
+// image would be `saved_bits` longer.
+pub data OperandTable {
+  opcode: Opcode,
+  values: List<ValueCode>,
+  escape: EscapeCode?,
+  occupied_bits: Int,
+  saved_bits: Int,
+} where saved_bits > occupied_bits
+
+pub fn Packing.describe(self) -> List<OperandTable> {
+  chosen = @coder.lay_out(@owners)
+  var tables = List<OperandTable>()
+  for slot, codes in @coder.operand_tables.slots {
+    if codes.is_empty() { continue }
+    opcode = slot_opcodes[slot]
+    occupied_bits = header.operand_table_bits(chosen.stored_tables.slots[slot])
+    bits_without = image_bits(@censuses[slot].list(@coder, []), @owners)
+    tables.push(OperandTable {
+      opcode,
+      values: value_codes(opcode, codes),
+      escape: escape_code(codes),
+      occupied_bits,
+      saved_bits: bits_without - (chosen.bits.total() - occupied_bits),
+    })
+  }
+
+  tables
+}
+
+fn value_codes(opcode: Opcode, codes: OperandCodes) -> List<ValueCode> {
+  codes.filter_map(code => {
+    :value(operand) = code.symbol else return none
+    value = if opcode.operand is :constant { Int(unzigzag(operand)) } else { Int(operand) }
+    ValueCode { value, length: code.length, bits: code.bits }
+  })
+}
+
+fn escape_code(codes: OperandCodes) -> EscapeCode? {
+  code = try codes.first_where(code => code.symbol is :escape)
+  EscapeCode { length: code.length, bits: code.bits }
+}
