@@ -8,7 +8,12 @@ import ./sources
 
 fn images_of(source: [Instruction]) -> List<Image> {
   program = sources.build(source)
-  [Image.fixed_width(program), Image.single_table(program), Image.dense(program)]
+  [
+    Image.fixed_width(program),
+    Image.single_table(program),
+    Image.dense(program),
+    Image.packed(program),
+  ]
 }
 
 fn ending_of(image: Image, arguments: [i32], memory: [i32], machine: Machine) -> Ending {
@@ -68,6 +73,14 @@ test "generated programs agree with the model on any machine" (seed: u64) {
   var rng = random.new(seed)
   size = 1 + rng.below(400)
   source = sources.generate(edit rng, size)
+  machine = sources.machine(edit rng)
+  _ = agreed_ending(source, List.filled_by(100, _ => sources.word(edit rng)), machine)
+}
+
+test "programs with common operands agree with the model on any machine" (seed: u64) {
+  var rng = random.new(seed)
+  size = 1 + rng.below(400)
+  source = sources.generate_repetitive(edit rng, size)
   machine = sources.machine(edit rng)
   _ = agreed_ending(source, List.filled_by(100, _ => sources.word(edit rng)), machine)
 }

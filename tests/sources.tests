@@ -71,6 +71,23 @@ pub fn generate(edit rng: random.Rng, size: Int) -> List<Instruction> {
   source[..size - 1] + [:halt]
 }
 
+// The same kind of program, but most of its operands repeat earlier ones, some far more than
+// others.
+pub fn generate_repetitive(edit rng: random.Rng, size: Int) -> List<Instruction> {
+  var source = generate(edit rng, size), earlier = Map<Opcode, List<Instruction>>()
+  rarity = 2 + rng.below(20)
+  for edit instruction in source {
+    edit others = earlier.get_or_insert(opcode_of(instruction), [])
+    if not others.is_empty() and rng.below(rarity) > 0 {
+      instruction = copy others[rng.below(others.size)]
+    }
+
+    others.push(instruction)
+  }
+
+  source
+}
+
 fn instruction_of(kind: Int, edit rng: random.Rng, size: Int) -> Instruction {
   label = "{rng.below(size)}"
   match kind {

@@ -1,7 +1,8 @@
 // What's proved of a table is about the counts that it was derived from. These count a program's
-// opcodes again from its source, by README.md's rules, and check the tables that an image reports.
+// opcodes and operands again from its source, by README.md's rules, and check the tables that an
+// image reports.
 
-import bitcore { Code, Image, Instruction, Opcode }
+import bitcore { Code, Image, Instruction, MaxValues, Opcode, OperandTable }
 import random
 import ./firmware
 import ./sources
@@ -64,5 +65,50 @@ test "an image's tables favor the opcodes that are written most" (seed: u64) {
     program = sources.build(source)
     expect_fitting_tables(source, Image.single_table(program))
     expect_fitting_tables(source, Image.dense(program))
+    expect_fitting_tables(source, Image.packed(program))
   }
+}
+
+fn value_of(instruction: Instruction) -> Int? {
+  match instruction {
+    :push(value) => Int(value)
+    :get(address) | :set(address) => Int(address)
+    :call(label) => label.to_int()
+    else => none
+  }
+}
+
+fn expect_fitting_operands(source: [Instruction], reported: OperandTable) {
+  values = source.filter(each => sources.opcode_of(each) == reported.opcode).filter_map(value_of)
+
+  // Each is how often a code is written, and its length.
+  var codes = reported.values.map(code => (values.count(value => value == code.value), code.length))
+  escaped = values.count(value => reported.values.all(code => code.value != value))
+  expect (reported.escape is none) == (escaped == 0)
+  if reported.escape is some(code) { codes.push((escaped, code.length)) }
+
+  expect codes.sum(((count, _)) => count) == values.size
+  expect codes.sum(((_, length)) => 256 >> length) == 256
+  for (count, length) in codes {
+    expect count > 0 and codes.all(other => other.0 >= count or other.1 >= length)
+  }
+}
+
+test "operand tables favor the values that are written most" (seed: u64, max_values: MaxValues) {
+  var rng = random.new(seed)
+  size = 1 + rng.below(600)
+  source = sources.generate_repetitive(edit rng, size)
+  for reported in Image.packed(sources.build(source), max_values).operand_tables {
+    expect 1 <= reported.values.size <= max_values
+    expect_fitting_operands(source, reported)
+  }
+}
+
+test "operands that are too skewed for plain Huffman codes still take at most 8 bits" {
+  var source = List<Instruction>()
+  for rank in 0..12 { source.grow_by(3 << rank, :push(i32(1_000_000_000 + rank))) }
+  source.push(:halt)
+  [pushes] = Image.packed(sources.build(source)).operand_tables else panic("there's one table")
+  expect pushes.values.size == 12 and pushes.values[11].length == 8
+  expect_fitting_operands(source, pushes)
 }

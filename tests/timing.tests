@@ -1,7 +1,7 @@
 // A plain front end, which reads an image's bytes one bit at a time and times itself as README.md
 // says. It checks both the stalls and the image's format, and calls none of the package's decoding.
 
-import bitcore { Image, Instruction, Machine, Opcode, Stalls }
+import bitcore { Image, Instruction, Machine, Opcode, OperandTable, Stalls }
 import random
 import ./firmware
 import ./model { Step }
@@ -53,30 +53,67 @@ fn FrontEnd.number(edit self, order: Int) -> Int {
   first + @bits(width)
 }
 
-// Finds an opcode by its code's length and value.
-type Table = Map<(Int, Int), Opcode>
+// Finds a symbol by its code's length and value. It's an opcode's number, an operand or an escape.
+type Table = Map<(Int, Int), Int>
 
-fn FrontEnd.read_table(edit self) -> Table {
+const escape = -1
+
+fn FrontEnd.stored_operand(edit self) -> Int {
+  match @bits(6) {
+    63 => escape
+    0 => 0
+    width => (1 << (width - 1)) + @bits(width - 1)
+  }
+}
+
+fn FrontEnd.read_table(edit self, has_operands: Bool = false) -> Table {
   var codes: Table = Map(), length = 0, code = 0
   while code < 1 << length {
     while @bits(1) == 1 { (length, code) = (length + 1, 2 * code) }
-    codes[(length, code)] = Opcode.all[@bits(5)]
+    codes[(length, code)] = if has_operands { @stored_operand() } else { @bits(5) }
     code += 1
   }
 
   codes
 }
 
-fn FrontEnd.opcode(edit self, codes: Table) -> Opcode {
-  @cycle()
-  var length = 0, code = 0
+// Returns a symbol, and how many further cycles its code took.
+fn FrontEnd.symbol(edit self, codes: Table) -> (Int, Int) {
+  var length = 0, code = 0, further = 0
   while not codes.has((length, code)) { (length, code) = (length + 1, 2 * code + @bits(1)) }
   for _ in 1..length.ceil_div(@machine.decode_bits) {
     @cycle()
-    @stalls.long_code += 1
+    further += 1
   }
 
-  codes.get((length, code)) else panic("the loop found this code")
+  (codes.get((length, code)) else panic("the loop found this code"), further)
+}
+
+fn FrontEnd.opcode(edit self, codes: Table) -> Opcode {
+  @cycle()
+  (symbol, further) = @symbol(codes)
+  @stalls.long_code += further
+  Opcode.all[symbol]
+}
+
+fn FrontEnd.listed_operand(edit self, codes: Table) -> Int {
+  (symbol, further) = @symbol(codes)
+  @stalls.operand_code += further
+  symbol
+}
+
+// The caller has to be told of the codes that are in the bytes. A routine is stored as an address.
+fn expect_reported(reported: OperandTable, codes: Table) {
+  expect codes.size == reported.values.size + Int(reported.escape is not none)
+  if reported.escape is some(code) { expect codes[(Int(code.length), Int(code.bits))] == escape }
+  for code in reported.values {
+    stored = codes[(Int(code.length), Int(code.bits))]
+    match reported.opcode {
+      :push => expect signed(stored) == code.value
+      :call => expect stored != escape
+      else => expect stored == code.value
+    }
+  }
 }
 
 fn signed(number: Int) -> Int {
@@ -85,7 +122,7 @@ fn signed(number: Int) -> Int {
 
 fn coded_stalls(image: Image, steps: [Step], machine: Machine) -> Stalls {
   var front = FrontEnd { bytes: image.bytes(), machine }
-  var orders = Map<Opcode, Int>(), extra = Map<Opcode, Table>()
+  var orders = Map<Opcode, Int>(), extra = Map<Opcode, Table>(), operands = Map<Opcode, Table>()
   for opcode in [Opcode.push, :get, :set, :jump, :jump_if_zero, :jump_if_not_zero, :call] {
     orders[opcode] = front.number(1)
   }
@@ -94,14 +131,23 @@ fn coded_stalls(image: Image, steps: [Step], machine: Machine) -> Stalls {
   while front.bits(1) == 1 {
     start = front.position - 1
     owner = Opcode.all[front.bits(5)]
-    extra[owner] = front.read_table()
-    expect image.extra_tables[extra.size - 1].occupied_bits == front.position - start
+    if owner is :rejoin {
+      opcode = [Opcode.push, :get, :set, :call][front.bits(2)]
+      reported = image.operand_tables[operands.size]
+      operands[opcode] = front.read_table(has_operands: true)
+      expect reported.opcode == opcode and reported.occupied_bits == front.position - start
+      expect_reported(reported, operands[opcode])
+    } else {
+      extra[owner] = front.read_table()
+      expect image.extra_tables[extra.size - 1].occupied_bits == front.position - start
+    }
   }
 
-  expect image.bits.tables == front.position
+  code_start = front.position
+  expect image.bits.tables == code_start and image.operand_tables.size == operands.size
 
   front.stalls = Stalls {}
-  front.jump(front.position)
+  front.jump(code_start)
   var previous: Opcode = :rejoin, returns = List<Int>()
   for step in steps {
     var opcode = front.opcode(extra.get(previous) else base)
@@ -111,7 +157,13 @@ fn coded_stalls(image: Image, steps: [Step], machine: Machine) -> Stalls {
     }
 
     expect opcode == sources.opcode_of(step.instruction)
-    operand = if orders.get(opcode) is some(order) { front.number(order) } else { 0 }
+    listed = if operands.get(opcode) is some(codes) { front.listed_operand(codes) } else { escape }
+    operand = if listed == escape and orders.get(opcode) is some(order) {
+      front.number(order)
+    } else {
+      listed
+    }
+
     match step.instruction {
       :push(value) => expect signed(operand) == value
       :get(address) | :set(address) => expect operand == address
@@ -124,7 +176,9 @@ fn coded_stalls(image: Image, steps: [Step], machine: Machine) -> Stalls {
       previous = :call
     } else if step.has_jumped {
       if opcode is :call { returns.push(front.position) }
-      front.jump(front.position + signed(operand))
+      front.jump(
+        if listed == escape { front.position + signed(operand) } else { code_start + listed }
+      )
       previous = :rejoin
     }
   }
@@ -161,7 +215,7 @@ fn expect_plain_stalls(source: [Instruction], arguments: [i32], machine: Machine
   _ = model.run_recording(source, arguments, memory, machine, edit steps)
 
   program = sources.build(source)
-  for image in [Image.single_table(program), Image.dense(program)] {
+  for image in [Image.single_table(program), Image.dense(program), Image.packed(program)] {
     expect reported_stalls(image, arguments, memory, machine) == coded_stalls(image, steps, machine)
   }
 
@@ -176,6 +230,20 @@ test "stalls agree with a plain front end on any machine" (seed: u64) {
   source = sources.generate(edit rng, size)
   machine = sources.machine(edit rng)
   expect_plain_stalls(source, List.filled_by(100, _ => sources.word(edit rng)), machine)
+}
+
+// Operands' codes are mostly short, so only a slow decoder often stalls on them.
+fn slow_machine(edit rng: random.Rng) -> Machine {
+  Machine { ..sources.machine(edit rng), decode_bits: 1 + rng.below(2) }
+}
+
+test "stalls agree with a plain front end on programs with common operands" (seed: u64) {
+  var rng = random.new(seed)
+  size = 1 + rng.below(400)
+  source = sources.generate_repetitive(edit rng, size)
+  for machine in [sources.machine(edit rng), slow_machine(edit rng)] {
+    expect_plain_stalls(source, List.filled_by(100, _ => sources.word(edit rng)), machine)
+  }
 }
 
 test "stalls agree with a plain front end on programs of firmware's size" (seed: u64) {
@@ -201,4 +269,19 @@ test "generated programs often run long, and through markers" {
 
   expect long_runs >= 25
   expect runs_with_markers >= 25
+}
+
+test "repetitive programs often have each kind of operand table, and stall on their codes" {
+  var rng = random.new(1), kinds = Map<(Opcode, Bool), Int>(), runs_with_stalls = 0
+  for _ in 0..100 {
+    image = Image.packed(sources.build(sources.generate_repetitive(edit rng, 300)))
+    for each in image.operand_tables { kinds.increment((each.opcode, each.escape is none)) }
+    arguments = List.filled_by(100, _ => sources.word(edit rng))
+    memory = List.filled(sources.memory_words, i32(1))
+    stalls = reported_stalls(image, arguments, memory, slow_machine(edit rng))
+    runs_with_stalls += Int(stalls.operand_code > 0)
+  }
+
+  expect kinds.size == 8
+  expect runs_with_stalls >= 25
 }
