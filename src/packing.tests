@@ -1,0 +1,115 @@
+import random
+import /tests/sources
+import ./code_table
+import ./image { Image }
+import ./instruction { Instruction }
+import ./operand_table { Operand }
+
+// The bits that a program's addresses take, with their order and any table, by layout.stet's
+// format.
+fn address_bits(addresses: [u32], listed: [u32]) -> Int {
+  escaped = addresses.filter(address => not listed.has(address))
+  order = number.best_order(escaped)
+  number_bits = number.size(u32(order), 1) + escaped.sum(address => number.size(address, order))
+  if listed.is_empty() { return number_bits }
+
+  var counts = [0; 33]
+  for address in addresses { counts[listed.find(address) else 32] += 1 }
+  symbols =
+    List.filled_by(33, i => if i < listed.size { Operand.value(listed[i]) } else { :escape })
+  codes = code_table.derive(symbols, counts)
+  code_bits = codes.sum(
+    code => code.length * match code.symbol {
+      :value(value) => addresses.count(address => address == value)
+      :escape => escaped.size
+    }
+  )
+
+  number_bits + code_bits + 8 + code_table.size(codes)
+}
+
+// With no branches, an image's size can be worked out without the census or the coder.
+test "a table and each of its values pay, by a plain count" (seed: u64, max_values: MaxValues) {
+  var rng = random.new(seed), addresses = List<u32>()
+  for _ in 0..1 + rng.below(50) {
+    addresses.grow_by(1 + rng.below(1 << rng.below(6)), u32.wrap(sources.word(edit rng)))
+  }
+
+  program = sources.build(addresses.map(address => Instruction.get(address)))
+  (dense, packed) = (Image.dense(program), Image.packed(program, max_values))
+  [reported] = packed.operand_tables else {
+    expect packed.bytes() == dense.bytes()
+    return
+  }
+
+  listed = reported.values.map(code => u32(code.value))
+  bits = address_bits(addresses, listed)
+  expect dense.bits.total() - packed.bits.total() == address_bits(addresses, []) - bits
+  expect dense.bits.total() - packed.bits.total() == reported.saved_bits - reported.occupied_bits
+  for value in listed {
+    expect address_bits(addresses, listed.filter(each => each != value)) > bits
+  }
+}
+
+test "a table that only breaks even isn't kept, and one that saves a bit more is" {
+  // Each 0 takes one bit as a number, and none with a table, which takes 8 + 7.
+  expect Image.packed(sources.build(List.filled(15, Instruction.get(0)))).operand_tables == []
+  expect Image.packed(sources.build(List.filled(16, Instruction.get(0)))).operand_tables == [
+    OperandTable {
+      opcode: :get,
+      values: [ValueCode { value: 0, length: 0, bits: 0 }],
+      escape: none,
+      occupied_bits: 15,
+      saved_bits: 16,
+    },
+  ]
+}
+
+fn written_bits(coder: Coder, owners: Owners) -> Int {
+  layout = coder.lay_out(owners)
+  expect coder.encode(layout).bytes.size == layout.bits.total().ceil_div(8)
+  layout.bits.total()
+}
+
+test "an image written without any one table or value is larger" (
+  seed: u64,
+  max_values: MaxValues,
+) {
+  var rng = random.new(seed)
+  size = 1 + rng.below(300)
+  program = sources.build(sources.generate_repetitive(edit rng, size))
+  (dense, packed) = (Image.dense(program), Image.packed(program, max_values))
+  bits = packed.bits.total()
+  expect if packed.operand_tables.is_empty() {
+    packed.bytes() == dense.bytes()
+  } else {
+    bits < dense.bits.total()
+  }
+
+  Packing { coder, owners, censuses } = choose(program.operations, max_values)
+  for extra in packed.extra_tables {
+    expect written_bits(coder, selection.toggled(owners, Int(extra.after))) > bits
+  }
+
+  for reported in packed.operand_tables {
+    census = censuses[operand_table.slot_of(reported.opcode) else panic("its opcode has a slot")]
+    expect written_bits(census.list(coder, []), owners)
+      == bits - reported.occupied_bits + reported.saved_bits
+    for value in coder.operand_tables.values(census.slot) {
+      expect written_bits(census.unlist(coder, value), owners) > bits
+    }
+  }
+}
+
+// Proposals are seldom so poor that these would otherwise be reached.
+test "settling removes values and tables that don't pay, and extra tables too" {
+  source =
+    List.filled(50, Instruction.push(1 << 30)) + [:push(1), :push(2), :push(3), :get(1), :get(2)]
+  program = sources.build(source)
+  var coder = Coder.new(program.operations), owners: Owners = [true; opcode.opcode_count]
+  censuses = List.filled_by(slot_count, slot => Census.new(coder, [], slot, 32))
+  for census in censuses { coder = census.list(coder, [1 << 31, 1, 2]) }
+  settle(censuses, edit coder, edit owners)
+  expect coder.operand_tables.values(0) == [1 << 31] and coder.operand_tables.values(1) == []
+  expect owners == selection.choose(Coder.new(program.operations))
+}
