@@ -17,6 +17,7 @@ fn main() -> u8 {
   measure("fixed width", scans, () => Image.fixed_width(program))
   measure("single table", scans, () => Image.single_table(program))
   measure("dense", scans, () => Image.dense(program))
+  measure("packed", scans, () => Image.packed(program))
   0
 }
 

@@ -1,7 +1,12 @@
 import bitcore { Image }
 
 fn images_of(program: Program) -> List<Image> {
-  [Image.fixed_width(program), Image.single_table(program), Image.dense(program)]
+  [
+    Image.fixed_width(program),
+    Image.single_table(program),
+    Image.dense(program),
+    Image.packed(program),
+  ]
 }
 
 test "Fibonacci numbers" {
@@ -16,11 +21,17 @@ test "CRC-32's published check value" {
 }
 
 test "each encoding shrinks the controller, and keeps its results" {
-  [fixed, single, dense] = images_of(controller(300)) else panic("there are three encodings")
-  expect dense.bytes().size < single.bytes().size < fixed.bytes().size
+  [fixed, single, dense, packed] = images_of(controller(300)) else panic("there are four encodings")
+  expect packed.bytes().size < dense.bytes().size < single.bytes().size < fixed.bytes().size
 
   memory = List.filled_by(controller_signals, i => i32(i))
   expected = fixed.run([20], memory).results
   expect single.run([20], memory).results == expected
   expect dense.run([20], memory).results == expected
+  expect packed.run([20], memory).results == expected
+}
+
+test "the demo's controller is about a tenth smaller when it's packed" {
+  expect Image.dense(controller(500)).bytes().size == 2_434
+  expect Image.packed(controller(500)).bytes().size <= 2_200
 }

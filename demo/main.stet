@@ -1,6 +1,6 @@
 // Shows what each encoding saves in memory and costs in cycles, for three sample programs.
 
-import bitcore { Code, Image, Machine, Program }
+import bitcore { Code, CodeLength, Image, Machine, Program }
 import unicode
 import ./firmware
 
@@ -10,7 +10,7 @@ fn main() {
 
   controller = firmware.controller(500)
   compare("Controller", controller, 100, List.filled_by(firmware.controller_signals, i => i32(i)))
-  print_tables(Image.dense(controller))
+  print_tables(Image.packed(controller))
 }
 
 fn compare(title: Str, program: Program, argument: i32, memory: [i32]) {
@@ -18,10 +18,14 @@ fn compare(title: Str, program: Program, argument: i32, memory: [i32]) {
     ("fixed width", Image.fixed_width(program)),
     ("single table", Image.single_table(program)),
     ("dense", Image.dense(program)),
+    ("packed", Image.packed(program)),
   ]
 
   var rows: List<List<Text>> = [
-    ["", "bytes", "refill", "jump", "long code", "rejoin", "cycles", "on an 8-bit bus"],
+    [
+      "", "bytes", "refill", "jump", "long code", "rejoin", "operand code", "cycles",
+      "on an 8-bit bus",
+    ],
   ]
 
   for (name, image) in images {
@@ -34,6 +38,7 @@ fn compare(title: Str, program: Program, argument: i32, memory: [i32]) {
       stalls.jump,
       stalls.long_code,
       stalls.rejoin,
+      stalls.operand_code,
       outcome.cycles(),
       narrow.cycles(),
     ]
@@ -48,19 +53,28 @@ fn compare(title: Str, program: Program, argument: i32, memory: [i32]) {
 }
 
 fn print_tables(image: Image) {
-  Console.print("The controller's base table\n  {codes_text(image.base_table)}")
+  Console.print("The packed controller's base table\n  {codes_text(image.base_table)}")
   for extra in image.extra_tables {
     Console.print(
       "After {extra.after.name}: occupies {extra.occupied_bits} bits, and saves {extra.saved_bits}"
     )
     Console.print("  {codes_text(extra.codes)}")
   }
+
+  for each in image.operand_tables {
+    Console.print(
+      "Operands of {each.opcode.name}: occupies {each.occupied_bits} bits, and saves {each.saved_bits}"
+    )
+    var codes = each.values.map(code => "{code.value}={digits(code.bits, code.length)}")
+    if each.escape is some(code) { codes.push("escape={digits(code.bits, code.length)}") }
+    Console.print("  {codes.join(" ")}")
+  }
 }
 
 fn codes_text(codes: [Code]) -> Text {
-  codes.map(code => "{code.opcode.name}={digits(code)}").join(" ")
+  codes.map(code => "{code.opcode.name}={digits(code.bits, code.length)}").join(" ")
 }
 
-fn digits(code: Code) -> Text {
-  if code.length == 0 { "(no bits)" } else { code.bits.to_radix(2, code.length) }
+fn digits(bits: u8, length: CodeLength) -> Text {
+  if length == 0 { "(no bits)" } else { bits.to_radix(2, length) }
 }

@@ -22,7 +22,12 @@ fn main() {
   program = code.finish()
   if program.instruction_count() != largest_size { panic("the program isn't of the largest size") }
 
-  for image in [Image.fixed_width(program), Image.single_table(program), Image.dense(program)] {
+  for image in [
+    Image.fixed_width(program),
+    Image.single_table(program),
+    Image.dense(program),
+    Image.packed(program),
+  ] {
     if image.run([0]).results.stack != [expected] { panic("the sum is wrong") }
   }
 
