@@ -12,7 +12,8 @@ import ./opcode { Opcode }
 import ./operand_table { slot_of }
 import ./plan { Plan, listed_branch_lands }
 
-pub type CodedDecoder {
+// `slots` is how many operand tables it can use. With 0, it doesn't spend time looking for any.
+pub type CodedDecoder<slots> {
   header: read Header,
   buffer: Buffer,
   decode_bits: DecodeBits,
@@ -24,12 +25,14 @@ pub type CodedDecoder {
 }
   claim @plan.is_sound() and @plan.is_stored(@buffer.image)
   claim @header.has(@plan.orders, @plan.tables())
+  claim slots > 0 or not @header.has_operand_tables()
 
 pub inline fn CodedDecoder.new(
   image: CodedImage,
   header: Header,
   machine: Machine,
-) -> CodedDecoder {
+) -> CodedDecoder<slots> {
+  proved require slots > 0 or not header.has_operand_tables()
   proved require header.has(image.plan.orders, image.plan.tables())
   claim result.listing().operations == image.plan.operations and result.is_at(0)
 
@@ -61,16 +64,21 @@ inline fn CodedDecoder.next_code(edit self) -> Opcode {
 
   @buffer.tick()
   entry = code_table.decode(edit @buffer, @header.lookups[Int(@previous)])
-  @long_code_stalls += resolve(edit @buffer, entry.length, @decode_bits)
+  resolve(edit @buffer, entry.length, @decode_bits, edit @long_code_stalls)
   @previous = entry.symbol
   entry.symbol
 }
 
-// Passes the further cycles that a code of this length needs, and returns how many there were.
-inline fn resolve(edit buffer: Buffer, length: CodeLength, decode_bits: DecodeBits) -> Int {
+// Passes the further cycles that a code of this length needs, and counts them as stalls.
+inline fn resolve(
+  edit buffer: Buffer,
+  length: CodeLength,
+  decode_bits: DecodeBits,
+  edit stalls: Int,
+) {
   claim buffer.position() == (old buffer).position() and buffer.image == old buffer.image
 
-  var unresolved = Int(length) - decode_bits, stalls = 0
+  var unresolved = Int(length) - decode_bits
   while unresolved > 0 {
     invariant buffer.position() == (old buffer).position() and buffer.image == old buffer.image
 
@@ -78,15 +86,14 @@ inline fn resolve(edit buffer: Buffer, length: CodeLength, decode_bits: DecodeBi
     stalls += 1
     unresolved -= decode_bits
   }
-
-  stalls
 }
 
 // Decodes an operand's code, if its opcode has a table. If this returns none, a number follows.
 inline fn CodedDecoder.next_listed(edit self, opcode: Opcode) -> u32? {
+  if slots == 0 { return none }
   some(lookup) = @header.operand_lookups[try slot_of(opcode)] else return none
   entry = code_table.decode(edit @buffer, lookup)
-  @operand_code_stalls += resolve(edit @buffer, entry.length, @decode_bits)
+  resolve(edit @buffer, entry.length, @decode_bits, edit @operand_code_stalls)
   if entry.symbol is :value(value) { value } else { none }
 }
 
@@ -108,7 +115,7 @@ inline fn CodedDecoder.next_number(edit self, opcode: Opcode) -> u32 {
   number.read(edit @buffer, @header.orders[Int(opcode)])
 }
 
-pub CodedDecoder is Decoder {
+pub CodedDecoder<slots> is Decoder {
   spec fn listing(self) -> Listing { @plan.listing() }
 
   // It may be at the operation itself, or at the marker before it.

@@ -6,13 +6,13 @@ import /tests/sources
 import ./context { Owners, no_owners }
 import ./layout { Coder }
 import ./opcode { opcode_count }
-import ./operand_table { Operand, slot_opcodes }
+import ./operand_table { Operand, slot_count, slot_opcodes }
 import ./program { Operation }
 
 // A branch's operand is the bit address that it leads to.
 data Decoded { opcode: Opcode, operand: Int, end: Size }
 
-fn decode_next(edit decoder: CodedDecoder) -> Decoded {
+fn decode_next(edit decoder: CodedDecoder<slot_count>) -> Decoded {
   opcode = decoder.opcode()
   operand: Int = match opcode.operand {
     :absent => 0
@@ -53,7 +53,7 @@ fn expect_decodes_one_way(coder: Coder, owners: Owners) {
   operations = coder.operations
   image = coder.encode(coder.lay_out(owners))
   header = Header.read(image)
-  var decoder = CodedDecoder.new(image, header, Machine {})
+  var decoder = CodedDecoder<slot_count>.new(image, header, Machine {})
   in_order = operations.map(_ => decode_next(edit decoder))
   expect decoder.position().ceil_div(8) == image.bytes.size
 

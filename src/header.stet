@@ -188,6 +188,10 @@ pub type Header {
   pub readonly code_start: Size,
 }
 
+pub fn Header.has_operand_tables(self) -> Bool {
+  @operand_lookups.any(lookup => lookup is not none)
+}
+
 // Whether these orders and tables are the ones that were loaded.
 pub spec fn Header.has(self, orders: Orders, tables: Tables) -> Bool {
   opaque

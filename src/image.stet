@@ -11,6 +11,7 @@ import ./layout { Bits, CodedImage, Coder }
 import ./machine { Machine, Stalls }
 import ./meaning { ending_of }
 import ./opcode { Opcode, opcode_bits, opcode_count }
+import ./operand_table { slot_count }
 import ./outcome { Fault, Outcome, Results, Stopped }
 import ./packing { OperandTable }
 import ./processor { Core }
@@ -191,7 +192,13 @@ inline fn Form.run(self, edit core: Core, arguments: [i32]) -> (Fault?, Stalls) 
     }
     :coded(image) => {
       header = Header.read(image)
-      var decoder = CodedDecoder.new(image, header, core.machine)
+      if header.has_operand_tables() {
+        var decoder = CodedDecoder<slot_count>.new(image, header, core.machine)
+        fault = core.run(edit decoder, arguments)
+        return (fault, decoder.stalls())
+      }
+
+      var decoder = CodedDecoder<0>.new(image, header, core.machine)
       fault = core.run(edit decoder, arguments)
       (fault, decoder.stalls())
     }

@@ -173,6 +173,7 @@ fn Coder.measure(self, owners: Owners, codebook: Codebook) -> (List<Extent>, Bit
   claim result.0.size == @operations.size and plan.has_extents(result.0)
   claim result.1.tables == 0 and result.1.total() == plan.size_before(@operations.size)
 
+  has_operand_tables = not @operand_tables.is_empty()
   var bits = Bits {}
   var extents = List<Extent>()
   extents.reserve(@operations.size)
@@ -183,16 +184,23 @@ fn Coder.measure(self, owners: Owners, codebook: Codebook) -> (List<Extent>, Bit
     if marker_table is some(previous) { bits.markers += codebook.code(previous, :rejoin).length }
     start = bits.total()
     bits.opcodes += codebook.code(table, operation.opcode).length
-    code = @operand_tables.code(operation)
-    bits.operands += code?.length else 0
-    if operation.opcode.operand is :constant | :address and code?.symbol is not some(:value(_)) {
-      bits.operands += number.size(operation.operand, @orders[Int(operation.opcode)])
+    if has_operand_tables and @operand_tables.code(operation) is some(code) {
+      bits.operands += code.length
+      if code.symbol is :escape { bits.operands += @number_bits(operation) }
+    } else {
+      bits.operands += @number_bits(operation)
     }
 
     extents.push(Extent { start, end: bits.total() })
   }
 
   (extents, bits)
+}
+
+// The bits of a constant or an address that's written as a number.
+inline fn Coder.number_bits(self, operation: Operation) -> Int {
+  if operation.opcode.operand is not :constant | :address { return 0 }
+  number.size(operation.operand, @orders[Int(operation.opcode)])
 }
 
 fn Coder.derive_tables(self, owners: Owners) -> List<List<Codeword<Opcode>>> {

@@ -93,7 +93,7 @@ pub fn Packing.describe(self) -> List<OperandTable> {
     if codes.is_empty() { continue }
     opcode = slot_opcodes[slot]
     occupied_bits = header.operand_table_bits(chosen.stored_tables.slots[slot])
-    bits_without = image_bits(@censuses[slot].list(@coder, []), @owners)
+    bits_without = image_bits(@censuses[slot].list(copy @coder, []), @owners)
     tables.push(OperandTable {
       opcode,
       values: value_codes(opcode, codes),
