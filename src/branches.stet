@@ -108,6 +108,10 @@ pub fn running_totals(branches: [Branch], found: [u32], orders: Orders) -> List<
 
 // How many branches come before the operation with this index.
 pub fn count_before(branches: [Branch], index: Size) -> Size {
+  claim result <= branches.size
+  claim result == 0 or branches[result - 1].index < index
+  claim result == branches.size or index <= branches[result].index
+
   branches.partition_point(branch => branch.index < index)
 }
 

@@ -29,9 +29,18 @@ pub type Census {
   // The values that may be listed, with the costliest first.
   candidates: List<Candidate>,
 }
+  claim are_distinct(@candidates)
+
+spec fn are_distinct(candidates: [Candidate]) -> Bool {
+  every i in 0..candidates.size {
+    every j in 0..i { candidates[i].value != candidates[j].value }
+  }
+}
 
 // The coder has no operand tables, and `distances` are those of its branches.
 pub fn Census.new(coder: Coder, distances: [u32], slot: Slot, max_values: MaxValues) -> Census {
+  claim result.slot == slot
+
   opcode = slot_opcodes[slot]
   var uses = List<(u32, u32)>(), rank = 0
   for operation in coder.operations {
@@ -55,6 +64,10 @@ pub fn Census.new(coder: Coder, distances: [u32], slot: Slot, max_values: MaxVal
 // Each use is a value, and the number that's written for it. A table has to store a value once, so
 // what it can save is the bits of the later uses.
 fn costliest(uses: [(u32, u32)], order: Order, count: MaxValues) -> List<u32> {
+  claim every i in 0..result.size {
+    every j in 0..i { result[i] != result[j] }
+  }
+
   var repeated_bits = Map<u32, Int>()
   for (value, written) in uses {
     size = number.size(written, order)
@@ -70,6 +83,13 @@ fn costliest(uses: [(u32, u32)], order: Order, count: MaxValues) -> List<u32> {
 data Coding { codes: OperandCodes, order: Order, operand_bits: Int }
 
 fn Census.coding(self, values: [u32]) -> Coding {
+  claim result.codes.is_empty() or code_table.is_canonical(result.codes)
+  claim every code in result.codes {
+    if code.symbol is :value(value) { values.has(value) }
+  }
+
+  claim if values.is_empty() { result.codes.is_empty() }
+
   listed = @candidates.filter(candidate => values.has(candidate.value))
   if listed.is_empty() {
     return Coding { codes: [], order: @plain_order, operand_bits: @all.bits[@plain_order] }
@@ -98,6 +118,16 @@ fn Census.coding(self, values: [u32]) -> Coding {
 // Gives the coder a table of just these candidates, or no table if there are none.
 pub fn Census.list(self, take coder: Coder, values: [u32]) -> Coder {
   from coder
+  claim result.operations == (old coder).operations
+  claim every slot, codes in result.operand_tables.slots {
+    slot == @slot or codes == (old coder).operand_tables.slots[slot]
+  }
+
+  claim every code in result.operand_tables.slots[@slot] {
+    if code.symbol is :value(value) { values.has(value) }
+  }
+
+  claim if values.is_empty() { result.operand_tables.slots[@slot].is_empty() }
 
   Coding { codes, order, .. } = @coding(values)
   coder.with_table(@slot, codes, order)
@@ -106,6 +136,8 @@ pub fn Census.list(self, take coder: Coder, values: [u32]) -> Coder {
 // Derives the coder's table again, without one of its values.
 pub fn Census.unlist(self, take coder: Coder, value: u32) -> Coder {
   from coder
+  claim result.operations == (old coder).operations
+  claim every code in result.operand_tables.slots[@slot] { code.symbol != :value(value) }
 
   others = coder.operand_tables.values(@slot).filter(other => other != value)
   @list(coder, others)

@@ -50,16 +50,15 @@ spec fn length_before<S: Symbol>(codes: [Codeword<S>], index: Int) -> Int {
 // of the symbols is written. One that's never written gets none.
 pub fn derive<S: Symbol, n>(symbols: [S], counts: [Int; n]) -> List<Codeword<S>> {
   require counts.any(count => count > 0)
+  proved require are_distinct(symbols)
   claim is_canonical(result) and not result.is_empty()
   claim every code in result { symbols.has(code.symbol) }
 
   // A commoner symbol never has a longer code.
-  claim if are_distinct(symbols) {
-    every a in result {
-      every b in result {
-        if count_of(a.symbol, symbols, counts) > count_of(b.symbol, symbols, counts) {
-          a.length <= b.length
-        }
+  claim every a in result {
+    every b in result {
+      if count_of(a.symbol, symbols, counts) > count_of(b.symbol, symbols, counts) {
+        a.length <= b.length
       }
     }
   }

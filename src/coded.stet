@@ -10,7 +10,7 @@ import ./machine { DecodeBits, Machine, Stalls }
 import ./number { unzigzag }
 import ./opcode { Opcode }
 import ./operand_table { slot_of }
-import ./plan { Plan, listed_branch_lands }
+import ./plan { Plan, listed_branch_lands, operand_code_is_stored, routine_is_listed }
 
 // `slots` is how many operand tables it can use. With 0, it doesn't spend time looking for any.
 pub type CodedDecoder<slots> {
@@ -46,6 +46,14 @@ spec fn CodedDecoder.reads(self, address: Int, table: Opcode) -> Bool {
   @buffer.position() == address
     and (table == @previous
       or (table == base and not @plan.codebook.has_extra_table(Int(@previous))))
+}
+
+// Whether the next bits are an operand that's written as a number.
+spec fn CodedDecoder.is_at_number(self, index: Int) -> Bool {
+  @buffer.position() == @plan.number_start(index)
+    and @plan.operations.get(index) is some(operation)
+    and operation.opcode == @previous
+    and not @plan.operand_tables.lists(operation)
 }
 
 // Decodes an opcode or a marker, which selects the table for the next one.
@@ -90,9 +98,36 @@ inline fn resolve(
 
 // Decodes an operand's code, if its opcode has a table. If this returns none, a number follows.
 inline fn CodedDecoder.next_listed(edit self, opcode: Opcode) -> u32? {
+  claim @plan == old @plan
+  claim every index, operation in @plan.operations {
+    if (old self).is_at_operand(index) and opcode == operation.opcode {
+      match result {
+        some(value) => @plan.is_listed_as(operation, value)
+          and @buffer.position() == @plan.size_before(index + 1)
+          and @is_at(index + 1)
+        none => @is_at_number(index)
+      }
+    }
+  } by {
+    unfold @plan.has_operation(@buffer.image, index)
+    unfold @header.has(@plan.orders, @plan.tables())
+    if slot_of(opcode) is some(own) { operand_code_is_stored(@plan, @buffer.image, index, own) }
+  }
+
   if slots == 0 { return none }
-  some(lookup) = @header.operand_lookups[try slot_of(opcode)] else return none
+  slot = try slot_of(opcode)
+  some(lookup) = @header.operand_lookups[slot] else return none
+  prove code_table.is_lookup_of(lookup, @plan.stored_tables.slots[slot])
   entry = code_table.decode(edit @buffer, lookup)
+  prove every index, operation in @plan.operations {
+    if (old self).is_at_operand(index) and opcode == operation.opcode {
+      @buffer.position() == @plan.number_start(index) and @plan.is_coded_as(operation, entry.symbol)
+    }
+  } by {
+    unfold @plan.has_operation(@buffer.image, index)
+    operand_code_is_stored(@plan, @buffer.image, index, slot)
+  }
+
   resolve(edit @buffer, entry.length, @decode_bits, edit @operand_code_stalls)
   if entry.symbol is :value(value) { value } else { none }
 }
@@ -101,7 +136,7 @@ inline fn CodedDecoder.next_listed(edit self, opcode: Opcode) -> u32? {
 inline fn CodedDecoder.next_number(edit self, opcode: Opcode) -> u32 {
   claim @plan == old @plan
   claim every index, operation in @plan.operations {
-    if (old self).is_at_operand(index)
+    if (old self).is_at_number(index)
         and opcode == operation.opcode
         and opcode.operand is not :absent {
       @plan.stored_operand(index) == result
@@ -110,6 +145,7 @@ inline fn CodedDecoder.next_number(edit self, opcode: Opcode) -> u32 {
     }
   } by {
     unfold @plan.has_operation(@buffer.image, index)
+    unfold @plan.has_operand(@buffer.image, index)
   }
 
   number.read(edit @buffer, @header.orders[Int(opcode)])
@@ -138,7 +174,20 @@ pub CodedDecoder<slots> is Decoder {
         if (old self).is_at(index) { @is_at(index) }
       }
 
+      spec before = self
       opcode = @next_code()
+      prove every index, operation in @plan.operations {
+        if before.is_at(index) {
+          if opcode is :rejoin {
+            @is_at(index)
+          } else {
+            opcode == operation.opcode and @is_at_operand(index)
+          }
+        }
+      } by {
+        unfold @plan.has_operation(@buffer.image, index)
+      }
+
       if opcode is not :rejoin { return opcode }
       @rejoin_stalls += 1
     }
@@ -149,7 +198,21 @@ pub CodedDecoder<slots> is Decoder {
   }
 
   inline fn target(edit self, opcode: Opcode) -> Size {
-    if @next_listed(opcode) is some(address) { return @header.code_start + address }
+    if @next_listed(opcode) is some(address) {
+      prove every index, operation in @plan.operations {
+        if (old self).is_at_operand(index)
+            and opcode == operation.opcode
+            and opcode.operand is :target {
+          @listing().ends.get(index) == @buffer.position()
+            and @listing().starts.get(operation.operand) == @header.code_start + address
+        }
+      } by {
+        routine_is_listed(@plan, index)
+      }
+
+      return @header.code_start + address
+    }
+
     distance = unzigzag(@next_number(opcode))
     prove every index, operation in @plan.operations {
       if (old self).is_at_operand(index)

@@ -11,9 +11,9 @@ import ./layout { Bits, CodedImage, Coder }
 import ./machine { Machine, Stalls }
 import ./meaning { ending_of }
 import ./opcode { Opcode, opcode_bits, opcode_count }
-import ./operand_table { slot_count }
+import ./operand_table { slot_count, slot_of }
 import ./outcome { Fault, Outcome, Results, Stopped }
-import ./packing { OperandTable }
+import ./packing { OperandTable, are_reported }
 import ./processor { Core }
 import ./program { Operation, Program }
 import ./selection { ExtraTable, image_bits, toggled }
@@ -63,6 +63,7 @@ pub type Image {
       }
     }
   }
+  claim if @form is :coded(image) { are_reported(image.plan.operand_tables, @operand_tables) }
 
 // The whole of program memory, tables included.
 pub fn Image.bytes(self) -> [u8] { @form.bytes() }
@@ -117,6 +118,57 @@ pub fn Image.dense(program: Program) -> Image {
 pub fn Image.packed(program: Program, max_values: MaxValues = 32) -> Image {
   claim result.form.operations() == program.operations
 
+  // It has the tables that were chosen. Written without any one of them, or with any one value
+  // unlisted, it's longer, and for a table by just what was reported.
+  claim if packing.choose(program.operations, max_values) returns chosen {
+    result.form is :coded(image)
+      and image.plan.operand_tables == chosen.coder.operand_tables
+      and image.plan.owners == chosen.owners
+      and result.bits.total() == image_bits(chosen.coder, chosen.owners)
+  }
+
+  claim if packing.choose(program.operations, max_values) returns chosen {
+    every reported in result.operand_tables {
+      slot_of(reported.opcode) is some(slot)
+        and if written(
+          chosen.censuses[slot].list(chosen.coder, []),
+          chosen.owners,
+        ) returns without {
+          without.plan.size() > result.bits.total()
+            and without.plan.size()
+              == result.bits.total() - reported.occupied_bits + reported.saved_bits
+        }
+    }
+  }
+
+  claim if packing.choose(program.operations, max_values) returns chosen {
+    every slot, census in chosen.censuses {
+      every value in chosen.coder.operand_tables.values(slot) {
+        if written(census.unlist(chosen.coder, value), chosen.owners) returns without {
+          without.plan.size() > result.bits.total()
+        }
+      }
+    }
+  }
+
+  claim if packing.choose(program.operations, max_values) returns chosen {
+    selection.is_settled(chosen.coder, chosen.owners) and every extra in result.extra_tables {
+      if written(chosen.coder, toggled(chosen.owners, Int(extra.after))) returns without {
+        without.plan.size() > result.bits.total()
+          and without.plan.size() == result.bits.total() - extra.occupied_bits + extra.saved_bits
+      }
+    }
+  }
+
+  // It's shorter than the dense image if it has an operand table, and otherwise it's the same.
+  claim if Image.dense(program) returns dense {
+    if result.operand_tables.is_empty() {
+      result.bytes() == dense.bytes()
+    } else {
+      result.bits.total() < dense.bits.total()
+    }
+  }
+
   chosen = packing.choose(program.operations, max_values)
   coded_image(chosen.coder, chosen.owners, chosen.describe())
 }
@@ -133,7 +185,10 @@ fn coded_image(
   owners: Owners,
   take operand_tables: List<OperandTable> = [],
 ) -> Image {
+  proved require are_reported(coder.operand_tables, operand_tables)
+  claim result.operand_tables == old operand_tables
   claim result.form is :coded(image)
+    and image.plan.operand_tables == coder.operand_tables
     and image.plan.operations == coder.operations
     and image.plan.owners == owners
   claim result.bits.total() == image_bits(coder, owners)

@@ -18,8 +18,8 @@ import ./context { Context, Owners, base, context_of, no_owners }
 import ./header { Tables, opcodes_with_operands }
 import ./number { Order, Orders }
 import ./opcode { Opcode, opcode_count }
-import ./operand_table { OperandCodes, OperandTables, Slot, call_slot, slot_opcodes }
-import ./plan { Plan, branch_lands, distances_add_up }
+import ./operand_table { Operand, OperandCodes, OperandTables, Slot, call_slot, slot_opcodes }
+import ./plan { Plan, branch_lands, distances_add_up, start_adds_up }
 import ./program { Operation, is_closed }
 
 // Distances are first measured with this order, to find better ones. It suits nearby targets.
@@ -72,7 +72,7 @@ spec fn Coder.first_plan(self, owners: Owners, codebook: Codebook) -> Plan {
 
 pub fn Coder.new(operations: [Operation]) -> Coder {
   proved require is_closed(operations)
-  claim result.operations == operations
+  claim result.operations == operations and result.operand_tables.is_empty()
 
   var orders = [Order(trial_order); opcode_count]
   for opcode in opcodes_with_operands.filter(each => each.operand is not :target) {
@@ -105,6 +105,7 @@ pub fn Coder.new(operations: [Operation]) -> Coder {
 pub fn Coder.with_table(take self, slot: Slot, take codes: OperandCodes, order: Order) -> Coder {
   proved require codes.is_empty() or code_table.is_canonical(codes)
   claim result.operations == old @operations
+  claim result.operand_tables.slots == (old @operand_tables).slots.with_item_at(slot, old codes)
 
   operand_tables = @operand_tables.with_table(slot, codes)
   var orders = @orders
@@ -149,21 +150,69 @@ pub fn Coder.lay_out(self, owners: Owners) -> Layout {
     branch_lands(plan, @branches, extents, index)
   }
 
+  prove every row, code in @operand_tables.routines() {
+    plan.is_stored_as(call_slot, code, layout.stored_tables.routines()[row])
+  } by {
+    if code.symbol is :value(routine) { start_adds_up(plan, @branches, extents, routine) }
+  }
+
+  prove plan.has_stored_tables()
   layout
 }
 
 // Replaces each listed routine with its address. That counts from the first instruction, so it
 // doesn't depend on the size of the table that it's stored in.
 fn Coder.stored_tables(self, extents: [Extent], distances: [u32]) -> OperandTables {
+  spec routines = @operand_tables.routines()
+
+  claim every slot in 0..call_slot { result.slots[slot] == @operand_tables.slots[slot] }
+  claim result.routines().size == routines.size
+    and every row, code in routines { @is_placed(code, result.routines()[row], extents, distances) }
+
   if not @operand_tables.has_table(:call) { return @operand_tables }
   totals = branches.running_totals(@branches, distances, @orders)
-  stored = @operand_tables.routines().map(code => {
-    :value(routine) = code.symbol else return code
-    address = extents[routine].start + totals[branches.count_before(@branches, routine)]
-    Codeword { ..code, symbol: :value(u32(address)) }
-  })
-
+  stored = @operand_tables.routines().map(code => @placed(code, extents, totals))
+  proof code_table.stays_canonical(routines, stored)
   @operand_tables.with_table(call_slot, stored)
+}
+
+fn Coder.placed(
+  self,
+  code: Codeword<Operand>,
+  extents: [Extent],
+  totals: [Int],
+) -> Codeword<Operand> {
+  claim result.length == code.length and result.bits == code.bits
+  claim match code.symbol {
+    :value(routine) => result.symbol is :value(address)
+      and routine < extents.size
+      and totals.get(rank_of(@operations, @operand_tables.routines(), routine))
+        == address - extents[routine].start
+    :escape => result.symbol is :escape
+  }
+
+  :value(routine) = code.symbol else return code
+  rank = branches.count_before(@branches, routine)
+  proof branches.count_is_rank(@operations, @operand_tables.routines(), @branches, routine, rank)
+  Codeword { ..code, symbol: :value(u32(extents[routine].start + totals[rank])) }
+}
+
+spec fn Coder.is_placed(
+  self,
+  code: Codeword<Operand>,
+  stored: Codeword<Operand>,
+  extents: [Extent],
+  distances: [u32],
+) -> Bool {
+  stored.length == code.length and stored.bits == code.bits and match code.symbol {
+    :value(routine) => {
+      rank = rank_of(@operations, @operand_tables.routines(), routine)
+      stored.symbol is :value(address)
+        and routine < extents.size
+        and address == extents[routine].start + distance_bits(@branches, distances, @orders, rank)
+    }
+    :escape => stored.symbol is :escape
+  }
 }
 
 // Measures all but the header and the distances.

@@ -7,7 +7,7 @@ import ./header
 import ./layout { Coder }
 import ./number { unzigzag }
 import ./opcode { Opcode }
-import ./operand_table { OperandCodes, slot_count, slot_opcodes }
+import ./operand_table { OperandCodes, OperandTables, slot_count, slot_of, slot_opcodes }
 import ./program { Operation, is_closed }
 import ./selection { image_bits }
 
@@ -17,6 +17,19 @@ pub data Packing { coder: Coder, owners: Owners, censuses: List<Census> }
 // Starts from the dense image and the tables that look best, and removes what doesn't pay.
 pub fn choose(operations: [Operation], max_values: MaxValues) -> Packing {
   proved require is_closed(operations)
+  claim result.coder.operations == operations
+  claim result.censuses.size == slot_count and every slot, census in result.censuses {
+    census.slot == slot and pays(census, result.coder, result.owners)
+  }
+
+  claim selection.is_settled(result.coder, result.owners)
+  claim if result.coder.operand_tables.is_empty() {
+    result.coder == Coder.new(operations)
+      and result.owners == selection.choose(Coder.new(operations))
+  } else {
+    image_bits(result.coder, result.owners)
+      < image_bits(Coder.new(operations), selection.choose(Coder.new(operations)))
+  }
 
   plain = Coder.new(operations)
   dense_owners = selection.choose(plain)
@@ -36,12 +49,34 @@ pub fn choose(operations: [Operation], max_values: MaxValues) -> Packing {
   Packing { coder, owners, censuses }
 }
 
+// Whether the image would be longer without this table, or with any one of its values unlisted.
+pub spec fn pays(census: Census, coder: Coder, owners: Owners) -> Bool {
+  opaque
+
+  bits = image_bits(coder, owners)
+  coder.operand_tables.slots[census.slot].is_empty()
+    or (image_bits(census.list(coder, []), owners) > bits
+      and every value in coder.operand_tables.values(census.slot) {
+        image_bits(census.unlist(coder, value), owners) > bits
+      })
+}
+
 // Each change moves addresses, and so can stop another table or value from paying. So this goes on
 // until a whole round changes nothing.
 fn settle(censuses: [Census], edit coder: Coder, edit owners: Owners) {
+  claim coder.operations == (old coder).operations
+  claim coder.operand_tables.is_empty()
+    or (selection.is_settled(coder, owners)
+      and every census in censuses { pays(census, coder, owners) })
+
   while not coder.operand_tables.is_empty() {
+    invariant coder.operations == (old coder).operations
+
     var has_changed = false
-    for census in censuses {
+    for done, census in censuses {
+      invariant coder.operations == (old coder).operations
+      invariant has_changed or every other in censuses[..done] { pays(other, coder, owners) }
+
       if prune(census, edit coder, owners) { has_changed = true }
     }
 
@@ -55,10 +90,21 @@ fn settle(censuses: [Census], edit coder: Coder, edit owners: Owners) {
 // Removes each of a table's values that doesn't pay, and then the table if that doesn't. Each is
 // judged by the exact size of the whole image. Returns whether anything was removed.
 fn prune(census: Census, edit coder: Coder, owners: Owners) -> Bool {
+  claim coder.operations == (old coder).operations
+  claim result or (identical(coder, old coder) and pays(census, coder, owners))
+
   if coder.operand_tables.slots[census.slot].is_empty() { return false }
   var best = image_bits(coder, owners), has_changed = false
   values = coder.operand_tables.values(census.slot)
-  for value in reverse values {
+  for done, value in reverse values {
+    invariant coder.operations == (old coder).operations
+    invariant has_changed
+      or (identical(coder, old coder)
+        and best == image_bits(coder, owners)
+        and every other in values[done..] {
+          image_bits(census.unlist(coder, other), owners) > best
+        })
+
     candidate = census.unlist(coder, value)
     bits = image_bits(candidate, owners)
     if bits <= best { (coder, best, has_changed) = (candidate, bits, true) }
@@ -86,10 +132,35 @@ pub data OperandTable {
   saved_bits: Int,
 } where saved_bits > occupied_bits
 
+// Whether just the opcodes that have a table are in the report.
+pub spec fn are_reported(tables: OperandTables, report: [OperandTable]) -> Bool {
+  every slot, codes in tables.slots {
+    codes.is_empty() != report.any(reported => reported.opcode == slot_opcodes[slot])
+  }
+}
+
 pub fn Packing.describe(self) -> List<OperandTable> {
+  claim are_reported(@coder.operand_tables, result)
+  claim every reported in result {
+    slot_of(reported.opcode) is some(slot)
+      and image_bits(@censuses[slot].list(@coder, []), @owners)
+        == image_bits(@coder, @owners) - reported.occupied_bits + reported.saved_bits
+  }
+
   chosen = @coder.lay_out(@owners)
   var tables = List<OperandTable>()
   for slot, codes in @coder.operand_tables.slots {
+    invariant every other in 0..slot_count {
+      (other < slot and not @coder.operand_tables.slots[other].is_empty())
+        == tables.any(reported => reported.opcode == slot_opcodes[other])
+    }
+
+    invariant every reported in tables {
+      slot_of(reported.opcode) is some(own)
+        and image_bits(@censuses[own].list(@coder, []), @owners)
+          == image_bits(@coder, @owners) - reported.occupied_bits + reported.saved_bits
+    }
+
     if codes.is_empty() { continue }
     opcode = slot_opcodes[slot]
     occupied_bits = header.operand_table_bits(chosen.stored_tables.slots[slot])

@@ -95,8 +95,12 @@ test "an image written without any one table or value is larger" (
     census = censuses[operand_table.slot_of(reported.opcode) else panic("its opcode has a slot")]
     expect written_bits(census.list(coder, []), owners)
       == bits - reported.occupied_bits + reported.saved_bits
-    for value in coder.operand_tables.values(census.slot) {
-      expect written_bits(census.unlist(coder, value), owners) > bits
+    values = coder.operand_tables.values(census.slot).sorted()
+    for value in values {
+      without = census.unlist(coder, value)
+      expect without.operand_tables.values(census.slot).sorted()
+        == values.filter(other => other != value)
+      expect written_bits(without, owners) > bits
     }
   }
 }

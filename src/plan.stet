@@ -10,7 +10,7 @@ import ./context { Context, Owners, context_of }
 import ./decoder { Listing }
 import ./header { Tables }
 import ./number { Orders, unzigzag }
-import ./operand_table { Operand, OperandTables, call_slot, slot_count }
+import ./operand_table { Operand, OperandTables, Slot, call_slot, slot_of }
 import ./program { Operation, is_closed }
 
 // A program, and all that the encoder chose for it. `distances` has one for each branch.
@@ -96,13 +96,32 @@ pub spec fn Plan.has_operation(self, image: [u8], index: Int) -> Bool {
     @codebook.is_stored(image, @size_before(index), previous, :rejoin)
   })
     and @codebook.is_stored(image, @start(index), table, opcode)
-    and (if @operand_tables.has_table(opcode) {
-      @operand_tables.code(@operations[index]) is some(code)
-        and code.is_at(image, @operand_start(index))
-    })
+    and @has_operand(image, index)
+}
+
+pub spec fn Plan.has_operand(self, image: [u8], index: Int) -> Bool {
+  opaque
+
+  require 0 <= index < @operations.size
+
+  opcode = @operations[index].opcode
+  (if @operand_tables.has_table(opcode) {
+    @operand_tables.code(@operations[index]) is some(code)
+      and code.is_at(image, @operand_start(index))
+  })
     and if opcode.operand is not :absent and not @operand_tables.lists(@operations[index]) {
       @stored_operand(index) is some(operand)
         and number.is_stored(image, @number_start(index), operand, @orders[Int(opcode)])
+    }
+}
+
+// Whether a table's value stands for this operation's operand.
+pub spec fn Plan.is_listed_as(self, operation: Operation, value: u32) -> Bool {
+  @operand_tables.lists(operation)
+    and if operation.opcode is :call {
+      @code_start + value == @start(operation.operand)
+    } else {
+      value == operation.operand
     }
 }
 

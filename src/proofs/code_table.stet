@@ -12,6 +12,15 @@ proof fn next_code_is_aligned<S: Symbol>(previous: Codeword<S>, length: CodeLeng
   cases length, previous.length
 }
 
+pub proof fn stays_canonical<S: Symbol>(codes: [Codeword<S>], others: [Codeword<S>]) {
+  require is_canonical(codes), others.size == codes.size
+  require every i, code in codes {
+    others[i].length == code.length and others[i].bits == code.bits
+  }
+
+  claim is_canonical(others)
+}
+
 proof fn only_the_last_fills<S: Symbol>(codes: [Codeword<S>], count: Int) {
   require is_canonical(codes), 0 <= count <= codes.size
   decreases codes.size - count
