@@ -66,12 +66,6 @@ pub fn find(operations: [Operation], routines: Routines) -> List<Branch> {
   for index, operation in operations {
     invariant indexes.size == rank_of(operations, routines, index)
 
-    invariant every other in 0..index {
-      if is_branch(operations, routines, other) {
-        indexes.get(rank_of(operations, routines, other)) == other
-      }
-    }
-
     if has_distance(operation, routines) { indexes.push(index) }
   }
 
@@ -96,6 +90,7 @@ pub spec fn distance_bits(branches: [Branch], found: [u32], orders: Orders, coun
 
 // Returns `distance_bits` for each count of branches.
 pub fn running_totals(branches: [Branch], found: [u32], orders: Orders) -> List<Int> {
+  claim result.size == branches.size + 1
   claim every count, bits in result { bits == distance_bits(branches, found, orders, count) }
 
   var totals: List<Int> = [0]

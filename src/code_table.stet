@@ -281,14 +281,6 @@ pub fn read<S: Symbol>(edit buffer: Buffer) -> Lookup<S> {
 
     (growth, symbol) = read_row<S>(edit buffer)
     length += u8(growth)
-    prove every codes: List<Codeword<S>> {
-      if is_canonical(codes) and is_stored(buffer.image, start, codes) {
-        count < codes.size
-          and has_row(buffer.image, start, codes, count)
-          and codes[count].first_entry() == filled
-          and codes[count].entry() == Entry { symbol, length }
-      }
-    }
 
     lookup[filled..filled + span(length)].fill(Entry { symbol, length })
     filled += span(length)

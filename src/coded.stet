@@ -88,8 +88,6 @@ inline fn resolve(
 
   var unresolved = Int(length) - decode_bits
   while unresolved > 0 {
-    invariant buffer.position() == (old buffer).position() and buffer.image == old buffer.image
-
     buffer.tick()
     stalls += 1
     unresolved -= decode_bits
@@ -109,7 +107,6 @@ inline fn CodedDecoder.next_listed(edit self, opcode: Opcode) -> u32? {
       }
     }
   } by {
-    unfold @plan.has_operation(@buffer.image, index)
     unfold @header.has(@plan.orders, @plan.tables())
     if slot_of(opcode) is some(own) { operand_code_is_stored(@plan, @buffer.image, index, own) }
   }

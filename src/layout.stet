@@ -193,7 +193,6 @@ fn Coder.placed(
 
   :value(routine) = code.symbol else return code
   rank = branches.count_before(@branches, routine)
-  proof branches.count_is_rank(@operations, @operand_tables.routines(), @branches, routine, rank)
   Codeword { ..code, symbol: :value(u32(extents[routine].start + totals[rank])) }
 }
 

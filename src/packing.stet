@@ -70,11 +70,8 @@ fn settle(censuses: [Census], edit coder: Coder, edit owners: Owners) {
       and every census in censuses { pays(census, coder, owners) })
 
   while not coder.operand_tables.is_empty() {
-    invariant coder.operations == (old coder).operations
-
     var has_changed = false
     for done, census in censuses {
-      invariant coder.operations == (old coder).operations
       invariant has_changed or every other in censuses[..done] { pays(other, coder, owners) }
 
       if prune(census, edit coder, owners) { has_changed = true }
@@ -97,7 +94,6 @@ fn prune(census: Census, edit coder: Coder, owners: Owners) -> Bool {
   var best = image_bits(coder, owners), has_changed = false
   values = coder.operand_tables.values(census.slot)
   for done, value in reverse values {
-    invariant coder.operations == (old coder).operations
     invariant has_changed
       or (identical(coder, old coder)
         and best == image_bits(coder, owners)

@@ -20,21 +20,6 @@ proof fn search_finds_rank(
   claim every rank, index in indexes { (target <= index) == (found <= rank) }
 }
 
-pub proof fn count_is_rank(
-  operations: [Operation],
-  routines: Routines,
-  all: [Branch],
-  index: Int,
-  count: Int,
-) {
-  require are_all(all, operations, routines), 0 <= count <= all.size
-  require count == 0 or all[count - 1].index < index, count == all.size or index <= all[count].index
-  claim count == rank_of(operations, routines, index)
-
-  unfold are_all(all, operations, routines)
-  search_finds_rank(operations, routines, all.map(branch => branch.index), index, count)
-}
-
 spec fn total(sizes: [Int], count: Int) -> Int {
   if 0 < count <= sizes.size { total(sizes, count - 1) + sizes[count - 1] } else { 0 }
 }

@@ -65,7 +65,6 @@ pub proof fn branch_lands(
   require branches.all_land(all, extents, plan.orders, plan.distances)
   claim plan.lands(index)
 
-  unfold branches.are_all(all, plan.operations, plan.operand_tables.routines())
   unfold branches.all_land(all, extents, plan.orders, plan.distances)
   distances_add_up(plan, all, index + 1)
   distances_add_up(plan, all, plan.operations[index].operand)
@@ -113,10 +112,6 @@ pub proof fn operand_code_is_stored(plan: Plan, image: [u8], index: Int, slot: S
 
   unfold plan.has_stored_tables()
   unfold plan.has_operand(image, index)
-  if plan.operand_tables.code(plan.operations[index]) is some(code)
-      and plan.operand_tables.slots[slot].find(code) is some(row) {
-    prove plan.has_operand_code(image, index, plan.stored_tables.slots[slot][row])
-  }
 }
 
 pub proof fn routine_is_listed(plan: Plan, index: Int) {
