@@ -78,7 +78,7 @@ Markers are how an instruction decodes the same however it's reached. Every targ
 - **The size is all that's needed.** `image.bits.total()` counts from the first bit of the tables to the last bit of the last instruction, and every table in the bytes is reported. The values and codes in an operand table's report are only tested.
 - **A commoner opcode, value or escape never has a longer code** in a table, going by the counts that the table is derived from. Counting a program's opcodes and operands is only tested.
 
-**Checked by the compiler: a run doesn't expand the program.** `Image.run` allocates its stacks first, without the image. Loading the tables, making the decoder and executing then allocate nothing, and no other part of a run may open a refill buffer. That wouldn't stop new code that read the bytes some other way. It doesn't count the host's stack either, where the decoder's lookup arrays take the same 28 KB for every program.
+**Checked by the compiler: a run doesn't expand the program.** `Image.run` allocates its stacks first, without the image. Loading the tables, making the decoder and executing then allocate nothing, and no other part of a run may open a refill buffer. That wouldn't stop new code that read the bytes some other way. It doesn't count the host's stack either, where the decoder's lookup arrays take the same room for every program: 16 KB for opcodes, and 256 entries for each of the four operand tables.
 
 **Checked whenever an image is made:** each table leaves no code unused and has one for every opcode or operand that's written with it, and each distance and routine's address fits in a word. The proofs rely on those checks, which would panic. The number of bytes is also checked against the reported bits.
 

@@ -3,7 +3,7 @@
 //   the order of the operands of each opcode that has them, as a number (number.stet)
 //   the base table (code_table.stet)
 //   for each extra table, a one, the opcode that owns it, and the table
-//   for each operand table, a one, the opcode `rejoin`, its slot, and the table (operand_table.stet)
+//   for each operand table, a one, `rejoin` as its owner, its slot and itself (operand_table.stet)
 //   a zero
 //   the instructions, each an opcode's code and any operand, with markers among them (context.stet)
 //
