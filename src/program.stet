@@ -23,9 +23,13 @@ pub BuildError is Shown {
 // `is_target` says that some jump or call leads here.
 pub data Operation { opcode: Opcode, operand: u32 = 0, is_target: Bool = false }
 
+// The index of the operation that each label names. A program and its images share one copy.
+pub type Labels = Frozen<Map<Text, Size>>
+
 // A finished program.
-pub type Program { internal readonly operations: List<Operation> }
+pub type Program { internal readonly operations: List<Operation>, internal readonly labels: Labels }
   claim is_closed(@operations)
+  claim every _, index in @labels.value { index < @operations.size }
 
 // Whether a run can only reach these operations, and can only jump to one that's marked as a
 // target.
@@ -88,6 +92,16 @@ pub fn Builder.finish(self) -> Program fails BuildError {
       }
   }
 
+  // It has just those labels that one of its instructions follows, each where it was placed.
+  claim if succeeds {
+    every name: Text {
+      result.labels.value.get(name) == match @labels.get(name) {
+        some(index) if index < result.operations.size => some(index)
+        else => none
+      }
+    }
+  }
+
   // It's refused only for its length, or for a label that was never placed.
   claim if @instructions.size < max_program_size
       and @instructions.all(each => @has_label_of(each)) {
@@ -122,7 +136,8 @@ pub fn Builder.finish(self) -> Program fails BuildError {
     operations[target].is_target = true
   }
 
-  Program { operations }
+  labels = Frozen.of(@labels.filter((_, index) => index < operations.size))
+  Program { operations, labels }
 }
 
 spec fn Builder.has_label_of(self, instruction: Instruction) -> Bool {

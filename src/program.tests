@@ -38,3 +38,16 @@ test "a label has to be placed exactly once" {
   code.emit([:call("there")])
   expect code.finish() fails :unknown_label("there")
 }
+
+test "a program keeps the labels that one of its instructions follows" {
+  var code = Builder.new()
+  code.label("top")
+  code.emit([:dup])
+  code.label("middle")
+  with_added_halt = code.finish()
+  code.emit([:ret])
+  code.label("end")
+  for program in [with_added_halt, code.finish()] {
+    expect program.labels.value == Map<Text, Size>.of_pairs([("top", 0), ("middle", 1)])
+  }
+}
