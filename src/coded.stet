@@ -10,7 +10,7 @@ import ./machine { DecodeBits, Machine, Stalls }
 import ./number { unzigzag }
 import ./opcode { Opcode }
 import ./operand_table { slot_of }
-import ./plan { Plan, listed_branch_lands, operand_code_is_stored, routine_is_listed }
+import ./plan { Entry, Plan, listed_branch_lands, operand_code_is_stored, routine_is_listed }
 
 // `slots` is how many operand tables it can use. With 0, it doesn't spend time looking for any.
 pub type CodedDecoder<slots> {
@@ -31,14 +31,24 @@ pub inline fn CodedDecoder.new(
   image: CodedImage,
   header: Header,
   machine: Machine,
+  entry: Entry = Entry {},
 ) -> CodedDecoder<slots> {
   proved require slots > 0 or not header.has_operand_tables()
   proved require header.has(image.plan.orders, image.plan.tables())
-  claim result.listing().operations == image.plan.operations and result.is_at(0)
+  claim result.listing().operations == image.plan.operations
+  claim every index in 0..image.plan.operations.size {
+    if image.plan.is_entry_of(entry, index) { result.is_at(index) }
+  }
 
   var buffer = Buffer.new(image.bytes, machine)
-  buffer.jump(header.code_start)
-  CodedDecoder { header, buffer, decode_bits: machine.decode_bits, plan: image.plan }
+  buffer.jump(header.code_start + entry.offset)
+  CodedDecoder {
+    header,
+    buffer,
+    decode_bits: machine.decode_bits,
+    previous: entry.table,
+    plan: image.plan,
+  }
 }
 
 // Whether the next code will be read from this address, with this table.

@@ -47,11 +47,11 @@ fn expect_one_decoding(operations: [Operation], owners: Owners) {
   expect_decodes_one_way(with_any_tables(edit rng, operations), owners)
 }
 
-// Reads the image from start to end, and then follows every jump, call and return that it could
-// make.
+// Reads the image from start to end, and then starts at every instruction, and follows every jump,
+// call and return that it could make.
 fn expect_decodes_one_way(coder: Coder, owners: Owners) {
   operations = coder.operations
-  image = coder.encode(coder.lay_out(owners))
+  image = coder.encode(coder.lay_out(owners), List.filled_by(operations.size, index => Size(index)))
   header = Header.read(image)
   var decoder = CodedDecoder<slot_count>.new(image, header, Machine {})
   in_order = operations.map(_ => decode_next(edit decoder))
@@ -60,6 +60,11 @@ fn expect_decodes_one_way(coder: Coder, owners: Owners) {
   for index, operation in operations {
     decoded = in_order[index]
     expect decoded.opcode == operation.opcode
+
+    var started = CodedDecoder<slot_count>.new(image, header, Machine {}, image.entries[index])
+    expect decode_next(edit started) == decoded
+    expect started.stalls().jump == 1 and started.stalls().rejoin == 0
+
     if operation.opcode.operand is :target {
       decoder.previous = operation.opcode
       decoder.jump_to(decoded.operand)

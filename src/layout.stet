@@ -19,7 +19,7 @@ import ./header { Tables, opcodes_with_operands }
 import ./number { Order, Orders }
 import ./opcode { Opcode, opcode_count }
 import ./operand_table { Operand, OperandCodes, OperandTables, Slot, call_slot, slot_opcodes }
-import ./plan { Plan, branch_lands, distances_add_up, start_adds_up }
+import ./plan { Entry, Plan, branch_lands, distances_add_up, start_adds_up }
 import ./program { Operation, is_closed }
 
 // Distances are first measured with this order, to find better ones. It suits nearby targets.
@@ -270,18 +270,32 @@ fn Coder.derive_tables(self, owners: Owners) -> List<List<Codeword<Opcode>>> {
 }
 
 // Only `encode` can make one, so the decoder never meets a malformed image.
-pub type CodedImage { pub readonly bytes: List<u8>, pub readonly plan: ProofOnly<Plan> }
+pub type CodedImage {
+  pub readonly bytes: List<u8>,
+  // One for each label. They aren't in program memory, and a run is given at most one of them.
+  pub readonly entries: List<Entry>,
+  pub readonly plan: ProofOnly<Plan>,
+}
   claim @plan.is_sound() and @plan.is_stored(@bytes)
   claim @bytes.size == @plan.size().ceil_div(8)
 
-pub fn Coder.encode(self, layout: Layout) -> CodedImage {
+pub spec fn CodedImage.has_entries_of(self, labeled: [Size]) -> Bool {
+  @entries.size == labeled.size
+    and every position, entry in @entries { @plan.is_entry_of(entry, labeled[position]) }
+}
+
+// `labeled` has the indexes of the operations that need an entry, which costs no bits.
+pub fn Coder.encode(self, layout: Layout, labeled: [Size] = []) -> CodedImage {
   spec plan = @plan(layout)
 
   proved require plan.is_sound()
   claim result.plan == plan
+  claim result.has_entries_of(labeled)
 
   tables = Tables { codebook: layout.codebook, operands: layout.stored_tables }
   var writer = header.write(@orders, tables), rank = 0
+  var sizes_before = List<u32>()
+  sizes_before.reserve(@operations.size)
   for index, operation in @operations {
     // Each operation is written where it was measured to be, so the distances are right.
     invariant writer.bit_count == plan.size_before(index)
@@ -293,12 +307,23 @@ pub fn Coder.encode(self, layout: Layout) -> CodedImage {
       }
     }
 
+    sizes_before.push(u32(writer.bit_count))
     @write_operation(edit writer, layout, index, rank)
     if has_distance(operation, @operand_tables.routines()) { rank += 1 }
   }
 
   if writer.bit_count != layout.bits.total() { panic("an image has the size that was measured") }
-  CodedImage { bytes: writer.bytes, plan: proof_only(plan) }
+  entries = labeled.map(index => @entry(layout, index, sizes_before[index]))
+  CodedImage { bytes: writer.bytes, entries, plan: proof_only(plan) }
+}
+
+// An operation that nothing jumps to may be coded with the previous opcode's table, so a start
+// can't just select the base one, as a jump does.
+inline fn Coder.entry(self, layout: Layout, index: Size, size_before: Int) -> Entry {
+  Context { table, marker_table } = context_of(@operations, index, layout.owners)
+  var offset = size_before - layout.bits.tables
+  if marker_table is some(previous) { offset += layout.codebook.code(previous, :rejoin).length }
+  Entry { offset, table }
 }
 
 // `rank` is how many branches come before the operation.

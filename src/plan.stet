@@ -6,12 +6,13 @@ part proofs/plan
 import ./branches { distance_bits, is_branch, rank_of }
 import ./code_table { Codeword }
 import ./codebook { Codebook }
-import ./context { Context, Owners, context_of }
+import ./context { Context, Owners, base, context_of }
 import ./decoder { Listing }
 import ./header { Tables }
 import ./number { Orders, unzigzag }
 import ./operand_table { Operand, OperandTables, Slot, call_slot, slot_of }
 import ./program { Operation, is_closed }
+import ./opcode { Opcode }
 
 // A program, and all that the encoder chose for it. `distances` has one for each branch.
 // `stored_tables` are the operand tables with addresses in place of routines.
@@ -35,6 +36,17 @@ pub spec fn Plan.listing(self) -> Listing {
     starts: indexes.map(index => @start(index)),
     ends: indexes.map(index => @size_before(index + 1)),
   }
+}
+
+// Where a decoder starts: how many bits after the header, and with which table. The default is the
+// first operation.
+pub data Entry { offset: Size = 0, table: Opcode = base }
+
+// Whether the entry is an operation's first bit, after any marker, and has the table that codes it.
+pub spec fn Plan.is_entry_of(self, entry: Entry, index: Int) -> Bool {
+  0 <= index < @operations.size
+    and @code_start + entry.offset == @start(index)
+    and entry.table == context_of(@operations, index, @owners).table
 }
 
 pub spec fn Plan.is_stored(self, image: [u8]) -> Bool {
