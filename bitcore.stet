@@ -44,3 +44,4 @@ pub type Outcome = outcome.Outcome
 pub type Results = outcome.Results
 pub type Stopped = outcome.Stopped
 pub type Fault = outcome.Fault
+pub type Refused = outcome.Refused

@@ -59,11 +59,12 @@ pub type FixedDecoder {
 }
   claim is_closed(@operations) and is_stored(@buffer.image, @width, @operations)
 
-pub inline fn FixedDecoder.new(image: FixedImage, machine: Machine) -> FixedDecoder {
-  claim result.listing().operations == image.operations and result.is_at(0)
+// `first` is the index of the operation to start at.
+pub inline fn FixedDecoder.new(image: FixedImage, machine: Machine, first: Size) -> FixedDecoder {
+  claim result.listing().operations == image.operations and result.is_at(first)
 
   var buffer = Buffer.new(image.bytes, machine)
-  buffer.jump(0)
+  buffer.jump(first * (opcode_bits + image.width))
   FixedDecoder { buffer, width: image.width, operations: image.operations }
 }
 

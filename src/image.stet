@@ -12,10 +12,11 @@ import ./machine { Machine, Stalls }
 import ./meaning { ending_of }
 import ./opcode { Opcode, opcode_bits, opcode_count }
 import ./operand_table { slot_count, slot_of }
-import ./outcome { Fault, Outcome, Results, Stopped }
+import ./outcome { Fault, Outcome, Refused, Results, Stopped }
 import ./packing { OperandTable, are_reported }
+import ./plan { Entry }
 import ./processor { Core }
-import ./program { Operation, Program }
+import ./program { Labels, Operation, Program }
 import ./selection { ExtraTable, image_bits, toggled }
 
 type Form = fixed(FixedImage) | coded(CodedImage)
@@ -49,6 +50,7 @@ pub type Image {
   pub readonly extra_tables: List<ExtraTable> = [],
   pub readonly operand_tables: List<OperandTable> = [],
   form: Form,
+  labels: Labels,
 } where form.bytes().size == bits.total().ceil_div(8)
   // The reported size runs from the first bit of the tables to the last bit of the last
   // instruction.
@@ -64,32 +66,36 @@ pub type Image {
     }
   }
   claim if @form is :coded(image) { are_reported(image.plan.operand_tables, @operand_tables) }
+  // A run can start at each label.
+  claim every _, index in @labels.value { index < @form.operations().size }
+  claim if @form is :coded(image) { image.has_entries_of(@labels.value.values()) }
 
 // The whole of program memory, tables included.
 pub fn Image.bytes(self) -> [u8] { @form.bytes() }
 
 // Encodes every instruction in the same number of bits, as a baseline.
 pub fn Image.fixed_width(program: Program) -> Image {
-  claim result.form.operations() == program.operations
+  claim result.form.operations() == program.operations and identical(result.labels, program.labels)
 
   count = program.instruction_count()
   image = fixed.encode(program.operations)
   Image {
     bits: Bits { opcodes: count * opcode_bits, operands: count * image.width },
     form: :fixed(image),
+    labels: program.labels,
   }
 }
 
 // Gives the commonest opcodes the shortest codes, with one table for the whole program.
 pub fn Image.single_table(program: Program) -> Image {
-  claim result.form.operations() == program.operations
+  claim result.form.operations() == program.operations and identical(result.labels, program.labels)
 
-  coded_image(Coder.new(program.operations), no_owners)
+  coded_image(Coder.new(program.operations), no_owners, program.labels)
 }
 
 // Adds a table for what follows an opcode, wherever that saves more bits than the table occupies.
 pub fn Image.dense(program: Program) -> Image {
-  claim result.form.operations() == program.operations
+  claim result.form.operations() == program.operations and identical(result.labels, program.labels)
 
   // Written without any one of its extra tables, the image is longer, by just what was reported.
   claim result.form is :coded(image) and every extra in result.extra_tables {
@@ -110,13 +116,13 @@ pub fn Image.dense(program: Program) -> Image {
   claim if Image.single_table(program) returns single { result.bits.total() <= single.bits.total() }
 
   coder = Coder.new(program.operations)
-  coded_image(coder, selection.choose(coder))
+  coded_image(coder, selection.choose(coder), program.labels)
 }
 
 // The densest form. It codes opcodes as `dense` does, and also gives short codes to the common
 // operands of push, get, set and call. Each of those may have a table of up to `max_values` values.
 pub fn Image.packed(program: Program, max_values: MaxValues = 32) -> Image {
-  claim result.form.operations() == program.operations
+  claim result.form.operations() == program.operations and identical(result.labels, program.labels)
 
   // It has the tables that were chosen. Written without any one of them, or with any one value
   // unlisted, it's longer, and for a table by just what was reported.
@@ -170,7 +176,7 @@ pub fn Image.packed(program: Program, max_values: MaxValues = 32) -> Image {
   }
 
   chosen = packing.choose(program.operations, max_values)
-  coded_image(chosen.coder, chosen.owners, chosen.describe())
+  coded_image(chosen.coder, chosen.owners, program.labels, chosen.describe())
 }
 
 // The image that another choice of tables would give.
@@ -183,10 +189,12 @@ fn written(coder: Coder, owners: Owners) -> CodedImage {
 fn coded_image(
   coder: Coder,
   owners: Owners,
+  labels: Labels,
   take operand_tables: List<OperandTable> = [],
 ) -> Image {
   proved require are_reported(coder.operand_tables, operand_tables)
-  claim result.operand_tables == old operand_tables
+  proved require every _, index in labels.value { index < coder.operations.size }
+  claim result.operand_tables == old operand_tables and identical(result.labels, labels)
   claim result.form is :coded(image)
     and image.plan.operand_tables == coder.operand_tables
     and image.plan.operations == coder.operations
@@ -203,7 +211,8 @@ fn coded_image(
     base_table: chosen.codebook.report(base),
     extra_tables: selection.describe(coder, chosen),
     operand_tables,
-    form: :coded(coder.encode(chosen)),
+    form: :coded(coder.encode(chosen, labels.value.values())),
+    labels,
   }
 }
 
@@ -215,7 +224,7 @@ pub fn Image.run(
   take memory: List<i32> = [],
   machine: Machine = Machine {},
 ) -> Outcome fails Stopped {
-  spec expected = ending_of(@form.operations(), arguments, old memory, machine)
+  spec expected = ending_of(@form.operations(), none, arguments, old memory, machine)
 
   // The results and any fault are those of the program that was encoded.
   claim if succeeds { expected.is_reported_as(result.results, none, machine) }
@@ -227,34 +236,77 @@ pub fn Image.run(
   claim never uses Buffer.new except [Form.run]
 
   var core = Core.new(memory, machine)
-  (fault, stalls) = @form.run(edit core, arguments)
+  (fault, stalls) = @form.run(edit core, none, arguments)
   core.finish(fault, stalls)
 }
 
-inline fn Form.run(self, edit core: Core, arguments: [i32]) -> (Fault?, Stalls) {
+// Runs as `run` does, but from the instruction that a label names. No call is in progress, and a
+// ret with no call to go back to ends the run as a halt does.
+pub fn Image.run_from(
+  self,
+  label: Str,
+  arguments: [i32] = [],
+  take memory: List<i32> = [],
+  machine: Machine = Machine {},
+) -> Outcome fails Refused | Stopped {
+  spec index = @labels.value.get(label)
+  spec expected = ending_of(@form.operations(), index, arguments, old memory, machine)
+
+  // It's refused just when the label names no instruction, and then nothing runs.
+  claim (fails Refused) == (index is none)
+  claim if fails Refused(refused) { refused.label == label and Form.run never called }
+
+  // The results and any fault are those of the program that was encoded, started at that label.
+  claim if succeeds { expected.is_reported_as(result.results, none, machine) }
+  claim if fails Stopped(stopped) {
+    expected.is_reported_as(stopped.outcome.results, stopped.fault, machine)
+  }
+
+  claim never uses Buffer.new except [Form.run]
+
+  position = @labels.value.position(label) else fail Refused { label }
+  start = Label { position, index: @labels.value.value_at(position) }
+  var core = Core.new(memory, machine)
+  (fault, stalls) = @form.run(edit core, start, arguments)
+  core.finish(fault, stalls)
+}
+
+// A label's position among the program's labels, and the index of the operation that it names.
+data Label { position: Size, index: Size }
+
+inline fn Form.run(self, edit core: Core, label: Label?, arguments: [i32]) -> (Fault?, Stalls) {
   proved require core.is_new()
+  proved require if label is some(Label { position, index }) {
+    index < @operations().size
+      and if self is :coded(image) {
+        image.entries.get(position) is some(entry) and image.plan.is_entry_of(entry, index)
+      }
+  }
+
   claim core.machine == old core.machine
-  claim core.ending(result.0) == ending_of(@operations(), arguments, old core.memory, core.machine)
+  claim core.ending(result.0)
+    == ending_of(@operations(), label?.index, arguments, old core.memory, core.machine)
 
   // There's nowhere for an expanded copy of the program to go.
   claim never allocates
 
   match self {
     :fixed(image) => {
-      var decoder = FixedDecoder.new(image, core.machine)
-      fault = core.run(edit decoder, arguments)
+      var decoder = FixedDecoder.new(image, core.machine, label?.index else 0)
+      fault = core.run(edit decoder, label?.index, arguments)
       (fault, decoder.stalls())
     }
     :coded(image) => {
       header = Header.read(image)
+      entry = if label is some(start) { image.entries[start.position] } else { Entry {} }
       if header.has_operand_tables() {
-        var decoder = CodedDecoder<slot_count>.new(image, header, core.machine)
-        fault = core.run(edit decoder, arguments)
+        var decoder = CodedDecoder<slot_count>.new(image, header, core.machine, entry)
+        fault = core.run(edit decoder, label?.index, arguments)
         return (fault, decoder.stalls())
       }
 
-      var decoder = CodedDecoder<0>.new(image, header, core.machine)
-      fault = core.run(edit decoder, arguments)
+      var decoder = CodedDecoder<0>.new(image, header, core.machine, entry)
+      fault = core.run(edit decoder, label?.index, arguments)
       (fault, decoder.stalls())
     }
   }

@@ -20,8 +20,10 @@ pub spec fn Ending.is_reported_as(self, results: Results, fault: Fault?, machine
     and fault == @fault
 }
 
+// `label` is the index of the operation to start at, if the run names a label.
 pub spec fn ending_of(
   operations: [Operation],
+  label: Size?,
   arguments: [i32],
   memory: [i32],
   machine: Machine,
@@ -38,17 +40,28 @@ pub spec fn ending_of(
     }
   }
 
-  State { stack: arguments, memory }.run(operations, budget, machine)
+  first = State { stack: arguments, memory, next: label else 0 }
+  first.run(operations, label is not none, budget, machine)
 }
 
-pub spec fn State.run(self, operations: [Operation], budget: Int, machine: Machine) -> Ending {
+pub spec fn State.run(
+  self,
+  operations: [Operation],
+  is_from_label: Bool,
+  budget: Int,
+  machine: Machine,
+) -> Ending {
   decreases budget
 
   if budget <= 0 { return @end(budget, :instruction_limit) }
   operation = operations.get(@next) else return @end(budget, none)
   if operation.opcode is :halt { return @end(budget - 1, none) }
+  if is_from_label and operation.opcode is :ret and @calls.is_empty() {
+    return @end(budget - 1, none)
+  }
+
   state = @after(operation, machine) catch fault { return @end(budget, fault) }
-  state.run(operations, budget - 1, machine)
+  state.run(operations, is_from_label, budget - 1, machine)
 }
 
 spec fn State.end(self, budget: Int, fault: Fault?) -> Ending {

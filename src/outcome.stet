@@ -29,3 +29,10 @@ pub Stopped is Shown {
     "stopped after {@outcome.results.instructions.with_noun("instruction", "instructions")}: {@fault.description}"
   }
 }
+
+// A run that never started, because the program has no such label or no instruction follows it.
+pub data Refused { label: Text }
+
+pub Refused is Shown {
+  fn text(self) -> Text { "no instruction has the label {@label}" }
+}

@@ -37,13 +37,19 @@ pub spec fn Core.is_new(self) -> Bool {
   @stack.contents().is_empty() and @call_depth == 0 and @budget == @machine.max_instructions
 }
 
-// Runs until a halt or a fault.
-pub inline fn Core.run<D: Decoder>(edit self, edit decoder: D, arguments: [i32]) -> Fault? {
+// Runs to the end or to a fault. If the run names a label, `label` is its operation's index.
+pub inline fn Core.run<D: Decoder>(
+  edit self,
+  edit decoder: D,
+  label: Size?,
+  arguments: [i32],
+) -> Fault? {
   spec operations = (old decoder).listing().operations
 
-  proved require @is_new() and is_closed(operations) and decoder.is_at(0)
+  proved require @is_new() and is_closed(operations)
+  proved require (label else 0) < operations.size and decoder.is_at(label else 0)
   claim @machine == old @machine
-  claim @ending(result) == ending_of(operations, arguments, old @memory, @machine)
+  claim @ending(result) == ending_of(operations, label, arguments, old @memory, @machine)
 
   for index, argument in arguments {
     invariant @stack.contents() == arguments[..index]
@@ -52,7 +58,7 @@ pub inline fn Core.run<D: Decoder>(edit self, edit decoder: D, arguments: [i32])
     @stack.push(argument) catch fault { return fault }
   }
 
-  @execute(edit decoder)
+  @execute(edit decoder, label)
 }
 
 pub inline fn Core.finish(take self, fault: Fault?, stalls: Stalls) -> Outcome fails Stopped {
@@ -86,23 +92,28 @@ spec fn are_returns(returns: [Size], calls: [Int], listing: Listing) -> Bool {
   }
 }
 
-// Runs until a halt, and takes one from the budget for each instruction that completes.
-inline fn Core.execute<D: Decoder>(edit self, edit decoder: D) -> Fault? {
+// Runs to the end, and takes one from the budget for each instruction that completes.
+inline fn Core.execute<D: Decoder>(edit self, edit decoder: D, label: Size?) -> Fault? {
   spec operations = (old decoder).listing().operations
-  spec first = State { stack: (old @stack).contents(), memory: old @memory }
+  spec first = State { stack: (old @stack).contents(), memory: old @memory, next: label else 0 }
 
   proved require is_closed(operations) and @is_in(first, decoder)
   claim @machine == old @machine
-  claim @ending(result) == first.run(operations, old @budget, @machine)
+  claim @ending(result) == first.run(operations, label is not none, old @budget, @machine)
 
   var state: ProofOnly<State> = proof_only(first)
   while @budget > 0 {
     invariant decoder.listing() == (old decoder).listing() and @machine == old @machine
     invariant @is_in(state, decoder)
-    invariant state.run(operations, @budget, @machine)
-      == first.run(operations, old @budget, @machine)
+    invariant state.run(operations, label is not none, @budget, @machine)
+      == first.run(operations, label is not none, old @budget, @machine)
 
-    continues = @step(edit decoder, state) catch fault { return fault }
+    continues = @step(edit decoder, state) catch fault {
+      // In a run from a label, a ret with no call to go back to is like a halt.
+      if label is none or fault is not :return_without_call { return fault }
+      false
+    }
+
     @budget -= 1
     if not continues { return none }
     state = proof_only(state.after(operations[state.next], @machine))
