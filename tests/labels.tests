@@ -1,6 +1,8 @@
 // Runs that start at a label, worked by hand. Each is made in all four encodings.
 
-import bitcore { Builder, Fault, Image, Machine, Outcome, Refused, Results, Stopped }
+import bitcore {
+  Builder, Fault, Image, Instruction, Machine, Outcome, Refused, Results, Stalls, Stopped,
+}
 
 fn images_of(code: Builder) -> List<Image> {
   program = code.finish()
@@ -165,5 +167,28 @@ test "a handler that's coded with an extra table can be started, and its label c
   for form, unlabeled in images_of(handlers(has_labels: false)) {
     expect images[form].bytes() == unlabeled.bytes()
     expect_end(images[form].run_from("handler 70", [1]), [69], instructions: 4, jumps: 1)
+  }
+}
+
+test "a run from a label doesn't read the marker before it" {
+  phrase: List<Instruction> = [:dup, :negate, :swap, :drop]
+  var code = Builder.new()
+  for _ in 0..100 { code.emit(phrase) }
+
+  // All four are targets, so there's a marker whichever of their opcodes get a table.
+  for number, instruction in phrase {
+    code.label("{number}")
+    code.emit([instruction])
+  }
+
+  code.emit([:halt, :jump("0"), :jump("1"), :jump("2"), :jump("3")])
+  for image in images_of(code)[2..] {
+    expect image.run([1]).stalls.rejoin > 0
+    for number in 0..4 {
+      expect image.run_from("{number}", [1, 2], [], Machine { max_instructions: 1 }) fails Stopped {
+        fault: :instruction_limit,
+        outcome: Outcome { stalls: Stalls { jump: 1, rejoin: 0, .. }, .. },
+      }
+    }
   }
 }

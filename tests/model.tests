@@ -13,16 +13,23 @@ type State {
   stack: List<Int>,
   memory: List<Int>,
   returns: List<Int> = [],
-  next: Int? = 0,
+  next: Int?,
+  is_from_label: Bool,
   has_jumped: Bool = false,
 }
 
 // An instruction that was begun, and whether it then jumped, called or returned.
 pub data Step { index: Int, instruction: Instruction, has_jumped: Bool = false }
 
-pub fn run(source: [Instruction], arguments: [i32], memory: [i32], machine: Machine) -> Ending {
+pub fn run(
+  source: [Instruction],
+  arguments: [i32],
+  memory: [i32],
+  machine: Machine,
+  label: Str? = none,
+) -> Ending {
   var steps = List<Step>()
-  run_recording(source, arguments, memory, machine, edit steps)
+  run_recording(source, arguments, memory, machine, edit steps, label)
 }
 
 pub fn run_recording(
@@ -31,8 +38,15 @@ pub fn run_recording(
   memory: [i32],
   machine: Machine,
   edit steps: List<Step>,
+  label: Str? = none,
 ) -> Ending {
-  var state = State { stack: arguments.map(n => Int(n)), memory: memory.map(n => Int(n)) }
+  var state = State {
+    stack: arguments.map(n => Int(n)),
+    memory: memory.map(n => Int(n)),
+    next: index_of(label else "0"),
+    is_from_label: label is not none,
+  }
+
   var instructions = 0
   var fault: Fault? = none
   while state.next is some(index) {
@@ -91,6 +105,7 @@ fn after(take state: State, instruction: Instruction, index: Int, machine: Machi
       state.returns.push(index + 1)
       state.jump(index_of(label))
     }
+    :ret if state.is_from_label and state.returns.is_empty() => state.next = none
     :ret => {
       caller = state.returns.pop() else fail :return_without_call
       state.jump(caller)

@@ -16,8 +16,14 @@ fn images_of(source: [Instruction]) -> List<Image> {
   ]
 }
 
-fn ending_of(image: Image, arguments: [i32], memory: [i32], machine: Machine) -> Ending {
-  outcome = image.run(arguments, memory, machine) catch stopped {
+fn ending_of(
+  image: Image,
+  arguments: [i32],
+  memory: [i32],
+  machine: Machine,
+  label: Str? = none,
+) -> Ending {
+  outcome = sources.run(image, label, arguments, memory, machine) catch stopped {
     return Ending { results: stopped.outcome.results, fault: stopped.fault }
   }
 
@@ -83,6 +89,24 @@ test "programs with common operands agree with the model on any machine" (seed: 
   source = sources.generate_repetitive(edit rng, size)
   machine = sources.machine(edit rng)
   _ = agreed_ending(source, List.filled_by(100, _ => sources.word(edit rng)), machine)
+}
+
+test "runs from any label agree with the model on any machine" (seed: u64) {
+  var rng = random.new(seed)
+  size = 1 + rng.below(400)
+  source = sources.generate_repetitive(edit rng, size)
+  images = images_of(source)
+  memory = List.filled_by(sources.memory_words, _ => sources.word(edit rng))
+  for _ in 0..10 {
+    label = "{rng.below(size)}"
+    machine = Machine { ..sources.machine(edit rng), max_call_depth: rng.below(20) }
+    count = rng.below(100)
+    arguments = List.filled_by(count, _ => sources.word(edit rng))
+    expected = model.run(source, arguments, memory, machine, label)
+    for image in images {
+      expect ending_of(image, arguments, memory, machine, label) == expected
+    }
+  }
 }
 
 test "programs of firmware's size agree with the model" (seed: u64) {

@@ -1,6 +1,6 @@
 // Makes programs for the other tests. A source's labels are its instructions' indexes.
 
-import bitcore { Builder, Instruction, Machine, Opcode, Program }
+import bitcore { Builder, Image, Instruction, Machine, Opcode, Outcome, Program, Refused, Stopped }
 import random
 
 pub fn build(source: [Instruction]) -> Program {
@@ -11,6 +11,15 @@ pub fn build(source: [Instruction]) -> Program {
   }
 
   code.finish()
+}
+
+// Runs from the label, if there is one.
+pub fn run(image: Image, label: Str?, arguments: [i32], memory: [i32], machine: Machine) -> Outcome
+    fails Stopped {
+  name = label else return image.run(arguments, memory, machine)
+  image.run_from(name, arguments, memory, machine) catch Refused(_) {
+    panic("each of a source's instructions has a label")
+  }
 }
 
 // This goes by the instruction's name, so that it doesn't share a mistake with the package.

@@ -120,7 +120,8 @@ fn signed(number: Int) -> Int {
   if number % 2 == 0 { number / 2 } else { -(number + 1) / 2 }
 }
 
-fn coded_stalls(image: Image, steps: [Step], machine: Machine) -> Stalls {
+// It finds where the run starts by reading through the `skipped` instructions that come before it.
+fn coded_stalls(image: Image, skipped: [Step], steps: [Step], machine: Machine) -> Stalls {
   var front = FrontEnd { bytes: image.bytes(), machine }
   var orders = Map<Opcode, Int>(), extra = Map<Opcode, Table>(), operands = Map<Opcode, Table>()
   for opcode in [Opcode.push, :get, :set, :jump, :jump_if_zero, :jump_if_not_zero, :call] {
@@ -146,10 +147,18 @@ fn coded_stalls(image: Image, steps: [Step], machine: Machine) -> Stalls {
   code_start = front.position
   expect image.bits.tables == code_start and image.operand_tables.size == operands.size
 
-  front.stalls = Stalls {}
-  front.jump(code_start)
   var previous: Opcode = :rejoin, returns = List<Int>()
-  for step in steps {
+  for count, step in skipped + steps {
+    if count == skipped.size {
+      var ahead = copy front
+      if ahead.opcode(extra.get(previous) else base) is :rejoin {
+        (front.position, previous) = (ahead.position, :rejoin)
+      }
+
+      front.stalls = Stalls {}
+      front.jump(front.position)
+    }
+
     var opcode = front.opcode(extra.get(previous) else base)
     if opcode is :rejoin {
       front.stalls.rejoin += 1
@@ -186,9 +195,15 @@ fn coded_stalls(image: Image, steps: [Step], machine: Machine) -> Stalls {
   front.stalls
 }
 
-fn fixed_stalls(bytes: [u8], word_bits: Int, steps: [Step], machine: Machine) -> Stalls {
+fn fixed_stalls(
+  bytes: [u8],
+  word_bits: Int,
+  first: Int,
+  steps: [Step],
+  machine: Machine,
+) -> Stalls {
   var front = FrontEnd { bytes, machine }, returns = List<Int>()
-  front.jump(0)
+  front.jump(first * word_bits)
   for step in steps {
     front.cycle()
     opcode = Opcode.all[front.bits(5)]
@@ -204,24 +219,43 @@ fn fixed_stalls(bytes: [u8], word_bits: Int, steps: [Step], machine: Machine) ->
   front.stalls
 }
 
-fn reported_stalls(image: Image, arguments: [i32], memory: [i32], machine: Machine) -> Stalls {
-  outcome = image.run(arguments, memory, machine) catch stopped { stopped.outcome }
+fn reported_stalls(
+  image: Image,
+  arguments: [i32],
+  memory: [i32],
+  machine: Machine,
+  label: Str? = none,
+) -> Stalls {
+  outcome = sources.run(image, label, arguments, memory, machine) catch stopped { stopped.outcome }
   outcome.stalls
 }
 
-fn expect_plain_stalls(source: [Instruction], arguments: [i32], machine: Machine) {
-  var steps = List<Step>()
+// Checks a run with no label, and one from each of these.
+fn expect_plain_stalls(
+  source: [Instruction],
+  arguments: [i32],
+  machine: Machine,
+  labels: [Text] = [],
+) {
   memory = List.filled(sources.memory_words, i32(1))
-  _ = model.run_recording(source, arguments, memory, machine, edit steps)
-
   program = sources.build(source)
-  for image in [Image.single_table(program), Image.dense(program), Image.packed(program)] {
-    expect reported_stalls(image, arguments, memory, machine) == coded_stalls(image, steps, machine)
-  }
-
+  coded = [Image.single_table(program), Image.dense(program), Image.packed(program)]
   fixed = Image.fixed_width(program)
-  expected = fixed_stalls(fixed.bytes(), fixed.bits.total() / source.size, steps, machine)
-  expect reported_stalls(fixed, arguments, memory, machine) == expected
+  for number in 0..=labels.size {
+    label: Str? = labels.get(number)
+    var steps = List<Step>()
+    _ = model.run_recording(source, arguments, memory, machine, edit steps, label)
+
+    first = steps[0].index
+    skipped = List.filled_by(first, index => Step { index, instruction: source[index] })
+    for image in coded {
+      expected = coded_stalls(image, skipped, steps, machine)
+      expect reported_stalls(image, arguments, memory, machine, label) == expected
+    }
+
+    expected = fixed_stalls(fixed.bytes(), fixed.bits.total() / source.size, first, steps, machine)
+    expect reported_stalls(fixed, arguments, memory, machine, label) == expected
+  }
 }
 
 test "stalls agree with a plain front end on any machine" (seed: u64) {
@@ -244,6 +278,15 @@ test "stalls agree with a plain front end on programs with common operands" (see
   for machine in [sources.machine(edit rng), slow_machine(edit rng)] {
     expect_plain_stalls(source, List.filled_by(100, _ => sources.word(edit rng)), machine)
   }
+}
+
+test "stalls agree with a plain front end from any label" (seed: u64) {
+  var rng = random.new(seed)
+  size = 1 + rng.below(400)
+  source = sources.generate_repetitive(edit rng, size)
+  machine = sources.machine(edit rng)
+  labels = List.filled_by(10, _ => "{rng.below(size)}")
+  expect_plain_stalls(source, List.filled_by(100, _ => sources.word(edit rng)), machine, labels)
 }
 
 test "stalls agree with a plain front end on programs of firmware's size" (seed: u64) {
