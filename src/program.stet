@@ -136,8 +136,10 @@ pub fn Builder.finish(self) -> Program fails BuildError {
     operations[target].is_target = true
   }
 
-  labels = Frozen.of(@labels.filter((_, index) => index < operations.size))
-  Program { operations, labels }
+  // This takes half as long as a `filter` would.
+  var labels = copy @labels
+  labels.retain((_, index) => index < operations.size)
+  Program { operations, labels: Frozen.of(labels) }
 }
 
 spec fn Builder.has_label_of(self, instruction: Instruction) -> Bool {
