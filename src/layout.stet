@@ -300,6 +300,8 @@ pub fn Coder.encode(self, layout: Layout, labeled: [Size] = []) -> CodedImage {
     // Each operation is written where it was measured to be, so the distances are right.
     invariant writer.bit_count == plan.size_before(index)
       and rank == rank_of(@operations, @operand_tables.routines(), index)
+    invariant sizes_before.size == index
+      and every done, size in sizes_before { size == plan.size_before(done) }
     invariant every image: List<u8> {
       if writer.begins(image) {
         header.is_stored(image, @orders, tables)
@@ -320,6 +322,10 @@ pub fn Coder.encode(self, layout: Layout, labeled: [Size] = []) -> CodedImage {
 // An operation that nothing jumps to may be coded with the previous opcode's table, so a start
 // can't just select the base one, as a jump does.
 inline fn Coder.entry(self, layout: Layout, index: Size, size_before: Int) -> Entry {
+  spec plan = @plan(layout)
+
+  claim if size_before == plan.size_before(index) { plan.is_entry_of(result, index) }
+
   Context { table, marker_table } = context_of(@operations, index, layout.owners)
   var offset = size_before - layout.bits.tables
   if marker_table is some(previous) { offset += layout.codebook.code(previous, :rejoin).length }
