@@ -1,5 +1,5 @@
 // Runs a program of the largest size in each encoding, with a jump over all of it in each
-// direction.
+// direction. It also starts at a label near each end.
 
 import bitcore { BuildError, Builder, Image }
 
@@ -29,6 +29,11 @@ fn main() {
     Image.packed(program),
   ] {
     if image.run([0]).results.stack != [expected] { panic("the sum is wrong") }
+    for label in ["sum", "end"] {
+      if image.run_from(label, [0]).results.stack != [expected] {
+        panic("the sum from a label is wrong")
+      }
+    }
   }
 
   // The first of these leaves no room for the final halt, and the second doesn't fit itself.
