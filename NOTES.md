@@ -39,5 +39,5 @@ None.
 - I can start a run at any label, in any encoding, even one that nothing jumps to or calls. No call is in progress, and starting costs one jump stall.
 - In a run from a label, a ret with no call to go back to ends the run. It counts as an instruction, and costs no jump stall. With no label, it's a fault.
 - A label after my last instruction names the halt that `finish` added, if it added one. Otherwise a run from it is refused, just as one from an unknown name is. A refusal gives the name, isn't a fault, and comes before the arguments are looked at.
-- Where to start is given to the processor with the run, as a bit address and the table to decode with. Neither those nor the names are in program memory, or in the size that I'm told.
+- Where to start is given to the processor with the run, as a bit address and, in a coded image, the table to decode with. Neither those nor the names are in program memory, or in the size that I'm told.
 - An image can only be made from a program. Its bytes can be read, but not changed or loaded back.

@@ -33,8 +33,39 @@ fn main() {
 | `image.base_table`, `image.extra_tables` | The codes, and what each extra table occupies and saves. |
 | `image.operand_tables` | Each operand table's opcode, values and codes, any escape's code, and what it occupies and saves. A routine is given as the number of its first instruction, counting from 0. |
 | `image.run(arguments, memory, machine)` | Runs to a halt, and returns the stack, memory, instruction count and stalls. On a fault it fails with `Stopped`, which has the same so far. |
+| `image.run_from(label, arguments, memory, machine)` | Does the same from a label, and also ends at a ret with no call to go back to. It fails with `Refused` if no instruction has that label. |
 
 The processor is a 32-bit stack machine, whose 31 instructions are listed in [src/instruction.stet](src/instruction.stet). By default a `Machine` allows 256 words of stack, 256 nested calls and a billion instructions. Both stacks are allocated in full, so a limit that's too large for the host ends your program. [src/layout.stet](src/layout.stet) gives the image's format.
+
+## Timing one routine
+Name a routine's or a handler's label, and you get what it costs with the codes of your real image. Any label will do, even one that nothing jumps to or calls.
+
+```stet
+import local/bitcore { Builder, Image, Refused, Stopped }
+
+fn main() {
+  var code = Builder.new()
+  code.emit([:push(3), :call("double"), :halt])
+  code.label("double")
+  code.emit([:dup, :add, :ret])
+
+  image = Image.packed(code.finish())
+  outcome = image.run_from("double", [21]) catch failure {
+    match failure {
+      Refused(refused) => Log.line("can't start at {refused.label}")
+      Stopped(stopped) => Log.line("the firmware faulted: {stopped.fault.name}")
+    }
+
+    return
+  }
+
+  Console.print("{outcome.results.stack} in {outcome.cycles()} cycles")  // [42] in 4 cycles
+}
+```
+
+The run starts with no call in progress, and that costs one jump stall. The ret that ends it counts as an instruction, but costs no jump stall. With `run`, such a ret is a fault.
+
+A name that the program has no label for is refused, and so is a label that no instruction of the finished program follows. Nothing runs then. The processor is told where to start with each run, so names take no room in the image's bytes.
 
 ## Operand tables
 In a packed image, each of push, get, set and call may have a table of values, whose codes are written in place of those operands. A call's value is its routine, wherever it's called from. Any other operand is written as an escape code and then as a number, and jumps keep their distances. The tables count among `bits.tables`, and their codes among `bits.operands`. If no table pays, the packed image is the dense one, byte for byte.
@@ -65,12 +96,13 @@ An instruction takes one cycle. At the start of each cycle, the buffer gets one 
 | `rejoin` | The decoder reads a marker. |
 | `operand_code` | Once for each further `decode_bits` of an operand's code, or part of that. The code is taken whole, when the operand would have been. These cycles come after that, and before an escaped operand is taken. Only a packed image has them. |
 
-Markers are how an instruction decodes the same however it's reached. Every target of a jump or a call is coded with the base table. If the opcode before it has a table of its own, a marker between them switches back to the base one. A return selects the table that follows `call`, as falling through would.
+Markers are how an instruction decodes the same however it's reached. Every target of a jump or a call is coded with the base table. If the opcode before it has a table of its own, a marker between them switches back to the base one. A return selects the table that follows `call`, as falling through would. A run from a label starts after any marker, and is given the table that its first instruction is coded with.
 
 ## What's proved, and what isn't
 **Proved,** for every program and machine. These cover the calls that return a result or a fault. That encoding and running never panic or hang is only tested.
 - **Results match.** All four encodings give the same stack, memory, instruction count and fault. They're those of the unencoded program, as [src/meaning.stet](src/meaning.stet) defines them. Which opcode stands for each instruction is only tested.
-- **A finished program has the instructions that you emitted,** in order, and at most a halt more. Each branch leads to the instruction that followed its label. `finish` accepts any program of fewer than 2^24 instructions whose labels are all placed.
+- **A run from a label begins with the instruction that the label names.** In all four encodings, its stack, memory, instruction count and fault are those of the unencoded program started there. It's refused just when no instruction of the finished program has that label, and then it gives the name and runs nothing. That it counts no stall from before the label is only tested.
+ the instructions that you emitted,** in order, and at most a halt more. Each branch leads to the instruction that followed its label. `finish` accepts any program of fewer than 2^24 instructions whose labels are all placed.
 - **An instruction decodes the same way** whether it's reached by a jump, a call, a return or falling through ([src/decoder.stet](src/decoder.stet)). Each jump and call lands on its target's first bit, by a distance or by the call table, and each operand, opcode and stored table reads back as it was written.
 - **Each extra table pays.** Written without any one of them, the image that `Image.dense` returns would be longer, by that table's `saved_bits` less its `occupied_bits`. No one more table would make it shorter, and it's never longer than with a single table.
 - **Each operand table pays, and so does each value in it.** Written without any one operand table, the image that `Image.packed` returns would be longer, by that table's `saved_bits` less its `occupied_bits`. It would also be longer with any one value unlisted, or without any one of its extra tables. That unlisting a value leaves all the others listed is only tested.
@@ -78,16 +110,16 @@ Markers are how an instruction decodes the same however it's reached. Every targ
 - **The size is all that's needed.** `image.bits.total()` counts from the first bit of the tables to the last bit of the last instruction, and every table in the bytes is reported. The values and codes in an operand table's report are only tested.
 - **A commoner opcode, value or escape never has a longer code** in a table, going by the counts that the table is derived from. Counting a program's opcodes and operands is only tested.
 
-**Checked by the compiler: a run doesn't expand the program.** `Image.run` allocates its stacks first, without the image. Loading the tables, making the decoder and executing then allocate nothing, and no other part of a run may open a refill buffer. That wouldn't stop new code that read the bytes some other way. It doesn't count the host's stack either, where the decoder's lookup arrays take the same room for every program: 16 KB for opcodes, and 256 entries for each of the four operand tables.
+**Checked by the compiler: a run doesn't expand the program.** `Image.run` and `Image.run_from` allocate their stacks first, without the image. Loading the tables, making the decoder and executing then allocate nothing, and no other part of a run may open a refill buffer. That wouldn't stop new code that read the bytes some other way. It doesn't count the host's stack either, where the decoder's lookup arrays take the same room for every program: 16 KB for opcodes, and 256 entries for each of the four operand tables.
 
 **Checked whenever an image is made:** each table leaves no code unused and has one for every opcode or operand that's written with it, and each distance and routine's address fits in a word. The proofs rely on those checks, which would panic. The number of bytes is also checked against the reported bits.
 
 **Only tested,** against separate plain models, on generated programs from one instruction to thousands of mixed ones with far calls and jumps:
 - Each instruction computes what [src/instruction.stet](src/instruction.stet) says, on edge values too.
-- The stalls match those of a front end that reads the image's bytes a bit at a time.
+- The stalls match those of a front end that reads the image's bytes a bit at a time. For a run from a label, in programs of up to 400 instructions, it finds the start by reading all that comes before.
 - The tables fit how often each opcode and operand is written, and the bits are rightly split among tables, opcodes, operands and markers. That includes each table's `occupied_bits`.
 - An operand table lists at most `max_values` values, and has an escape only if it needs one. Values that plainly pay are found, though the choice needn't be the best possible.
 - Distances' codes grow only until they fit, and long chains of branches that lengthen each other are encoded in good time.
 - For generated counts, no code of up to 8 bits would be shorter in total.
 
-test/largest.stet also runs a program of the largest size in each encoding. slow/largest_packed.stet packs one with four full tables, which takes too long for the gate.
+test/largest.stet also runs a program of the largest size in each encoding, with and without a label. slow/largest_packed.stet packs one with four full tables, which takes too long for the gate.
