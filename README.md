@@ -99,16 +99,18 @@ An instruction takes one cycle. At the start of each cycle, the buffer gets one 
 Markers are how an instruction decodes the same however it's reached. Every target of a jump or a call is coded with the base table. If the opcode before it has a table of its own, a marker between them switches back to the base one. A return selects the table that follows `call`, as falling through would. A run from a label starts after any marker, and is given the table that its first instruction is coded with.
 
 ## What's proved, and what isn't
-**Proved,** for every program and machine. These cover the calls that return a result or a fault. That encoding and running never panic or hang is only tested.
+**Proved,** for every program and machine. The proofs say nothing of stalls or cycles, or of whether encoding or running could panic or hang. Those are only tested.
 - **Results match.** All four encodings give the same stack, memory, instruction count and fault. They're those of the unencoded program, as [src/meaning.stet](src/meaning.stet) defines them. Which opcode stands for each instruction is only tested.
-- **A run from a label begins with the instruction that the label names.** In all four encodings, its stack, memory, instruction count and fault are those of the unencoded program started there. It's refused just when no instruction of the finished program has that label, and then it gives the name and runs nothing. That it counts no stall from before the label is only tested.
- the instructions that you emitted,** in order, and at most a halt more. Each branch leads to the instruction that followed its label. `finish` accepts any program of fewer than 2^24 instructions whose labels are all placed.
-- **An instruction decodes the same way** whether it's reached by a jump, a call, a return or falling through ([src/decoder.stet](src/decoder.stet)). Each jump and call lands on its target's first bit, by a distance or by the call table, and each operand, opcode and stored table reads back as it was written.
-- **Each extra table pays.** Written without any one of them, the image that `Image.dense` returns would be longer, by that table's `saved_bits` less its `occupied_bits`. No one more table would make it shorter, and it's never longer than with a single table.
-- **Each operand table pays, and so does each value in it.** Written without any one operand table, the image that `Image.packed` returns would be longer, by that table's `saved_bits` less its `occupied_bits`. It would also be longer with any one value unlisted, or without any one of its extra tables. That unlisting a value leaves all the others listed is only tested.
+- **A run from a label begins with the instruction that the label names.** In all four encodings, it gives the results and fault of the unencoded program started there. It's refused just when no instruction of the finished program has that label. A refusal gives the name, and nothing runs.
+- **A finished program has the instructions that you emitted,** in order, and at most a halt more. Each jump and call leads to the instruction that followed its label. `finish` accepts any program of fewer than 2^24 instructions whose labels are all placed.
+- **An instruction decodes the same way** whether it's reached by a jump, a call, a return or falling through ([src/decoder.stet](src/decoder.stet)). Each jump and call lands on its target's first bit, and each opcode, operand and table reads back as it was written.
+- **Each extra table pays.** A dense or packed image would be longer without any one of them, by that table's `saved_bits` less its `occupied_bits`. No one more extra table would make it shorter, and a dense image is never longer than a single-table one.
+- **Each operand table pays, and so does each value in it.** A packed image would be longer without any one operand table, by that table's `saved_bits` less its `occupied_bits`. It would also be longer with any one value unlisted.
 - **A packed image is never larger than the dense one.** It has fewer bits if it has an operand table, and otherwise the same bytes.
-- **The size is all that's needed.** `image.bits.total()` counts from the first bit of the tables to the last bit of the last instruction, and every table in the bytes is reported. The values and codes in an operand table's report are only tested.
-- **A commoner opcode, value or escape never has a longer code** in a table, going by the counts that the table is derived from. Counting a program's opcodes and operands is only tested.
+- **The size is all the program memory that's needed.** `image.bits.total()` counts from the first bit of the tables to the last bit of the last instruction, and every table in the bytes is reported. The size leaves out a fixed-width image's operand width, and where a run from a label starts. The values and codes in an operand table's report are only tested.
+- **A commoner opcode, value or escape never has a longer code** than a rarer one in the same table. Counting how often each is written is only tested.
+
+The two rules about paying are proved against the image that this package would write without that table or value. That this other image loses nothing else, and is well coded, is only tested. Its code for the distances of jumps and calls isn't fitted again, so a call table can be kept when a smaller image exists without it ([REVIEWS.md](REVIEWS.md), bug 2).
 
 **Checked by the compiler: a run doesn't expand the program.** `Image.run` and `Image.run_from` allocate their stacks first, without the image. Loading the tables, making the decoder and executing then allocate nothing, and no other part of a run may open a refill buffer. That wouldn't stop new code that read the bytes some other way. It doesn't count the host's stack either, where the decoder's lookup arrays take the same room for every program: 16 KB for opcodes, and 256 entries for each of the four operand tables.
 
@@ -118,7 +120,7 @@ Markers are how an instruction decodes the same however it's reached. Every targ
 - Each instruction computes what [src/instruction.stet](src/instruction.stet) says, on edge values too.
 - The stalls match those of a front end that reads the image's bytes a bit at a time. For a run from a label, in programs of up to 400 instructions, it finds the start by reading all that comes before.
 - The tables fit how often each opcode and operand is written, and the bits are rightly split among tables, opcodes, operands and markers. That includes each table's `occupied_bits`.
-- An operand table lists at most `max_values` values, and has an escape only if it needs one. Values that plainly pay are found, though the choice needn't be the best possible.
+- An operand table lists at most `max_values` values, and has an escape only if it needs one. Values that plainly pay should be found, though the choice needn't be the best possible. That's tested on just a few examples, and one can be missed when there are more repeated values than `max_values` ([REVIEWS.md](REVIEWS.md), bug 1).
 - Distances' codes grow only until they fit, and long chains of branches that lengthen each other are encoded in good time.
 - For generated counts, no code of up to 8 bits would be shorter in total.
 
