@@ -28,3 +28,29 @@ These gaps are documented, and look deliberate.
 - **Should a stack limit that's too large be refused?** `Machine { max_stack_depth: 1 << 40 }`, meant as "no limit", ends the caller's whole program with "out of memory". A limit of 2^30 ran at once.
 - **Should the reported size mention what else a real core needs?** It leaves out a fixed-width image's operand width, a start address and table for each handler, and the memory that the tables are loaded into (16 KB for opcodes, on the host). Someone who's sizing a chip has to add those.
 - **Are tables worth trying in pairs?** It seems not. Of 227 generated programs, 19 had a smaller dense image two changes away, by 1.5% at most.
+
+## 2027-01-08, a second review, at 54e1430
+Two more bugs, numbered on from those above, which are still open. No wrong result or panic was found.
+
+**Tried,** where the first review didn't look:
+- Proving and releasing a program that imports the package, and releasing the package itself.
+- 3,000 programs made of repeated phrases, at every `max_values`, against a separate model of an image's size that can also fit the number codes again. It agreed to the bit on the single-table, dense and default packed images, except for 7 packed ones, which all have tied values that could take either of two code lengths.
+- Packing 1,500 state machines of 28,000 instructions, with up to 32 values for each opcode. None took over 0.3 s.
+- A run from each of 200,000 labels, recursion 5 million deep, and 2^24 instructions with 8 million labels and far jumps, in all four encodings. Also a run of 4.3 billion instructions, fixed and dense. All were right. The largest took 36 s dense and 40 s packed, in under 2 GB.
+
+### Bugs
+**3. A program that adds the package as README.md says can't be proved or released.**
+- **Input:** in a new project, `stet add DIR local/bitcore`, with either of README.md's examples as src/main.stet. Run `stet release`. This was with stet 20270105-b000e3838.
+- **Right answer:** a release. SPEC.md asks for "a package that other programs import".
+- **What it did:** after about a minute, "release: FAILED: the claim at deps/local.bitcore/src/bit_writer.stet:53 isn't proved", and nothing is built. It's stuck at src/branches.stet:30 (`routines.size <= 1 << 48`) and src/header.stet:100 (an index that has to fit in an Int). `stet prove` fails too, with or without `--thorough`, and so does the release of a program that only uses `Image.fixed_width`.
+- **What passes:** that project's `stet build` and `stet prove deps`, and the package's own `stet release`. So does the first example's release if the sources are copied into the project and imported by path, which is a way round it. The toolchain may share the blame, but no check in this project shows the failure.
+
+**4. Jumps' number code doesn't fit their distances, even in a dense image, so an extra table can be kept that doesn't pay.** This is like bug 2, and reads "the codes derived again" the same way, but needs no call or operand table. The right sizes are from the package's own writer, and those images give the same results.
+- **Input:** 100 groups, each with its own label a on "jump_if_not_zero a, dup, dup, jump_if_not_zero a, dup, dup". Call `Image.dense(program)`.
+- **Right answer:** no table after dup, by SPEC.md and NOTES.md's rule 3. Without it, and with the jumps' code derived again (order 4), the image is 1,851 bits, or 232 bytes. With it, the best order gives 1,968 bits.
+- **What it did:** 1,968 bits, or 246 bytes. It reports that the table occupies 33 bits and saves 116, when keeping it costs 117. By the model, 43 of the 2,396 generated dense images with extra tables had such a table.
+- **The misfit alone can cost more.** Take 200 groups of "get 0, jump_if_zero e, push 1073876992, set 1", each followed by its own label e. Packed, each jump goes 0 bits, and that's written in 6 bits where 1 would do. The image is 193 bytes, and with order 0 it's 68. With "dup, jump_if_zero e, over, add, negate", the dense image is 135 bytes where 60 would do. Mixed code loses far less: the demo's controller loses 2 bits.
+
+### For the owner to decide
+- **Should a table have to save a whole byte?** Savings are judged in bits. In 15 of the 3,000 programs, the packed image had an operand table, which a decoder has to hold, and just as many bytes as the dense one.
+- **May a higher `max_values` give a larger image?** It did for 15 of the 3,000, by up to 5% (54 bytes at 9, and 57 at 32). README.md allows a choice that isn't the best, but someone who's sizing a decoder may be surprised.
