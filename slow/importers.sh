@@ -1,0 +1,34 @@
+#!/bin/sh
+# Proves, releases and runs new projects that add this package as README.md says. An importer gets
+# none of the proofs that are saved here, so each takes minutes, and the gate doesn't run this.
+set -eu
+
+package=$(cd "$(dirname "$0")/.." && pwd)
+scratch=$(mktemp -d)
+trap 'rm -rf "$scratch"' EXIT
+
+# Takes a project's name and the start of what it should print, and reads its program.
+expect_release() {
+  cat > "$scratch/$1.stet"
+
+  # With an empty cache, no earlier proof can hide a failure.
+  export STET_CACHE="$scratch/$1.cache"
+  stet new "$scratch/$1" tool empty
+  cd "$scratch/$1"
+  stet add "$package" local/bitcore
+  mv "$scratch/$1.stet" src/main.stet
+  stet prove
+  stet release
+  printed=$(out/main)
+  case $printed in
+    "$2"*) echo "$1: passed" ;;
+    *) echo "$1: expected $2, but it printed $printed" >&2; exit 1 ;;
+  esac
+}
+
+readme_example() {
+  awk -v wanted="$1" '/^```/ { inside = /stet/ && ++count == wanted; next } inside' "$package/README.md"
+}
+
+readme_example 1 | expect_release sum "sum 5050,"
+readme_example 2 | expect_release routine "[42] in"
