@@ -32,3 +32,31 @@ readme_example() {
 
 readme_example 1 | expect_release sum "sum 5050,"
 readme_example 2 | expect_release routine "[42] in"
+
+# An importer proves just the claims that its own calls rely on, so this one makes every call.
+expect_release everything "4 of 4 agree" <<'END'
+import local/bitcore { Builder, Image }
+
+fn main() {
+  var code = Builder.new()
+  code.emit([:call("double"), :halt])
+  code.label("double")
+  code.emit([:dup, :add, :ret])
+  program = code.finish()
+  images = [
+    Image.fixed_width(program),
+    Image.single_table(program),
+    Image.dense(program),
+    Image.packed(program),
+  ]
+
+  agreeing = images.count(image => {
+    (whole, routine) = (image.run([21]), image.run_from("double", [21]))
+    whole.results.stack == routine.results.stack
+      and whole.cycles() == program.instruction_count() + whole.stalls.total()
+      and image.bytes().size == image.bits.total().ceil_div(8)
+  })
+
+  Console.print("{agreeing} of {images.size} agree")
+}
+END
