@@ -14,6 +14,7 @@ None.
 8. I never pay for an operand table, or a value in one, that doesn't make my image smaller, and a packed image is never larger than the dense one.
 9. Every rule that must hold of a dense image holds of a packed one.
 10. A run from a label begins with the instruction that the label names, and counts no instruction or stall from before it.
+11. A program that imports the package as README.md says can be proved and released.
 
 ## Other rules
 - An opcode or an operand is common if it's often written, however often it's run.

@@ -30,8 +30,12 @@ pub spec fn rank_of(operations: [Operation], routines: Routines, index: Int) -> 
   rank_of(operations, routines, index - 1) + Int(is_branch(operations, routines, index - 1))
 }
 
+// This can't call `has_distance`, since a proof's list may be longer than code allows. Only a
+// program that imports the package would be refused for that (slow/importers.sh).
 pub spec fn is_branch(operations: [Operation], routines: Routines, index: Int) -> Bool {
-  operations.get(index) is some(operation) and has_distance(operation, routines)
+  Operation { opcode, operand, .. } = operations.get(index) else return false
+  opcode.operand is :target
+    and not (opcode is :call and routines.any(code => code.symbol == :value(operand)))
 }
 
 pub inline fn has_distance(operation: Operation, routines: Routines) -> Bool {

@@ -76,8 +76,9 @@ spec fn has_first_tables(image: [u8], start: Int, tables: Tables, count: Int) ->
     }
 }
 
+// A proof's index may be too large to pass to code, so its range is tested first.
 spec fn Tables.has(self, index: Int) -> Bool {
-  @codebook.has_extra_table(index)
+  (0 <= index < opcode_count and @codebook.has_extra_table(index))
     or (@operands.slots.get(index - opcode_count) is some(codes) and not codes.is_empty())
 }
 
