@@ -97,6 +97,32 @@ pub fn generate_repetitive(edit rng: random.Rng, size: Int) -> List<Instruction>
   source
 }
 
+// Repeats a few phrases exactly, with jumps and calls that lead nearby. So many distances are the
+// same, and a table can change which code suits them all.
+pub fn generate_local(edit rng: random.Rng, size: Int) -> List<Instruction> {
+  phrases = List.filled_by(1 + rng.below(3), _ => {
+    List.filled_by(2 + rng.below(7), _ => (rng.below(12), rng.below(13)))
+  })
+
+  var source = List<Instruction>()
+  while source.size < size {
+    for (kind, operand) in phrases[rng.below(phrases.size)] {
+      label = "{(source.size + operand - 6).clamp(0, size - 1)}"
+      source.push(match kind {
+        0 => :jump(label)
+        1 => :jump_if_zero(label)
+        2 => :jump_if_not_zero(label)
+        3 => :call(label)
+        4 => :push(i32(1 << (2 * operand)))
+        5 => :get(u32(operand))
+        else => without_operands[kind]
+      })
+    }
+  }
+
+  source[..size - 1] + [:halt]
+}
+
 fn instruction_of(kind: Int, edit rng: random.Rng, size: Int) -> Instruction {
   label = "{rng.below(size)}"
   match kind {
