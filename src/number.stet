@@ -40,8 +40,29 @@ pub fn room(number: u32, order: Order) -> Int {
 // Returns the order that codes these numbers in the fewest bits.
 pub fn best_order(numbers: [u32]) -> Order { cheapest_order(sizes_by_order(numbers)) }
 
+// Returns the bits that the numbers take at each order, in one pass over them.
+//
+// A number plus 2^order has the number's width, or `order` if that's more. It has a further bit
+// once `order` reaches the number's leading ones, or passes them.
 pub fn sizes_by_order(numbers: [u32]) -> List<Int> {
-  List.filled_by(max_order + 1, order => numbers.sum(number => size(number, order)))
+  // How many numbers have each width, and how many have each width below their leading ones.
+  var by_width = [0; max_order + 2], by_rest = [0; max_order + 2], width_sum = 0
+  for number in numbers {
+    width = number.bit_width()
+    by_width[width] += 1
+    by_rest[((1 << width) - 1 - number).bit_width()] += 1
+    width_sum += width
+  }
+
+  var totals = List<Int>(), narrow_count = 0, further_bits = 0
+  for order in 0..=max_order {
+    further_bits += by_rest[order]
+    totals.push(2 * (width_sum + further_bits) - (order + 1) * numbers.size)
+    narrow_count += by_width[order]
+    width_sum += narrow_count
+  }
+
+  totals
 }
 
 pub fn cheapest_order(totals: [Int]) -> Order {

@@ -36,3 +36,10 @@ test best_order {
   [9, 12, 15]       => 4
   [u32.max_value()] => 31
 }
+
+test "the totals for each order are the sums of the codes' sizes" (drawn: List<(u32, Order)>) {
+  numbers =
+    drawn.flat_map(((number, shift)) => [number >> shift, ~(number >> shift), ~number >> shift])
+  expect sizes_by_order(numbers)
+    == List.filled_by(max_order + 1, order => numbers.sum(number => size(number, order)))
+}
