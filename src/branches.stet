@@ -1,7 +1,7 @@
 // Works out how far each jump and call goes, in bits from its own end.
 //
 // A longer distance has a longer code, which lengthens the other branches that pass over it. So the
-// codes start at no size, and grow until they all fit.
+// codes start at their least size, and grow until they all fit.
 //
 // A call to a routine that the call table lists has no distance, so it isn't a branch here.
 
@@ -146,7 +146,8 @@ pub fn distances(branches: [Branch], extents: [Extent], orders: Orders) -> List<
 
   claim all_land(branches, extents, orders, result)
 
-  var found = List.filled(branches.size, u32(0)), sizes = List.filled(branches.size, 0)
+  var found = List.filled(branches.size, u32(0))
+  var sizes = branches.map(branch => number.size(0, orders[Int(branch.opcode)]))
 
   // The difference of two offsets is the size of the codes between them, once a sweep has passed
   // both. Each branch is measured by the sweep that reaches its target first, so a long chain in
@@ -167,7 +168,7 @@ pub fn distances(branches: [Branch], extents: [Extent], orders: Orders) -> List<
       if branch.target <= branch.index {
         found[rank] = branch.distance(extents, offsets, offsets[rank] + sizes[rank])
         size = number.size(found[rank], orders[Int(branch.opcode)])
-        if replace(edit sizes[rank], size) != size { has_changed = true }
+        if size != sizes[rank] { (sizes[rank], has_changed) = (size, true) }
       }
 
       offsets[rank + 1] = offsets[rank] + sizes[rank]
@@ -186,7 +187,7 @@ pub fn distances(branches: [Branch], extents: [Extent], orders: Orders) -> List<
       if branch.target > branch.index {
         found[rank] = branch.distance(extents, offsets, offsets[rank + 1])
         size = number.size(found[rank], orders[Int(branch.opcode)])
-        if replace(edit sizes[rank], size) != size { has_changed = true }
+        if size != sizes[rank] { (sizes[rank], has_changed) = (size, true) }
       }
 
       offsets[rank] = offsets[rank + 1] - sizes[rank]
