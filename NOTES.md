@@ -15,11 +15,14 @@ None.
 9. Every rule that must hold of a dense image holds of a packed one.
 10. A run from a label begins with the instruction that the label names, and counts no instruction or stall from before it.
 11. A program that imports the package as README.md says can be proved and released.
+12. I never pay for a table, or a value in one, if my image would be as small without it once all of its codes are derived again. The saving that I'm told is measured against that image.
+13. Fitting the number codes again to my image's own distances never makes it shorter.
 
 ## Other rules
 - An opcode or an operand is common if it's often written, however often it's run.
 - The fixed-width form uses the narrowest word that holds every instruction of that program.
-- A saving counts the whole image, against the image with that one table or value left out, the others kept and the codes derived again. So it includes the changes to the base table and to jump distances.
+- A saving counts the whole image, against the image with that one table or value left out, the others kept and the codes derived again. So it includes the changes to the base table, to the distances of jumps and calls, and to their number codes.
+- A saving is judged in bits, and needn't come to a whole byte.
 - Tables and values are tried one at a time, and needn't be tried in pairs. The choice needn't be the best possible.
 - A table or a value that exactly breaks even is left out.
 - No code is longer than 8 bits. The only code in a table takes none.

@@ -15,6 +15,8 @@ import ./operand_table { Operand, OperandCodes, OperandTables, slot_bits, slot_c
 // The order with which the orders themselves are coded.
 const header_order = 1
 
+pub fn order_bits(order: Order) -> Int { number.size(u32(order), header_order) }
+
 pub const opcodes_with_operands: List<Opcode> =
   Opcode.all.filter(each => each.operand is not :absent)
 

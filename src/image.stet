@@ -4,7 +4,7 @@ import ./buffer { Buffer }
 import ./census { MaxValues }
 import ./codebook { Code }
 import ./coded { CodedDecoder }
-import ./context { Owners, base, no_owners }
+import ./context { base }
 import ./fixed { FixedDecoder, FixedImage }
 import ./header { Header }
 import ./layout { Bits, CodedImage, Coder }
@@ -17,7 +17,7 @@ import ./packing { OperandTable, are_reported }
 import ./plan { Entry }
 import ./processor { Core }
 import ./program { Labels, Operation, Program }
-import ./selection { ExtraTable, image_bits, toggled }
+import ./selection { Choice, ExtraTable, image_bits, layout_of, toggled }
 
 type Form = fixed(FixedImage) | coded(CodedImage)
 
@@ -90,7 +90,8 @@ pub fn Image.fixed_width(program: Program) -> Image {
 pub fn Image.single_table(program: Program) -> Image {
   claim result.form.operations() == program.operations and identical(result.labels, program.labels)
 
-  coded_image(Coder.new(program.operations), no_owners, program.labels)
+  coder = Coder.new(program.operations)
+  coded_image(coder, selection.no_tables(coder), program.labels)
 }
 
 // Adds a table for what follows an opcode, wherever that saves more bits than the table occupies.
@@ -99,7 +100,7 @@ pub fn Image.dense(program: Program) -> Image {
 
   // Written without any one of its extra tables, the image is longer, by just what was reported.
   claim result.form is :coded(image) and every extra in result.extra_tables {
-    others = toggled(image.plan.owners, Int(extra.after))
+    others = toggled(choice_of(image), Int(extra.after))
     if written(Coder.new(program.operations), others) returns without {
       without.plan.size() > result.bits.total()
         and without.plan.size() == result.bits.total() - extra.occupied_bits + extra.saved_bits
@@ -108,7 +109,7 @@ pub fn Image.dense(program: Program) -> Image {
 
   // No one more table would make it shorter, and nor would having none.
   claim result.form is :coded(image) and every owner in 0..opcode_count {
-    if written(Coder.new(program.operations), toggled(image.plan.owners, owner)) returns other {
+    if written(Coder.new(program.operations), toggled(choice_of(image), owner)) returns other {
       other.plan.size() >= result.bits.total()
     }
   }
@@ -129,8 +130,8 @@ pub fn Image.packed(program: Program, max_values: MaxValues = 32) -> Image {
   claim if packing.choose(program.operations, max_values) returns chosen {
     result.form is :coded(image)
       and image.plan.operand_tables == chosen.coder.operand_tables
-      and image.plan.owners == chosen.owners
-      and result.bits.total() == image_bits(chosen.coder, chosen.owners)
+      and choice_of(image) == chosen.choice
+      and result.bits.total() == image_bits(chosen.coder, chosen.choice)
   }
 
   claim if packing.choose(program.operations, max_values) returns chosen {
@@ -138,7 +139,7 @@ pub fn Image.packed(program: Program, max_values: MaxValues = 32) -> Image {
       slot_of(reported.opcode) is some(slot)
         and if written(
           chosen.censuses[slot].list(chosen.coder, []),
-          chosen.owners,
+          chosen.choice,
         ) returns without {
           without.plan.size() > result.bits.total()
             and without.plan.size()
@@ -150,7 +151,7 @@ pub fn Image.packed(program: Program, max_values: MaxValues = 32) -> Image {
   claim if packing.choose(program.operations, max_values) returns chosen {
     every slot, census in chosen.censuses {
       every value in chosen.coder.operand_tables.values(slot) {
-        if written(census.unlist(chosen.coder, value), chosen.owners) returns without {
+        if written(census.unlist(chosen.coder, value), chosen.choice) returns without {
           without.plan.size() > result.bits.total()
         }
       }
@@ -158,8 +159,8 @@ pub fn Image.packed(program: Program, max_values: MaxValues = 32) -> Image {
   }
 
   claim if packing.choose(program.operations, max_values) returns chosen {
-    selection.is_settled(chosen.coder, chosen.owners) and every extra in result.extra_tables {
-      if written(chosen.coder, toggled(chosen.owners, Int(extra.after))) returns without {
+    selection.is_settled(chosen.coder, chosen.choice) and every extra in result.extra_tables {
+      if written(chosen.coder, toggled(chosen.choice, Int(extra.after))) returns without {
         without.plan.size() > result.bits.total()
           and without.plan.size() == result.bits.total() - extra.occupied_bits + extra.saved_bits
       }
@@ -176,19 +177,23 @@ pub fn Image.packed(program: Program, max_values: MaxValues = 32) -> Image {
   }
 
   chosen = packing.choose(program.operations, max_values)
-  coded_image(chosen.coder, chosen.owners, program.labels, chosen.describe())
+  coded_image(chosen.coder, chosen.choice, program.labels, chosen.describe())
+}
+
+spec fn choice_of(image: CodedImage) -> Choice {
+  Choice { owners: image.plan.owners, orders: image.plan.orders }
 }
 
 // The image that another choice of tables would give.
-fn written(coder: Coder, owners: Owners) -> CodedImage {
-  claim result.plan.size() == image_bits(coder, owners)
+fn written(coder: Coder, choice: Choice) -> CodedImage {
+  claim result.plan.size() == image_bits(coder, choice)
 
-  coder.encode(coder.lay_out(owners))
+  coder.encode(layout_of(coder, choice))
 }
 
 fn coded_image(
   coder: Coder,
-  owners: Owners,
+  choice: Choice,
   labels: Labels,
   take operand_tables: List<OperandTable> = [],
 ) -> Image {
@@ -198,18 +203,25 @@ fn coded_image(
   claim result.form is :coded(image)
     and image.plan.operand_tables == coder.operand_tables
     and image.plan.operations == coder.operations
-    and image.plan.owners == owners
-  claim result.bits.total() == image_bits(coder, owners)
+    and image.plan.owners == choice.owners
+    and image.plan.orders == layout_of(coder, choice).orders
+
+  // Fitting its number codes again, to the distances that it holds, wouldn't make it shorter.
+  claim result.form is :coded(image)
+    and image.plan.distances == layout_of(coder, choice).distances
+    and coder.is_fitted(layout_of(coder, choice))
+
+  claim result.bits.total() == image_bits(coder, choice)
   claim every extra in result.extra_tables {
-    image_bits(coder, toggled(owners, Int(extra.after)))
+    image_bits(coder, toggled(choice, Int(extra.after)))
       == result.bits.total() - extra.occupied_bits + extra.saved_bits
   }
 
-  chosen = coder.lay_out(owners)
+  chosen = layout_of(coder, choice)
   Image {
     bits: chosen.bits,
     base_table: chosen.codebook.report(base),
-    extra_tables: selection.describe(coder, chosen),
+    extra_tables: selection.describe(coder, choice, chosen),
     operand_tables,
     form: :coded(coder.encode(chosen, labels.value.values())),
     labels,

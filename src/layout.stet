@@ -10,6 +10,8 @@
 // An operand is a number, unless its opcode has a table. Then it's a code, and a number only
 // follows an escape. A branch's number is its distance (branches.stet).
 
+part proofs/layout
+
 import ./bit_writer { BitWriter }
 import ./branches { Branch, Extent, distance_bits, has_distance, is_branch, rank_of }
 import ./code_table { Codeword }
@@ -19,23 +21,31 @@ import ./header { Tables, opcodes_with_operands }
 import ./number { Order, Orders }
 import ./opcode { Opcode, opcode_count }
 import ./operand_table { Operand, OperandCodes, OperandTables, Slot, call_slot, slot_opcodes }
-import ./plan { Entry, Plan, branch_lands, distances_add_up, start_adds_up }
+import ./plan {
+  Entry, Plan, branch_lands, differ_only_for_branches, distances_add_up,
+  extents_ignore_branch_orders, start_adds_up,
+}
 import ./program { Operation, is_closed }
 
 // Distances are first measured with this order, to find better ones. It suits nearby targets.
 const trial_order = 6
+
+const branch_opcodes: List<Opcode> = Opcode.all.filter(each => each.operand is :target)
 
 // How many of an image's bits go to each purpose. `tables` is all that precedes the instructions.
 pub data Bits { tables: Int = 0, opcodes: Int = 0, operands: Int = 0, markers: Int = 0 }
 
 pub fn Bits.total(self) -> Int { @tables + @opcodes + @operands + @markers }
 
-// A program, with the parts of its coding that don't depend on its opcodes' tables.
+// A program, with the parts of its coding that don't depend on its opcodes' tables. Distances do,
+// so each layout fits the branches' orders for itself.
 pub type Coder {
   pub readonly operations: [Operation],
   pub readonly operand_tables: OperandTables,
   branches: List<Branch>,
   pub readonly orders: Orders,
+  // The owners in the layout that the branches' orders came from.
+  fitted_for: Owners = no_owners,
 }
   claim is_closed(@operations)
     and branches.are_all(@branches, @operations, @operand_tables.routines())
@@ -43,6 +53,7 @@ pub type Coder {
 pub data Layout {
   owners: Owners,
   codebook: Codebook,
+  orders: Orders,
   stored_tables: OperandTables,
   distances: List<u32>,
   bits: Bits,
@@ -51,6 +62,7 @@ pub data Layout {
 pub spec fn Coder.plan(self, layout: Layout) -> Plan {
   Plan {
     ..@first_plan(layout.owners, layout.codebook),
+    orders: layout.orders,
     stored_tables: layout.stored_tables,
     code_start: layout.bits.tables,
     distances: layout.distances,
@@ -80,24 +92,25 @@ pub fn Coder.new(operations: [Operation]) -> Coder {
     orders[Int(opcode)] = number.best_order(operands)
   }
 
-  var coder = Coder {
+  coder = Coder {
     operations,
     operand_tables: OperandTables.empty(),
     branches: branches.find(operations, []),
     orders,
   }
 
-  trial = coder.lay_out(no_owners)
-  for opcode in Opcode.all.filter(each => each.operand is :target) {
-    var distances = List<u32>()
-    for rank, branch in coder.branches {
-      if branch.opcode == opcode { distances.push(trial.distances[rank]) }
-    }
+  fitted = coder.lay_out(no_owners)
+  coder.starting_from(fitted)
+}
 
-    coder.orders[Int(opcode)] = number.best_order(distances)
-  }
+// The same coder, but with this layout's orders for branches.
+pub fn Coder.starting_from(take self, layout: Layout) -> Coder {
+  from self
+  claim result.operations == old @operations and result.operand_tables == old @operand_tables
 
-  coder
+  @orders = @orders_from(layout.orders)
+  @fitted_for = layout.owners
+  self
 }
 
 // The same coder, but with these codes for one opcode's operands, and this order for those that
@@ -119,30 +132,120 @@ pub fn Coder.with_table(take self, slot: Slot, take codes: OperandCodes, order: 
     },
     operand_tables,
     orders,
+    fitted_for: @fitted_for,
   }
 }
 
-// Derives the codes and measures the image, without writing it.
-pub fn Coder.lay_out(self, owners: Owners) -> Layout {
+// Derives all the codes and measures the image, without writing it.
+//
+// Branches' orders and their distances affect each other, so they're fitted in turn for as long as
+// that shortens the image. This begins with the orders in `start`, or else with the coder's.
+pub fn Coder.lay_out(self, owners: Owners, start: Orders? = none) -> Layout {
   claim result.owners == owners and @plan(result).is_sound()
   claim result.bits.total() == @plan(result).size()
+  claim @is_fitted(result)
+  claim result.bits.total() == @bits_with(owners, result.orders)
+  claim result.bits.total() <= @bits_with(owners, start else @orders)
+
+  outline = @outline(owners)
+  var best = @complete(outline, @orders_from(start else @orders))
+  var tried: List<Orders> = [best.orders], rivals = @rivals_of(best)
+  loop {
+    invariant best.owners == owners
+      and @plan(best).is_sound()
+      and best.bits.total() == @plan(best).size()
+    invariant differ_only_for_branches(best.orders, @orders)
+      and best == @complete(outline, best.orders)
+    invariant best.bits.total() <= @bits_with(owners, start else @orders)
+    invariant @is_unbeaten_by(outline, best, tried)
+    invariant every fitted in @fitted_orders(best.distances) { rivals.has(fitted) }
+    invariant every rival in rivals { differ_only_for_branches(rival, @orders) }
+
+    orders = rivals.first_where(rival => not tried.has(rival)) else break
+    tried.push(orders)
+    other = @complete(outline, orders)
+    if other.bits.total() < best.bits.total() { (rivals, best) = (@rivals_of(other), other) }
+  }
+
+  prove every fitted in @fitted_orders(best.distances) { tried.has(fitted) }
+  best
+}
+
+// The orders that might shorten a layout. The coder's own are those of a simpler encoding, and
+// trying them keeps a table from being said to save more than its user can see that it does.
+fn Coder.rivals_of(self, layout: Layout) -> List<Orders> {
+  claim every fitted in @fitted_orders(layout.distances) { result.has(fitted) }
+  claim every rival in result { differ_only_for_branches(rival, @orders) }
+
+  var rivals = @fitted_orders(layout.distances)
+  if layout.owners == @fitted_for { rivals.push(@orders) }
+  rivals
+}
+
+// The orders that write these distances in the fewest bits, with and without the bits that store
+// the orders themselves. Either may give the shorter image, since a shorter code also shortens the
+// branches that pass over it.
+fn Coder.fitted_orders(self, distances: [u32]) -> List<Orders> {
+  claim every orders in result { differ_only_for_branches(orders, @orders) }
+
+  var by_opcode = List.filled(opcode_count, List<u32>())
+  for rank, branch in @branches { by_opcode[Int(branch.opcode)].push(distances[rank]) }
+
+  var with_header = @orders, without_header = @orders
+  for opcode in branch_opcodes {
+    sizes = number.sizes_by_order(by_opcode[Int(opcode)])
+    totals = List.filled_by(sizes.size, order => sizes[order] + header.order_bits(order))
+    with_header[Int(opcode)] = number.cheapest_order(totals)
+    without_header[Int(opcode)] = number.cheapest_order(sizes)
+  }
+
+  [with_header, without_header]
+}
+
+// These orders for branches, and the coder's own for the other opcodes.
+fn Coder.orders_from(self, orders: Orders) -> Orders {
+  claim differ_only_for_branches(result, @orders)
+  claim if differ_only_for_branches(orders, @orders) { result == orders }
+
+  var merged = @orders
+  for opcode in branch_opcodes { merged[Int(opcode)] = orders[Int(opcode)] }
+  merged
+}
+
+// All of a layout that doesn't depend on its branches' orders.
+data Outline { owners: Owners, codebook: Codebook, extents: List<Extent>, other_bits: Bits }
+
+fn Coder.outline(self, owners: Owners) -> Outline {
+  claim result.owners == owners and @has_outline(result)
 
   codebook = Codebook.new(@derive_tables(owners))
   (extents, other_bits) = @measure(owners, codebook)
-  distances = branches.distances(@branches, extents, @orders)
-  stored_tables = @stored_tables(extents, distances)
-  header_bits = header.write(@orders, Tables { codebook, operands: stored_tables }).bit_count
+  Outline { owners, codebook, extents, other_bits }
+}
+
+// Adds the distances and the header, as these orders write them.
+fn Coder.complete(self, outline: Outline, orders: Orders) -> Layout {
+  proved require @has_outline(outline), differ_only_for_branches(orders, @orders)
+  claim result.owners == outline.owners and result.orders == orders
+  claim @plan(result).is_sound() and result.bits.total() == @plan(result).size()
+
+  Outline { owners, codebook, extents, other_bits } = outline
+  distances = branches.distances(@branches, extents, orders)
+  stored_tables = @stored_tables(extents, distances, orders)
+  header_bits = header.write(orders, Tables { codebook, operands: stored_tables }).bit_count
   var bits = Bits { ..other_bits, tables: header_bits }
   for rank, branch in @branches {
     invariant bits.tables == header_bits
       and bits.total()
-        == header_bits + other_bits.total() + distance_bits(@branches, distances, @orders, rank)
+        == header_bits + other_bits.total() + distance_bits(@branches, distances, orders, rank)
 
-    bits.operands += number.size(distances[rank], @orders[Int(branch.opcode)])
+    bits.operands += number.size(distances[rank], orders[Int(branch.opcode)])
   }
 
-  layout = Layout { owners, codebook, stored_tables, distances, bits }
+  layout = Layout { owners, codebook, orders, stored_tables, distances, bits }
   spec plan = @plan(layout)
+  proof extents_ignore_branch_orders(@first_plan(owners, codebook), orders, @operations.size)
+  prove plan.without_distances().has_extents(extents)
   proof distances_add_up(plan, @branches, @operations.size)
   prove every index in 0..@operations.size {
     if is_branch(@operations, @operand_tables.routines(), index) { plan.lands(index) }
@@ -162,15 +265,16 @@ pub fn Coder.lay_out(self, owners: Owners) -> Layout {
 
 // Replaces each listed routine with its address. That counts from the first instruction, so it
 // doesn't depend on the size of the table that it's stored in.
-fn Coder.stored_tables(self, extents: [Extent], distances: [u32]) -> OperandTables {
+fn Coder.stored_tables(self, extents: [Extent], distances: [u32], orders: Orders) -> OperandTables {
   spec routines = @operand_tables.routines()
 
   claim every slot in 0..call_slot { result.slots[slot] == @operand_tables.slots[slot] }
-  claim result.routines().size == routines.size
-    and every row, code in routines { @is_placed(code, result.routines()[row], extents, distances) }
+  claim result.routines().size == routines.size and every row, code in routines {
+    @is_placed(code, result.routines()[row], extents, distances, orders)
+  }
 
   if not @operand_tables.has_table(:call) { return @operand_tables }
-  totals = branches.running_totals(@branches, distances, @orders)
+  totals = branches.running_totals(@branches, distances, orders)
   stored = @operand_tables.routines().map(code => @placed(code, extents, totals))
   proof code_table.stays_canonical(routines, stored)
   @operand_tables.with_table(call_slot, stored)
@@ -202,13 +306,14 @@ spec fn Coder.is_placed(
   stored: Codeword<Operand>,
   extents: [Extent],
   distances: [u32],
+  orders: Orders,
 ) -> Bool {
   stored.length == code.length and stored.bits == code.bits and match code.symbol {
     :value(routine) => {
       rank = rank_of(@operations, @operand_tables.routines(), routine)
       stored.symbol is :value(address)
         and routine < extents.size
-        and address == extents[routine].start + distance_bits(@branches, distances, @orders, rank)
+        and address == extents[routine].start + distance_bits(@branches, distances, orders, rank)
     }
     :escape => stored.symbol is :escape
   }
@@ -293,7 +398,7 @@ pub fn Coder.encode(self, layout: Layout, labeled: [Size] = []) -> CodedImage {
   claim result.has_entries_of(labeled)
 
   tables = Tables { codebook: layout.codebook, operands: layout.stored_tables }
-  var writer = header.write(@orders, tables), rank = 0
+  var writer = header.write(layout.orders, tables), rank = 0
   var sizes_before = List<u32>()
   sizes_before.reserve(@operations.size)
   for index, operation in @operations {
@@ -304,7 +409,7 @@ pub fn Coder.encode(self, layout: Layout, labeled: [Size] = []) -> CodedImage {
       and every done, size in sizes_before { size == plan.size_before(done) }
     invariant every image: List<u8> {
       if writer.begins(image) {
-        header.is_stored(image, @orders, tables)
+        header.is_stored(image, layout.orders, tables)
           and every done in 0..index { plan.has_operation(image, done) }
       }
     }
@@ -364,7 +469,7 @@ inline fn Coder.write_operation(
 
   match opcode.operand {
     :absent => {}
-    :constant | :address => number.write(edit writer, operand, @orders[Int(opcode)])
-    :target => number.write(edit writer, layout.distances[rank], @orders[Int(opcode)])
+    :constant | :address => number.write(edit writer, operand, layout.orders[Int(opcode)])
+    :target => number.write(edit writer, layout.distances[rank], layout.orders[Int(opcode)])
   }
 }

@@ -65,8 +65,8 @@ test "a table that only breaks even isn't kept, and one that saves a bit more is
   ]
 }
 
-fn written_bits(coder: Coder, owners: Owners) -> Int {
-  layout = coder.lay_out(owners)
+fn written_bits(coder: Coder, choice: Choice) -> Int {
+  layout = layout_of(coder, choice)
   expect coder.encode(layout).bytes.size == layout.bits.total().ceil_div(8)
   layout.bits.total()
 }
@@ -86,21 +86,21 @@ test "an image written without any one table or value is larger" (
     bits < dense.bits.total()
   }
 
-  Packing { coder, owners, censuses } = choose(program.operations, max_values)
+  Packing { coder, choice, censuses } = choose(program.operations, max_values)
   for extra in packed.extra_tables {
-    expect written_bits(coder, selection.toggled(owners, Int(extra.after))) > bits
+    expect written_bits(coder, selection.toggled(choice, Int(extra.after))) > bits
   }
 
   for reported in packed.operand_tables {
     census = censuses[operand_table.slot_of(reported.opcode) else panic("its opcode has a slot")]
-    expect written_bits(census.list(coder, []), owners)
+    expect written_bits(census.list(coder, []), choice)
       == bits - reported.occupied_bits + reported.saved_bits
     values = coder.operand_tables.values(census.slot).sorted()
     for value in values {
       without = census.unlist(coder, value)
       expect without.operand_tables.values(census.slot).sorted()
         == values.filter(other => other != value)
-      expect written_bits(without, owners) > bits
+      expect written_bits(without, choice) > bits
     }
   }
 }
@@ -110,10 +110,11 @@ test "settling removes values and tables that don't pay, and extra tables too" {
   source =
     List.filled(50, Instruction.push(1 << 30)) + [:push(1), :push(2), :push(3), :get(1), :get(2)]
   program = sources.build(source)
-  var coder = Coder.new(program.operations), owners: Owners = [true; opcode.opcode_count]
+  var coder = Coder.new(program.operations)
+  var choice = Choice { owners: [true; opcode.opcode_count], orders: coder.orders }
   censuses = List.filled_by(slot_count, slot => Census.new(coder, [], slot, 32))
   for census in censuses { coder = census.list(coder, [1 << 31, 1, 2]) }
-  settle(censuses, edit coder, edit owners)
+  settle(censuses, edit coder, edit choice)
   expect coder.operand_tables.values(0) == [1 << 31] and coder.operand_tables.values(1) == []
-  expect owners == selection.choose(Coder.new(program.operations))
+  expect choice.owners == selection.choose(Coder.new(program.operations)).owners
 }

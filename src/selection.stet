@@ -4,24 +4,31 @@ import ./code_table
 import ./codebook { Code }
 import ./context { Owners, no_owners }
 import ./layout { Coder, Layout }
+import ./number { Orders }
 import ./opcode { Opcode, opcode_bits, opcode_count }
 
-pub fn choose(coder: Coder) -> Owners {
+// Which opcodes own tables, and the orders of that image. A changed image is fitted starting from
+// those orders, or a table could be kept just because it happened to lead to better ones.
+pub data Choice { owners: Owners, orders: Orders }
+
+pub fn no_tables(coder: Coder) -> Choice { Choice { owners: no_owners, orders: coder.orders } }
+
+pub fn choose(coder: Coder) -> Choice {
   claim is_settled(coder, result)
 
   // Asking for extra tables never costs memory.
-  claim image_bits(coder, result) <= image_bits(coder, no_owners)
+  claim image_bits(coder, result) <= image_bits(coder, no_tables(coder))
 
-  improve(coder, no_owners)
+  improve(coder, no_tables(coder))
 }
 
 // Without any one of the chosen tables the image would be larger, and no other would shrink it.
-pub spec fn is_settled(coder: Coder, owners: Owners) -> Bool {
-  every owner in 0..opcode_count {
-    if owners[owner] {
-      image_bits(coder, toggled(owners, owner)) > image_bits(coder, owners)
+pub spec fn is_settled(coder: Coder, choice: Choice) -> Bool {
+  choice.orders == layout_of(coder, choice).orders and every owner in 0..opcode_count {
+    if choice.owners[owner] {
+      image_bits(coder, toggled(choice, owner)) > image_bits(coder, choice)
     } else {
-      image_bits(coder, toggled(owners, owner)) >= image_bits(coder, owners)
+      image_bits(coder, toggled(choice, owner)) >= image_bits(coder, choice)
     }
   }
 }
@@ -29,56 +36,92 @@ pub spec fn is_settled(coder: Coder, owners: Owners) -> Bool {
 // Adds and removes tables one at a time, until no such change helps. Tables affect each other
 // through the base table, so one that paid when it was added may stop paying. Each choice is judged
 // by the exact size of the whole image.
-pub fn improve(coder: Coder, first: Owners) -> Owners {
+pub fn improve(coder: Coder, first: Choice) -> Choice {
   claim is_settled(coder, result)
   claim image_bits(coder, result) <= image_bits(coder, first)
 
-  var owners = first, best = image_bits(coder, first)
+  var choice = first
+  var best = update_orders(coder, edit choice)
   loop {
-    invariant best == image_bits(coder, owners) and best <= image_bits(coder, first)
+    invariant is_current(coder, choice, best) and best <= image_bits(coder, first)
 
     var has_changed = false
     for owner in 0..opcode_count {
+      invariant coder.bits_with(choice.owners, choice.orders) == best
+        and best <= image_bits(coder, first)
+      invariant has_changed or is_current(coder, choice, best)
       invariant has_changed or every tried in 0..owner {
-        image_bits(coder, toggled(owners, tried)) >= best + Int(owners[tried])
+        image_bits(coder, toggled(choice, tried)) >= best + Int(choice.owners[tried])
       }
 
-      candidate = toggled(owners, owner)
-      bits = image_bits(coder, candidate)
-      if bits < best or (bits == best and owners[owner]) {
-        (owners, best) = (candidate, bits)
+      candidate = layout_of(coder, toggled(choice, owner))
+      bits = candidate.bits.total()
+      if bits < best or (bits == best and choice.owners[owner]) {
+        (choice, best) = (Choice { owners: candidate.owners, orders: candidate.orders }, bits)
         has_changed = true
       }
     }
 
-    if not has_changed { return owners }
+    if not has_changed { return choice }
+    best = update_orders(coder, edit choice)
   }
 }
 
-pub fn toggled(owners: Owners, owner: Size) -> Owners {
-  require owner < opcode_count
-  claim every other in 0..opcode_count { (result[other] != owners[other]) == (other == owner) }
+// Gives the choice the orders that its image ends up with, and returns that image's bits.
+pub fn update_orders(coder: Coder, edit choice: Choice) -> ignorable Int {
+  claim is_current(coder, choice, result)
+  claim result
+    <= image_bits(coder, old choice)
+    <= coder.bits_with((old choice).owners, (old choice).orders)
 
-  var changed = owners
-  changed[owner] = not owners[owner]
+  loop {
+    invariant choice == old choice
+      or coder.bits_with(choice.owners, choice.orders) <= image_bits(coder, old choice)
+
+    layout = layout_of(coder, choice)
+    bits = layout.bits.total()
+    if layout.orders == choice.orders { return bits }
+    choice.orders = layout.orders
+  }
+}
+
+// Whether the choice's image has its orders, and this many bits.
+spec fn is_current(coder: Coder, choice: Choice, bits: Int) -> Bool {
+  choice.orders == layout_of(coder, choice).orders and bits == image_bits(coder, choice)
+}
+
+pub fn toggled(choice: Choice, owner: Size) -> Choice {
+  require owner < opcode_count
+  claim every other in 0..opcode_count {
+    (result.owners[other] != choice.owners[other]) == (other == owner)
+  }
+
+  claim result.orders == choice.orders
+
+  var changed = choice
+  changed.owners[owner] = not choice.owners[owner]
   changed
 }
 
-pub fn image_bits(coder: Coder, owners: Owners) -> Int { coder.lay_out(owners).bits.total() }
+pub fn layout_of(coder: Coder, choice: Choice) -> Layout {
+  coder.lay_out(choice.owners, choice.orders)
+}
+
+pub fn image_bits(coder: Coder, choice: Choice) -> Int { layout_of(coder, choice).bits.total() }
 
 // The table that decodes whatever follows the opcode `after`. Without it, the rest of the image
 // would be `saved_bits` longer.
 pub data ExtraTable { after: Opcode, codes: List<Code>, occupied_bits: Int, saved_bits: Int }
   where saved_bits > occupied_bits
 
-pub fn describe(coder: Coder, chosen: Layout) -> List<ExtraTable> {
+pub fn describe(coder: Coder, choice: Choice, chosen: Layout) -> List<ExtraTable> {
   claim every owner, is_owner in chosen.owners {
     is_owner == result.any(extra => Int(extra.after) == owner)
   }
 
   claim every extra in result {
     chosen.codebook.is_reported_as(Int(extra.after), extra.codes)
-      and image_bits(coder, toggled(chosen.owners, Int(extra.after)))
+      and image_bits(coder, toggled(choice, Int(extra.after)))
         == chosen.bits.total() - extra.occupied_bits + extra.saved_bits
   }
 
@@ -90,14 +133,14 @@ pub fn describe(coder: Coder, chosen: Layout) -> List<ExtraTable> {
 
     invariant every extra in extras {
       chosen.codebook.is_reported_as(Int(extra.after), extra.codes)
-        and image_bits(coder, toggled(chosen.owners, Int(extra.after)))
+        and image_bits(coder, toggled(choice, Int(extra.after)))
           == chosen.bits.total() - extra.occupied_bits + extra.saved_bits
     }
 
     if not chosen.owners[owner] { continue }
     codes = chosen.codebook.report(after)
     occupied_bits = 1 + opcode_bits + code_table.size(chosen.codebook.tables[owner])
-    bits_without = image_bits(coder, toggled(chosen.owners, owner))
+    bits_without = image_bits(coder, toggled(choice, owner))
     saved_bits = bits_without - (chosen.bits.total() - occupied_bits)
     extras.push(ExtraTable { after, codes, occupied_bits, saved_bits })
   }

@@ -30,11 +30,12 @@ test "an image written without a kept table is larger by what was reported" (see
   expect dense.bytes().size <= Image.single_table(program).bytes().size
 
   coder = Coder.new(program.operations)
+  orders = choose(coder).orders
   for left_out in dense.extra_tables {
     var owners = no_owners
     for other in dense.extra_tables { owners[Int(other.after)] = other != left_out }
     bits = dense.bits.total() - left_out.occupied_bits + left_out.saved_bits
     expect bits > dense.bits.total()
-    expect coder.encode(coder.lay_out(owners)).bytes.size == bits.ceil_div(8)
+    expect coder.encode(coder.lay_out(owners, orders)).bytes.size == bits.ceil_div(8)
   }
 }

@@ -102,7 +102,7 @@ test "either label starts a routine that the call table lists" {
   code.label("b")
   code.emit([:push(1), :add, :ret])
   images = images_of(code)
-  expect images[2..].map(image => image.bytes().size) == [1_004, 74]
+  expect images[2..].map(image => image.bytes().size) == [997, 74]
   for image in images {
     for label in ["a", "b"] {
       expect_end(image.run_from(label, [7]), [8], instructions: 3, jumps: 1)

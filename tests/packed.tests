@@ -79,7 +79,7 @@ test "two labels on one instruction are one routine" {
   code.emit([:push(1), :add, :ret])
   program = code.finish()
   packed = Image.packed(program)
-  expect Image.dense(program).bytes().size == 1_004 and packed.bytes().size <= 100
+  expect Image.dense(program).bytes().size == 997 and packed.bytes().size <= 100
   expect table_of(packed, :call).values.map(each => each.value) == [502]
   expect table_of(packed, :call).escape is none
   expect_results(program, packed, [], Results { stack: [500], memory: [], instructions: 2_002 })

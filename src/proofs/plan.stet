@@ -13,6 +13,22 @@ pub spec fn Plan.has_extents(self, extents: [branches.Extent]) -> Bool {
   }
 }
 
+pub spec fn differ_only_for_branches(a: Orders, b: Orders) -> Bool {
+  every opcode: Opcode {
+    opcode.operand is :target or a[Int(opcode)] == b[Int(opcode)]
+  }
+}
+
+pub proof fn extents_ignore_branch_orders(plan: Plan, orders: Orders, count: Int) {
+  require plan.distances.is_empty(), differ_only_for_branches(orders, plan.orders)
+  decreases count
+  claim every index in 0..=count {
+    Plan { ..plan, orders }.size_before(index) == plan.size_before(index)
+  }
+
+  if count > 0 { extents_ignore_branch_orders(plan, orders, count - 1) }
+}
+
 pub proof fn distances_add_up(plan: Plan, all: [branches.Branch], index: Int) {
   require branches.are_all(all, plan.operations, plan.operand_tables.routines()),
     plan.distances.size == all.size
