@@ -129,3 +129,38 @@ test "a fault keeps the same state" {
     panic("the run should have stopped")
   }
 }
+
+fn stores(values: [i32]) -> Program {
+  sources.build(values.flat_map(value => repeated([:push(value), :set(0)], 1)) + [:halt])
+}
+
+fn cycled(values: [i32], count: Size) -> List<i32> {
+  List.filled_by(count * values.size, i => values[i % values.size])
+}
+
+fn run_of(first: i32, count: Size) -> List<i32> { List.filled_by(count, i => first + i32(i)) }
+
+fn listed_pushes(image: Image) -> List<Int> {
+  image.operand_tables
+    .filter(each => each.opcode is :push)
+    .flat_map(each => each.values.map(code => code.value))
+    .sorted()
+}
+
+test "the commonest constant is listed, though wider ones could fill the table" {
+  values = List.filled(250, i32(0)) + run_of(w + 100, 80) + cycled(run_of(w, 32), 5)
+  packed = Image.packed(stores(values))
+  expect listed_pushes(packed).has(0) and packed.bytes().size <= 759
+}
+
+test "the commonest constant is listed, where a wider one wouldn't pay" {
+  values = List.filled(100, i32(0)) + run_of(w + 1, 90) + List.filled(3, w)
+  packed = Image.packed(stores(values), max_values: 1)
+  expect listed_pushes(packed) == [0] and packed.bytes().size <= 443
+}
+
+test "the two commonest constants are listed, where two wider ones would save less" {
+  values = cycled(run_of(0, 2), 100) + run_of(w + 1, 90) + cycled([w, w + 200], 15)
+  packed = Image.packed(stores(values), max_values: 2)
+  expect listed_pushes(packed) == [0, 1] and packed.bytes().size <= 612
+}
