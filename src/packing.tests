@@ -51,6 +51,33 @@ test "a table and each of its values pay, by a plain count" (seed: u64, max_valu
   }
 }
 
+test "no table of the commonest values would be shorter, by a plain count" (seed: u64) {
+  var rng = random.new(seed), addresses = List<u32>()
+  for _ in 0..1 + rng.below(60) {
+    // Narrow values tend to be the common ones.
+    (width, most) = if rng.below(8) == 0 {
+      (rng.below(4), 60)
+    } else {
+      (32 - rng.below(1 << rng.below(6)), 1 << rng.below(4))
+    }
+
+    addresses.grow_by(1 + rng.below(most), u32(rng.below(1 << width)))
+  }
+
+  max_values = 1 + rng.below(1 << rng.below(6))
+  program = sources.build(addresses.map(address => Instruction.get(address)))
+  saved = Image.dense(program).bits.total() - Image.packed(program, max_values).bits.total()
+
+  var counts = Map<u32, Int>()
+  for address in addresses { counts.increment(address) }
+  for least in Set.of(counts.values()) {
+    commonest = counts.keys().filter(value => counts[value] >= least)
+    if commonest.size <= max_values {
+      expect saved >= address_bits(addresses, []) - address_bits(addresses, commonest)
+    }
+  }
+}
+
 test "a table that only breaks even isn't kept, and one that saves a bit more is" {
   // Each 0 takes one bit as a number, and none with a table, which takes 8 + 7.
   expect Image.packed(sources.build(List.filled(15, Instruction.get(0)))).operand_tables == []
