@@ -1,5 +1,5 @@
-// Counts one opcode's operands, so that a table of any of the costliest can be derived without
-// reading the program again.
+// Counts one opcode's operands, so that a table of any of the commonest or the costliest can be
+// derived without reading the program again.
 
 import ./code_table
 import ./header
@@ -28,6 +28,8 @@ pub type Census {
   all: Tally,
   // The values that may be listed, with the costliest first.
   candidates: List<Candidate>,
+  // The commonest values and the costliest, each in order, and as many as a table may list.
+  rankings: List<List<u32>>,
 }
   claim are_distinct(@candidates)
 
@@ -53,29 +55,45 @@ pub fn Census.new(coder: Coder, distances: [u32], slot: Slot, max_values: MaxVal
   }
 
   plain_order = coder.orders[Int(opcode)]
-  candidates = costliest(uses, plain_order, max_values).map(value => {
+  by_cost = costliest_first(uses, plain_order)
+  var by_count = copy by_cost
+  by_count.sort_by_int(((_, usage)) => -usage.count)
+  rankings: List<List<u32>> = [
+    first_values(by_count, max_values),
+    first_values(by_cost, max_values),
+  ]
+  values = by_cost.map(((value, _)) => value).filter(value => rankings.any(each => each.has(value)))
+  candidates = values.map(value => {
     numbers = uses.filter(use => use.0 == value).map(use => use.1)
     Candidate { value, tally: Tally.of(numbers) }
   })
 
-  Census { slot, plain_order, all: Tally.of(uses.map(use => use.1)), candidates }
+  Census { slot, plain_order, all: Tally.of(uses.map(use => use.1)), candidates, rankings }
 }
 
-// Each use is a value, and the number that's written for it. A table has to store a value once, so
-// what it can save is the bits of the later uses.
-fn costliest(uses: [(u32, u32)], order: Order, count: MaxValues) -> List<u32> {
+// A table has to store a value once, so what it can save is the bits of the later uses.
+data Usage { count: Int, repeated_bits: Int }
+
+// Each use is a value, and the number that's written for it.
+fn costliest_first(uses: [(u32, u32)], order: Order) -> List<(u32, Usage)> {
   claim every i in 0..result.size {
-    every j in 0..i { result[i] != result[j] }
+    every j in 0..i { result[i].0 != result[j].0 }
   }
 
-  var repeated_bits = Map<u32, Int>()
+  var usages = Map<u32, Usage>()
   for (value, written) in uses {
     size = number.size(written, order)
-    repeated_bits.get_or_insert(value, -size) += size
+    edit usage = usages.get_or_insert(value, Usage { count: 0, repeated_bits: -size })
+    usage.count += 1
+    usage.repeated_bits += size
   }
 
-  var ranked = repeated_bits.into_list()
-  ranked.sort_by_int(((_, bits)) => -bits)
+  var ranked = usages.into_list()
+  ranked.sort_by_int(((_, usage)) => -usage.repeated_bits)
+  ranked
+}
+
+fn first_values(ranked: [(u32, Usage)], count: MaxValues) -> List<u32> {
   ranked.first_items(count).map(((value, _)) => value)
 }
 
@@ -143,15 +161,20 @@ pub fn Census.unlist(self, take coder: Coder, value: u32) -> Coder {
   @list(coder, others)
 }
 
-// Returns as many of the first candidates as look best. It ignores what a table does to distances
-// and addresses, so the whole image has the last word.
-pub fn Census.propose(self) -> List<u32> {
-  values = @candidates.map(candidate => candidate.value)
-  estimates = List.filled_by(values.size + 1, count => @estimate(values[..count]))
-  values[..estimates.find_min_by(bits => bits) else panic("listing nothing has an estimate")]
+// Returns as many of each ranking's first values as look best, and at least one. It ignores what a
+// table does to distances and addresses, so the whole image has the last word.
+pub fn Census.proposals(self) -> List<List<u32>> {
+  var proposals = @rankings.filter_map(values => {
+    estimates = List.filled_by(values.size, last => @estimate(values[..=last]))
+    last = try estimates.find_min_by(bits => bits)
+    copy values[..=last]
+  })
+
+  proposals.dedup()
+  proposals
 }
 
 fn Census.estimate(self, values: [u32]) -> Int {
-  Coding { codes, operand_bits, .. } = @coding(values)
-  operand_bits + if codes.is_empty() { 0 } else { header.operand_table_bits(codes) }
+  Coding { codes, order, operand_bits } = @coding(values)
+  header.order_bits(order) + header.operand_table_bits(codes) + operand_bits
 }

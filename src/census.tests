@@ -1,5 +1,6 @@
 import /tests/sources
 import ./context { no_owners }
+import ./image { Image }
 import ./instruction { Instruction }
 import ./operand_table { call_slot }
 
@@ -34,20 +35,27 @@ test "escaped operands get the order that suits them" {
   expect census.coding([wide]).order == 0 and census.coding([wide]).operand_bits == 103 + 3
 }
 
-test "a wide value is proposed before a narrow one that's a little commoner" {
-  source = gets([(0, 60), (1, 60), (wide, 40)])
-  expect census_of(source, get_slot, 1).propose() == [wide]
-  expect census_of(source, get_slot, 0).propose() == []
+// The values that end up in a program's only operand table.
+fn listed(source: [Instruction], max_values: MaxValues = 32) -> List<Int> {
+  tables = Image.packed(sources.build(source), max_values).operand_tables
+  tables.flat_map(each => each.values.map(code => code.value))
 }
 
-test "values that are written once aren't proposed" {
+test "a wide value is listed before a narrow one that's a little commoner" {
+  source = gets([(0, 60), (1, 60), (wide, 40)])
+  expect census_of(source, get_slot, 1).proposals() == [[0], [wide]]
+  expect listed(source, 1) == [wide]
+  expect census_of(source, get_slot, 0).proposals() == []
+}
+
+test "values that are written once aren't listed" {
   once = List.filled_by(20, i => (wide + i, 1))
-  expect census_of(gets(once), get_slot).propose() == []
-  expect census_of(gets(once + [(5, 50)]), get_slot).propose() == [5]
+  expect listed(gets(once)) == []
+  expect listed(gets(once + [(5, 50)])) == [5]
 }
 
 test "calls are counted by their routine, whatever their distances" {
   source = List.filled(50, Instruction.call("51")) + [:jump("0"), :ret]
   census = census_of(source, call_slot)
-  expect census.propose() == [51] and lengths_of(census.coding([51])) == [(:value(51), 0)]
+  expect census.proposals() == [[51]] and lengths_of(census.coding([51])) == [(:value(51), 0)]
 }

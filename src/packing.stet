@@ -37,7 +37,7 @@ pub fn choose(operations: [Operation], max_values: MaxValues) -> Packing {
   censuses =
     List.filled_by(slot_count, slot => Census.new(coder, dense.distances, slot, max_values))
 
-  for census in censuses { coder = census.list(coder, census.propose()) }
+  for census in censuses { coder = with_best_proposal(census, coder, choice) }
   settle(censuses, edit coder, edit choice)
 
   // Tables that each pay when the others are there might still not pay together.
@@ -46,6 +46,17 @@ pub fn choose(operations: [Operation], max_values: MaxValues) -> Packing {
   }
 
   Packing { coder, choice, censuses }
+}
+
+// Lists whichever of the census's proposals gives the shorter image.
+fn with_best_proposal(census: Census, take coder: Coder, choice: Choice) -> Coder {
+  from coder
+  claim result.operations == (old coder).operations
+
+  proposals = census.proposals()
+  best = proposals.find_min_by(values => image_bits(census.list(copy coder, values), choice))
+    else return coder
+  census.list(coder, proposals[best])
 }
 
 // Whether the image would be longer without this table, or with any one of its values unlisted.
