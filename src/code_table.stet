@@ -105,6 +105,7 @@ type Package { cost: Int, is_pair: Bool }
 fn best_lengths<n>(used: [Int], counts: [Int; n]) -> Lengths<n> {
   claim favors_common(used, counts, result)
 
+  if used.size == 1 { return [CodeLength(0); n] }
   rarest_first = used.sorted_by(index => counts[index])
   singles = rarest_first.map(index => Package { cost: counts[index], is_pair: false })
   var levels: List<List<Package>> = [singles]

@@ -54,10 +54,10 @@ pub fn sizes_by_order(numbers: [u32]) -> List<Int> {
     width_sum += width
   }
 
-  var totals = List<Int>(), narrow_count = 0, further_bits = 0
+  var totals = List.filled(max_order + 1, 0), narrow_count = 0, further_bits = 0
   for order in 0..=max_order {
     further_bits += by_rest[order]
-    totals.push(2 * (width_sum + further_bits) - (order + 1) * numbers.size)
+    totals[order] = 2 * (width_sum + further_bits) - (order + 1) * numbers.size
     narrow_count += by_width[order]
     width_sum += narrow_count
   }
