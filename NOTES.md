@@ -22,7 +22,6 @@ None.
 - An opcode or an operand is common if it's often written, however often it's run.
 - The fixed-width form uses the narrowest word that holds every instruction of that program.
 - A saving counts the whole image, against the image with that one table or value left out, the others kept and the codes derived again. So it includes the changes to the base table, to the distances of jumps and calls, and to their number codes.
-- A saving is judged in bits, and needn't come to a whole byte.
 - Tables and values are tried one at a time, and needn't be tried in pairs. The choice needn't be the best possible.
 - A table or a value that exactly breaks even is left out.
 - No code is longer than 8 bits. The only code in a table takes none.

@@ -70,6 +70,15 @@ A name that the program has no label for is refused, and so is a label that no i
 ## Operand tables
 In a packed image, each of push, get, set and call may have a table of values, whose codes are written in place of those operands. A call's value is its routine, wherever it's called from. Any other operand is written as an escape code and then as a number, and jumps keep their distances. The tables count among `bits.tables`, and their codes among `bits.operands`. If no table pays, the packed image is the dense one, byte for byte.
 
+**What's tried** as an opcode's table is its n commonest values, and its n costliest, for every n up to `max_values`. A value's cost is the bits that its uses after the first take in the dense image, and that also breaks ties between equally common values. The best n of each kind is found by the bits of the table and its operands alone. Of those two tables, the one that gives the shorter image is taken, and then any value or table that doesn't pay is removed.
+
+**That can miss** a better table that mixes the two kinds, such as a common 0 with a rare but wide constant, or that has a value of neither kind. It can also miss an n that's only better for how it shortens jumps and calls, or tables that only pay together. So a higher `max_values` may now and then give a larger image.
+
+## Distances and savings
+In every coded image, each kind of jump has its own number code, and so do calls. These are fitted to the distances that this image writes. A code and its distances affect each other, so the fit may not be the best possible. It stops when fitting all the codes once more, to the distances that the image holds, wouldn't make it shorter.
+
+A table, or a value in one, is judged against the image without it, with all of that image's codes derived again. The fit of its distances' codes starts from your image's. That's also what `saved_bits` is measured against. A saving is judged in bits, and needn't come to a whole byte.
+
 ## The demo
 `stet build demo/main.stet -o tmp/demo && tmp/demo` compares the four encodings on three programs, and prints one's tables. This is its controller of 2,767 instructions:
 
@@ -77,13 +86,13 @@ In a packed image, each of push, get, set and call may have a table of values, w
     fixed width   5,880  13,104  38,003          0       0             0  353,425          668,545
     single table  2,869       0  38,003    102,494       0             0  442,815          449,114
     dense         2,434   1,300  38,003          0       0             0  341,621          344,922
-    packed        2,089     100  38,003          0       0        94,513  434,934          435,835
+    packed        2,089     100  38,003          0       0        94,513  434,934          435,935
 
 So packing saves 14% of its bytes, and costs 27% more cycles. Most of its 32 addresses get codes of 5 bits, which is one more than the default decoder resolves in a cycle. Tables are chosen by size alone.
 
 A tiny program can be larger when it's coded, since it still carries a base table.
 
-bench/main.stet times the package itself. On one Xeon core it runs 100 to 190 million coded instructions a second. `Image.dense` takes about 40 ms for 56,000 instructions, and 23 s for 16.7 million. `Image.packed` measures the whole image again for each value that it lists, so its time also grows in proportion to the program: about 0.2 s for 56,000 instructions, 2.4 s for 560,000 and 90 s for 16.7 million. Repetitive code in which the branches keep lengthening each other has taken up to 30 times as long for its size.
+bench/main.stet times the package itself. On one Xeon core it runs 100 to 190 million coded instructions a second. `Image.dense` takes about 40 ms for 56,000 instructions, and 25 to 30 s for 16.7 million. `Image.packed` measures the whole image again for each value that it lists, so its time also grows in proportion to the program: about 0.3 s for 56,000 instructions, 3 s for 560,000 and two minutes for 16.7 million. Repetitive code in which the branches keep lengthening each other has taken up to 30 times as long for its size.
 
 ## Timing
 An instruction takes one cycle. At the start of each cycle, the buffer gets one aligned word of `bus_bits` (16 by default) if that fits within `buffer_bits` (32). Loading the tables, switching between them and looking up a value are free. Each stall is one more cycle:
@@ -106,11 +115,12 @@ Markers are how an instruction decodes the same however it's reached. Every targ
 - **An instruction decodes the same way** whether it's reached by a jump, a call, a return or falling through ([src/decoder.stet](src/decoder.stet)). Each jump and call lands on its target's first bit, and each opcode, operand and table reads back as it was written.
 - **Each extra table pays.** A dense or packed image would be longer without any one of them, by that table's `saved_bits` less its `occupied_bits`. No one more extra table would make it shorter, and a dense image is never longer than a single-table one.
 - **Each operand table pays, and so does each value in it.** A packed image would be longer without any one operand table, by that table's `saved_bits` less its `occupied_bits`. It would also be longer with any one value unlisted.
+- **Fitting the distances' codes once more wouldn't make a coded image shorter.** That a fit picks the codes that suit the distances best is only tested.
 - **A packed image is never larger than the dense one.** It has fewer bits if it has an operand table, and otherwise the same bytes.
 - **The size is all the program memory that's needed.** `image.bits.total()` counts from the first bit of the tables to the last bit of the last instruction, and every table in the bytes is reported. The size leaves out a fixed-width image's operand width, and where a run from a label starts. The values and codes in an operand table's report are only tested.
 - **A commoner opcode, value or escape never has a longer code** than a rarer one in the same table. Counting how often each is written is only tested.
 
-The two rules about paying are proved against the image that this package would write without that table or value. That this other image loses nothing else, and is well coded, is only tested. Its code for the distances of jumps and calls isn't fitted again, so a call table can be kept when a smaller image exists without it ([REVIEWS.md](REVIEWS.md), bug 2).
+The two rules about paying are proved against the image that this package would write without that table or value. Its distances' codes are proved to be fitted too. That it loses nothing else, and that its other codes suit it, is only tested.
 
 **Checked by the compiler: a run doesn't expand the program.** `Image.run` and `Image.run_from` allocate their stacks first, without the image. Loading the tables, making the decoder and executing then allocate nothing, and no other part of a run may open a refill buffer. That wouldn't stop new code that read the bytes some other way. It doesn't count the host's stack either, where the decoder's lookup arrays take the same room for every program: 16 KB for opcodes, and 256 entries for each of the four operand tables.
 
@@ -120,8 +130,11 @@ The two rules about paying are proved against the image that this package would 
 - Each instruction computes what [src/instruction.stet](src/instruction.stet) says, on edge values too.
 - The stalls match those of a front end that reads the image's bytes a bit at a time. For a run from a label, in programs of up to 400 instructions, it finds the start by reading all that comes before.
 - The tables fit how often each opcode and operand is written, and the bits are rightly split among tables, opcodes, operands and markers. That includes each table's `occupied_bits`.
-- An operand table lists at most `max_values` values, and has an escape only if it needs one. Values that plainly pay should be found, though the choice needn't be the best possible. That's tested on just a few examples, and one can be missed when there are more repeated values than `max_values` ([REVIEWS.md](REVIEWS.md), bug 1).
+- An operand table lists at most `max_values` values, and has an escape only if it needs one. In programs with no jumps or calls, no table of the commonest values would give a shorter image.
+- Fitting the distances' codes again never shortens an image, whether or not the fit counts the bits that name each code. Each table saves at least what's reported, and each value pays, once the codes are fitted without it. These use programs of up to 200 instructions.
 - Distances' codes grow only until they fit, and long chains of branches that lengthen each other are encoded in good time.
 - For generated counts, no code of up to 8 bits would be shorter in total.
 
-test/largest.stet also runs a program of the largest size in each encoding, with and without a label. slow/largest_packed.stet packs one with four full tables, which takes too long for the gate.
+test/largest.stet also runs a program of the largest size in each encoding, with and without a label. Two checks take too long for the gate:
+- slow/largest_packed.stet packs one with four full tables.
+- `slow/importers.sh` proves, releases and runs new projects that add this package, with each example above and with a program that makes every call. Run it after changing a claim or a proof, since one can pass here and fail there.

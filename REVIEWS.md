@@ -1,4 +1,5 @@
 # Reviews
+Bugs 1 to 4 have since been fixed, and the owner has settled every question below as built.
 
 ## 2027-01-08, at e6828dc
 Two bugs, both in the size of a packed image. No wrong result, stall, refusal or panic was found.
