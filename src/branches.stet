@@ -157,7 +157,6 @@ pub fn distances(branches: [Branch], extents: [Extent], orders: Orders) -> List<
     spec settled = sizes
     var has_changed = false
     for rank, branch in branches {
-      invariant has_changed or sizes == settled
       invariant has_changed
         or every done in 0..=rank { offsets[done] == offsets[0] + total(settled, done) }
       invariant has_changed or every done in 0..rank {

@@ -42,13 +42,7 @@ pub fn Codebook.new(take tables: List<List<Codeword<Opcode>>>) -> Codebook {
   var codes: [[Codeword<Opcode>?; opcode_count]; opcode_count] =
     [[none; opcode_count]; opcode_count]
   for table, table_codes in tables {
-    invariant is_index_of(codes, tables)
-
-    for code in table_codes {
-      invariant is_index_of(codes, tables)
-
-      codes[table][Int(code.symbol)] = code
-    }
+    for code in table_codes { codes[table][Int(code.symbol)] = code }
   }
 
   Codebook { tables, codes }

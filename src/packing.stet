@@ -82,6 +82,7 @@ fn settle(censuses: [Census], edit coder: Coder, edit choice: Choice) {
   // Whether the extra tables have been chosen since the operand tables last changed.
   var is_improved = false
   while not coder.operand_tables.is_empty() {
+    // This is why they needn't be chosen again.
     invariant if is_improved { selection.is_settled(coder, choice) }
 
     if not is_improved { selection.update_orders(coder, edit choice) }
