@@ -130,7 +130,7 @@ The two rules about paying are proved against the image that this package would 
 - Each instruction computes what [src/instruction.stet](src/instruction.stet) says, on edge values too.
 - The stalls match those of a front end that reads the image's bytes a bit at a time. For a run from a label, in programs of up to 400 instructions, it finds the start by reading all that comes before.
 - The tables fit how often each opcode and operand is written, and the bits are rightly split among tables, opcodes, operands and markers. That includes each table's `occupied_bits`.
-- An operand table lists at most `max_values` values, and has an escape only if it needs one. In programs with no jumps or calls, no table of the commonest values would give a shorter image.
+- An operand table lists at most `max_values` values, and has an escape only if it needs one. In programs of nothing but gets, listing just the values that are written at least so many times, within that limit, never gives a shorter image.
 - Fitting the distances' codes again never shortens an image, whether or not the fit counts the bits that name each code. Each table saves at least what's reported, and each value pays, once the codes are fitted without it. These use programs of up to 200 instructions.
 - Distances' codes grow only until they fit, and long chains of branches that lengthen each other are encoded in good time.
 - For generated counts, no code of up to 8 bits would be shorter in total.
