@@ -1,13 +1,5 @@
 import bitcore { Image }
-
-fn images_of(program: Program) -> List<Image> {
-  [
-    Image.fixed_width(program),
-    Image.single_table(program),
-    Image.dense(program),
-    Image.packed(program),
-  ]
-}
+import /tests/helpers { images_of }
 
 test "Fibonacci numbers" {
   for image in images_of(fibonacci()) { expect image.run([15]).results.stack == [610] }

@@ -1,7 +1,7 @@
 // These give tables to any opcodes and operands, whether or not that saves bits.
 
 import random
-import /tests/firmware
+import /tests/large_sources
 import /tests/sources
 import ./context { Owners, no_owners }
 import ./layout { Coder }
@@ -91,7 +91,7 @@ test "an instruction decodes the same however it's reached" (seed: u64) {
 test "every path through a program of firmware's size decodes the same" (seed: u64) {
   var rng = random.new(seed), owners = no_owners
   for edit is_owner in owners { is_owner = rng.below(2) == 0 }
-  expect_one_decoding(sources.build(firmware.generate(edit rng).source).operations, owners)
+  expect_one_decoding(sources.build(large_sources.generate(edit rng).source).operations, owners)
 }
 
 test "an instruction that's both returned to and jumped to, under each choice of tables" {

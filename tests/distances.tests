@@ -1,9 +1,8 @@
 // Worked cases in which tables change how far jumps and calls go, and so which codes suit them.
 
 import bitcore { Image, Instruction, Program, Results }
+import ./helpers { images_of, wide_word }
 import ./sources
-
-const w: i32 = 1_073_876_992
 
 // `group` is given the index of its first instruction.
 fn groups(count: Size, group: fn(Int) -> List<Instruction>) -> List<Instruction> {
@@ -24,7 +23,8 @@ test "an extra table isn't kept if the jumps' code would do better without it" {
 
 test "a call table isn't kept if the calls' code would do better without it" {
   source = groups(32, first => {
-    List.filled(4, Instruction.call("{first + 7}")) + [:push(w), :push(w), :ret, :ret]
+    List.filled(4, Instruction.call("{first + 7}"))
+      + [:push(wide_word), :push(wide_word), :ret, :ret]
   })
 
   packed = Image.packed(sources.build(source))
@@ -33,19 +33,13 @@ test "a call table isn't kept if the calls' code would do better without it" {
 }
 
 test "jumps over listed operands get a narrow code" {
-  source = groups(200, first => [:get(0), :jump_if_zero("{first + 4}"), :push(w), :set(1)])
+  source = groups(200, first => [:get(0), :jump_if_zero("{first + 4}"), :push(wide_word), :set(1)])
   program = sources.build(source + [:halt])
-  packed = Image.packed(program)
-  expect packed.bytes().size <= 68
+  expect Image.packed(program).bytes().size <= 68
 
-  for image in [
-    Image.fixed_width(program),
-    Image.single_table(program),
-    Image.dense(program),
-    packed,
-  ] {
+  for image in images_of(program) {
     expect image.run(memory: [1, 0]).results
-      == Results { stack: [], memory: [1, w], instructions: 801 }
+      == Results { stack: [], memory: [1, wide_word], instructions: 801 }
     taken = image.run(memory: [0, 0])
     expect taken.results == Results { stack: [], memory: [0, 0], instructions: 401 }
     expect taken.stalls.jump == 201
@@ -58,7 +52,13 @@ test "jumps over opcodes that take no bits get a narrow code" {
 }
 
 test "escaped calls get a code that fits their distances in the packed image" {
-  source =
-    groups(200, first => [:call("{first + 5}"), :push(w), :set(u32(w)), :call("1200"), :ret, :ret])
+  source = groups(200, first => [
+    :call("{first + 5}"),
+    :push(wide_word),
+    :set(u32(wide_word)),
+    :call("1200"),
+    :ret,
+    :ret,
+  ])
   expect Image.packed(sources.build(source + [:ret])).bytes().size <= 275
 }

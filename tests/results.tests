@@ -2,19 +2,10 @@
 
 import bitcore { Image, Instruction, Machine }
 import random
-import ./firmware
+import ./helpers { images_of }
+import ./large_sources
 import ./model { Ending }
 import ./sources
-
-fn images_of(source: [Instruction]) -> List<Image> {
-  program = sources.build(source)
-  [
-    Image.fixed_width(program),
-    Image.single_table(program),
-    Image.dense(program),
-    Image.packed(program),
-  ]
-}
 
 fn ending_of(
   image: Image,
@@ -34,7 +25,7 @@ fn ending_of(
 fn agreed_ending(source: [Instruction], arguments: [i32], machine: Machine = Machine {}) -> Ending {
   memory = List.filled_by(sources.memory_words, i => i32(7 - i))
   expected = model.run(source, arguments, memory, machine)
-  for image in images_of(source) {
+  for image in images_of(sources.build(source)) {
     expect ending_of(image, arguments, memory, machine) == expected
   }
 
@@ -67,7 +58,7 @@ test "each instruction agrees with the model on edge words, and on short and ful
 
   for instruction in sources.without_operands + with_operands {
     source: List<Instruction> = [instruction, :negate, :halt]
-    for image in images_of(source) {
+    for image in images_of(sources.build(source)) {
       for stack in stacks {
         expect ending_of(image, stack, memory, machine) == model.run(source, stack, memory, machine)
       }
@@ -95,7 +86,7 @@ test "runs from any label agree with the model on any machine" (seed: u64) {
   var rng = random.new(seed)
   size = 1 + rng.below(400)
   source = sources.generate_repetitive(edit rng, size)
-  images = images_of(source)
+  images = images_of(sources.build(source))
   memory = List.filled_by(sources.memory_words, _ => sources.word(edit rng))
   for _ in 0..10 {
     label = "{rng.below(size)}"
@@ -111,7 +102,7 @@ test "runs from any label agree with the model on any machine" (seed: u64) {
 
 test "programs of firmware's size agree with the model" (seed: u64) {
   var rng = random.new(seed)
-  sample = firmware.generate(edit rng)
+  sample = large_sources.generate(edit rng)
   expect agreed_ending(sample.source, sample.arguments, sample.machine).fault is none
 }
 
@@ -126,7 +117,7 @@ test "each limit allows just what it says" {
 }
 
 test "arguments that don't fit overflow the stack" {
-  for image in images_of([:halt]) {
+  for image in images_of(sources.build([:halt])) {
     expect ending_of(image, [1, 2], [], Machine { max_stack_depth: 1 }).fault == :stack_overflow
   }
 }

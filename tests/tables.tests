@@ -4,7 +4,7 @@
 
 import bitcore { Code, Image, Instruction, MaxValues, Opcode, OperandTable }
 import random
-import ./firmware
+import ./large_sources
 import ./sources
 
 // How often each opcode is coded with each table, which is named by the opcode that it follows.
@@ -61,7 +61,7 @@ test "an image's tables favor the opcodes that are written most" (seed: u64) {
   var rng = random.new(seed)
   size = 1 + rng.below(400)
   small = sources.generate(edit rng, size)
-  for source in [small, firmware.generate(edit rng).source] {
+  for source in [small, large_sources.generate(edit rng).source] {
     program = sources.build(source)
     expect_fitting_tables(source, Image.single_table(program))
     expect_fitting_tables(source, Image.dense(program))

@@ -3,7 +3,7 @@
 
 import bitcore { Image, Instruction, Machine, Opcode, OperandTable, Stalls }
 import random
-import ./firmware
+import ./large_sources
 import ./model { Step }
 import ./sources
 
@@ -291,7 +291,7 @@ test "stalls agree with a plain front end from any label" (seed: u64) {
 
 test "stalls agree with a plain front end on programs of firmware's size" (seed: u64) {
   var rng = random.new(seed)
-  sample = firmware.generate(edit rng)
+  sample = large_sources.generate(edit rng)
   expect_plain_stalls(sample.source, sample.arguments, sample.machine)
 }
 
