@@ -60,5 +60,10 @@ test "escaped calls get a code that fits their distances in the packed image" {
     :ret,
     :ret,
   ])
-  expect Image.packed(sources.build(source + [:ret])).bytes().size <= 275
+  packed = Image.packed(sources.build(source + [:ret]))
+  expect packed.bits.total() == 2_198 and packed.bytes().size == 275
+  expect packed.extra_tables.map(each => (each.after, each.occupied_bits, each.saved_bits))
+    == [(:push, 12, 808), (:set, 12, 401), (:call, 19, 608)]
+  expect packed.operand_tables.map(each => (each.opcode, each.occupied_bits, each.saved_bits))
+    == [(:push, 46, 7_411), (:set, 45, 7_209), (:call, 33, 3_788)]
 }

@@ -6,6 +6,13 @@ import bitcore {
 import ./helpers { five_hundred_calls, images_of, repeated, wide_word }
 import ./sources
 
+// Pushes each value, and stores it at address 0.
+fn stores(values: [i32]) -> Program {
+  var source = List<Instruction>()
+  for value in values { source.extend([:push(value), :set(0)]) }
+  sources.build(source)
+}
+
 fn table_of(image: Image, opcode: Opcode) -> OperandTable {
   image.operand_tables.first_where(each => each.opcode == opcode)
     else panic("there's no such table")
@@ -20,7 +27,7 @@ fn expect_results(images: [Image], arguments: [i32], expected: Results) {
 }
 
 test "a lone constant takes no bits" {
-  program = sources.build(repeated<Instruction>([:push(wide_word), :set(0)], 200))
+  program = stores(List.filled(200, wide_word))
   (dense, packed) = (Image.dense(program), Image.packed(program))
   expect dense.bytes().size == 882 and packed.bytes().size <= 60
   expect table_of(packed, :push).values == [ValueCode { value: wide_word, length: 0, bits: 0 }]
@@ -32,6 +39,24 @@ test "a lone constant takes no bits" {
   })
 
   expect Image.packed(program, max_values: 0).bytes() == dense.bytes()
+}
+
+test "eight stores of one constant, in each encoding" {
+  images = images_of(stores(List.filled(8, wide_word)))
+  expect images.map(image => image.bytes().size) == [79, 43, 42, 13]
+
+  packed = images[3]
+  expect packed.bytes()
+    == [0xaa, 0xaa, 0x03, 0xd0, 0x05, 0xf8, 0x80, 0x00, 0x21, 0x00, 0x01, 0x55, 0x56]
+  expect packed.extra_tables.map(each => (each.after, each.occupied_bits, each.saved_bits))
+    == [(:push, 12, 24)]
+  expect packed.operand_tables.map(each => (each.opcode, each.occupied_bits, each.saved_bits))
+    == [(:push, 46, 272)]
+
+  expect_results(images, [], Results { stack: [], memory: [wide_word], instructions: 17 })
+  runs = images.map(image => image.run(memory: [0]))
+  expect runs.map(run => run.stalls.refill) == [22, 10, 9, 0]
+  expect runs.map(run => run.cycles()) == [40, 28, 27, 18]
 }
 
 test "with nothing worth listing, the image is the dense one" {
@@ -95,13 +120,6 @@ test "a listed routine can also be fallen into" {
   packed = Image.packed(program)
   expect table_of(packed, :call).values.map(each => each.value) == [305]
   expect_results(images_of(program), [], Results { stack: [306], memory: [], instructions: 1_208 })
-}
-
-// Pushes each value, and stores it at address 0.
-fn stores(values: [i32]) -> Program {
-  var source = List<Instruction>()
-  for value in values { source.extend([:push(value), :set(0)]) }
-  sources.build(source)
 }
 
 test "a table lists at most 32 values" {
