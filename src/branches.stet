@@ -9,16 +9,16 @@ part proofs/branches
 
 import ./cascade { Span }
 import ./code_table { Codeword }
-import ./number { Orders, unzigzag, zigzag }
-import ./opcode { Opcode }
+import ./number { unzigzag, zigzag }
 import ./operand_table { Operand, is_listed }
+import ./orders { BranchKind, DistanceOrders, kind_of }
 import ./program { Operation }
 
 // Most programs settle in a few sweeps, which is far cheaper than following a cascade.
 const sweeps_before_cascade = 16
 
 // `index` and `target` count operations. `target_rank` is how many branches come before the target.
-pub data Branch { opcode: Opcode, index: Size, target: Size, target_rank: Size }
+pub data Branch { kind: BranchKind, index: Size, target: Size, target_rank: Size }
 
 pub type Routines = [Codeword<Operand>]
 
@@ -56,7 +56,7 @@ pub spec fn are_all(branches: [Branch], operations: [Operation], routines: Routi
     and every rank, branch in branches {
       is_branch(operations, routines, branch.index)
         and rank_of(operations, routines, branch.index) == rank
-        and branch.opcode == operations[branch.index].opcode
+        and kind_of(operations[branch.index].opcode) == branch.kind
         and branch.target == operations[branch.index].operand
         and branch.target_rank == rank_of(operations, routines, branch.target)
         and (branch.target <= branch.index) == (branch.target_rank <= rank)
@@ -77,7 +77,8 @@ pub fn find(operations: [Operation], routines: Routines) -> List<Branch> {
     target = operations[index].operand
     target_rank = indexes.partition_point(other => other < target)
     proof search_finds_rank(operations, routines, indexes, target, target_rank)
-    Branch { opcode: operations[index].opcode, index, target, target_rank }
+    kind = kind_of(operations[index].opcode) else panic("only a jump or a call has a distance")
+    Branch { kind, index, target, target_rank }
   })
 }
 
@@ -86,20 +87,25 @@ pub fn find(operations: [Operation], routines: Routines) -> List<Branch> {
 pub data Extent { start: Int, end: Int }
 
 // The bits that the first `count` branches' distances take.
-pub spec fn distance_bits(branches: [Branch], found: [u32], orders: Orders, count: Int) -> Int {
+pub spec fn distance_bits(
+  branches: [Branch],
+  found: [u32],
+  orders: DistanceOrders,
+  count: Int,
+) -> Int {
   if not 0 < count <= min(branches.size, found.size) { return 0 }
   distance_bits(branches, found, orders, count - 1)
-    + number.size(found[count - 1], orders[Int(branches[count - 1].opcode)])
+    + number.size(found[count - 1], orders[branches[count - 1].kind])
 }
 
 // Returns `distance_bits` for each count of branches.
-pub fn running_totals(branches: [Branch], found: [u32], orders: Orders) -> List<Int> {
+pub fn running_totals(branches: [Branch], found: [u32], orders: DistanceOrders) -> List<Int> {
   claim result.size == branches.size + 1
   claim every count, bits in result { bits == distance_bits(branches, found, orders, count) }
 
   var totals: List<Int> = [0]
   for rank, branch in branches {
-    totals.push(totals[rank] + number.size(found[rank], orders[Int(branch.opcode)]))
+    totals.push(totals[rank] + number.size(found[rank], orders[branch.kind]))
   }
 
   totals
@@ -128,7 +134,12 @@ spec fn Branch.lands(
       == extents[@target].start + added_to_target
 }
 
-pub spec fn all_land(branches: [Branch], extents: [Extent], orders: Orders, found: [u32]) -> Bool {
+pub spec fn all_land(
+  branches: [Branch],
+  extents: [Extent],
+  orders: DistanceOrders,
+  found: [u32],
+) -> Bool {
   opaque
 
   found.size == branches.size and every rank, branch in branches {
@@ -139,7 +150,7 @@ pub spec fn all_land(branches: [Branch], extents: [Extent], orders: Orders, foun
 }
 
 // Returns each branch's zigzagged distance.
-pub fn distances(branches: [Branch], extents: [Extent], orders: Orders) -> List<u32> {
+pub fn distances(branches: [Branch], extents: [Extent], orders: DistanceOrders) -> List<u32> {
   proved require every rank, branch in branches {
     (branch.target <= branch.index) == (branch.target_rank <= rank)
   }
@@ -147,7 +158,7 @@ pub fn distances(branches: [Branch], extents: [Extent], orders: Orders) -> List<
   claim all_land(branches, extents, orders, result)
 
   var found = List.filled(branches.size, u32(0))
-  var sizes = branches.map(branch => number.size(0, orders[Int(branch.opcode)]))
+  var sizes = branches.map(branch => number.size(0, orders[branch.kind]))
 
   // The difference of two offsets is the size of the codes between them, once a sweep has passed
   // both. Each branch is measured by the sweep that reaches its target first, so a long chain in
@@ -166,7 +177,7 @@ pub fn distances(branches: [Branch], extents: [Extent], orders: Orders) -> List<
 
       if branch.target <= branch.index {
         found[rank] = branch.distance(extents, offsets, offsets[rank] + sizes[rank])
-        size = number.size(found[rank], orders[Int(branch.opcode)])
+        size = number.size(found[rank], orders[branch.kind])
         if size != sizes[rank] { (sizes[rank], has_changed) = (size, true) }
       }
 
@@ -185,7 +196,7 @@ pub fn distances(branches: [Branch], extents: [Extent], orders: Orders) -> List<
 
       if branch.target > branch.index {
         found[rank] = branch.distance(extents, offsets, offsets[rank + 1])
-        size = number.size(found[rank], orders[Int(branch.opcode)])
+        size = number.size(found[rank], orders[branch.kind])
         if size != sizes[rank] { (sizes[rank], has_changed) = (size, true) }
       }
 
@@ -209,14 +220,19 @@ pub fn distances(branches: [Branch], extents: [Extent], orders: Orders) -> List<
   }
 }
 
-fn spans_of(branches: [Branch], extents: [Extent], offsets: [Int], orders: Orders) -> List<Span> {
+fn spans_of(
+  branches: [Branch],
+  extents: [Extent],
+  offsets: [Int],
+  orders: DistanceOrders,
+) -> List<Span> {
   List.filled_by(branches.size, rank => {
     branch = branches[rank]
     Span {
       from: min(rank + 1, branch.target_rank),
       to: max(rank + 1, branch.target_rank),
       distance: branch.distance(extents, offsets, offsets[rank + 1]),
-      order: orders[Int(branch.opcode)],
+      order: orders[branch.kind],
     }
   })
 }

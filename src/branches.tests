@@ -1,6 +1,6 @@
 import random
 import ./number { Order, unzigzag }
-import ./opcode { opcode_count }
+import ./orders { kind_count }
 
 // Each jump is given as its target and the size of its opcode.
 fn expect_exact_distances(jumps: [(Int, Int)], order: Order) {
@@ -8,7 +8,7 @@ fn expect_exact_distances(jumps: [(Int, Int)], order: Order) {
   var starts: List<Int> = [0]
   for index, (_, size) in jumps { starts.push(starts[index] + size) }
   extents = List.filled_by(jumps.size, i => Extent { start: starts[i], end: starts[i + 1] })
-  found = distances(find(operations, []), extents, [order; opcode_count])
+  found = distances(find(operations, []), extents, [order; kind_count])
 
   var addresses: List<Int> = [0]
   for index, (_, size) in jumps {
@@ -75,7 +75,7 @@ fn expect_chain_settles(chain: [Int], break_at: Int) {
     earlier.insert(earlier.partition_point(each => each < rank), rank)
   }
 
-  found = distances(find(operations, []), extents, [0; opcode_count])
+  found = distances(find(operations, []), extents, [0; kind_count])
   for link, rank in chain {
     expect number.size(found[rank], 0) == short_size + if link < break_at { 2 } else { 0 }
   }

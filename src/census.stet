@@ -3,7 +3,7 @@
 
 import ./code_table
 import ./header
-import ./layout { Coder }
+import ./layout { Coder, Layout }
 import ./number { Order }
 import ./operand_table { Operand, OperandCodes, Slot, slot_opcodes }
 
@@ -39,8 +39,8 @@ spec fn are_distinct(candidates: [Candidate]) -> Bool {
   }
 }
 
-// The coder has no operand tables, and `distances` are those of its branches.
-pub fn Census.new(coder: Coder, distances: [u32], slot: Slot, max_values: MaxValues) -> Census {
+// The coder has no operand tables, and `layout` is its dense image.
+pub fn Census.new(coder: Coder, layout: Layout, slot: Slot, max_values: MaxValues) -> Census {
   claim result.slot == slot
 
   opcode = slot_opcodes[slot]
@@ -48,13 +48,15 @@ pub fn Census.new(coder: Coder, distances: [u32], slot: Slot, max_values: MaxVal
   for operation in coder.operations {
     is_branch = operation.opcode.operand is :target
     if operation.opcode == opcode {
-      uses.push((operation.operand, if is_branch { distances[rank] } else { operation.operand }))
+      uses.push(
+        (operation.operand, if is_branch { layout.distances[rank] } else { operation.operand })
+      )
     }
 
     rank += Int(is_branch)
   }
 
-  plain_order = coder.orders[Int(opcode)]
+  plain_order = coder.header_orders(layout.choice.distance_orders)[Int(opcode)]
   by_cost = costliest_first(uses, plain_order)
   var by_count = copy by_cost
   by_count.sort_by_int(((_, usage)) => -usage.count)

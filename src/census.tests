@@ -1,5 +1,4 @@
 import /tests/sources
-import ./context { no_owners }
 import ./image { Image }
 import ./instruction { Instruction }
 import ./operand_table { call_slot }
@@ -10,7 +9,7 @@ const wide = 1 << 30
 fn census_of(source: [Instruction], slot: Slot, max_values: MaxValues = 32) -> Census {
   program = sources.build(source)
   coder = Coder.new(program.operations)
-  Census.new(coder, coder.lay_out(no_owners).distances, slot, max_values)
+  Census.new(coder, coder.lay_out(coder.baseline), slot, max_values)
 }
 
 // Each run is an address, and how often it's read.

@@ -3,6 +3,7 @@
 import random
 import /tests/large_sources
 import /tests/sources
+import ./choice { Choice }
 import ./context { Owners, no_owners }
 import ./layout { Coder }
 import ./opcode { opcode_count }
@@ -51,7 +52,8 @@ fn expect_one_decoding(operations: [Operation], owners: Owners) {
 // call and return that it could make.
 fn expect_decodes_one_way(coder: Coder, owners: Owners) {
   operations = coder.operations
-  image = coder.encode(coder.lay_out(owners), List.filled_by(operations.size, index => Size(index)))
+  layout = coder.lay_out(Choice { ..coder.baseline, owners })
+  image = coder.encode(layout, List.filled_by(operations.size, index => Size(index)))
   header = Header.read(image)
   var decoder = CodedDecoder<slot_count>.new(image, header, Machine {})
   in_order = operations.map(_ => decode_next(edit decoder))

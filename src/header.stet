@@ -8,9 +8,10 @@ import ./codebook { Codebook }
 import ./context { base }
 import ./layout { CodedImage }
 import ./machine { Machine }
-import ./number { Order, Orders }
+import ./number { Order }
 import ./opcode { Opcode, opcode_bits, opcode_count }
 import ./operand_table { Operand, OperandCodes, OperandTables, slot_bits, slot_count }
+import ./orders { Orders }
 
 // The order with which the orders themselves are coded.
 const header_order = 1

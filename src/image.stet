@@ -2,6 +2,7 @@
 
 import ./buffer { Buffer }
 import ./census { MaxValues }
+import ./choice { Choice }
 import ./codebook { Code }
 import ./coded { CodedDecoder }
 import ./context { base }
@@ -17,7 +18,7 @@ import ./packing { OperandTable, are_reported }
 import ./plan { Entry }
 import ./processor { Core }
 import ./program { Labels, Operation, Program }
-import ./selection { Choice, ExtraTable, image_bits, layout_of, toggled }
+import ./selection { ExtraTable, image_bits }
 
 type Form = fixed(FixedImage) | coded(CodedImage)
 
@@ -91,16 +92,19 @@ pub fn Image.single_table(program: Program) -> Image {
   claim result.form.operations() == program.operations and identical(result.labels, program.labels)
 
   coder = Coder.new(program.operations)
-  coded_image(coder, selection.no_tables(coder), program.labels)
+  coded_image(coder, coder.baseline, program.labels)
 }
 
 // Adds a table for what follows an opcode, wherever that saves more bits than the table occupies.
 pub fn Image.dense(program: Program) -> Image {
+  spec choice = selection.choose(Coder.new(program.operations))
+
+  claim result.form is :coded(image) and has_choice(image, Coder.new(program.operations), choice)
   claim result.form.operations() == program.operations and identical(result.labels, program.labels)
 
   // Written without any one of its extra tables, the image is longer, by just what was reported.
-  claim result.form is :coded(image) and every extra in result.extra_tables {
-    others = toggled(choice_of(image), Int(extra.after))
+  claim every extra in result.extra_tables {
+    others = choice.toggled(Int(extra.after))
     if written(Coder.new(program.operations), others) returns without {
       without.plan.size() > result.bits.total()
         and without.plan.size() == result.bits.total() - extra.occupied_bits + extra.saved_bits
@@ -108,8 +112,8 @@ pub fn Image.dense(program: Program) -> Image {
   }
 
   // No one more table would make it shorter, and nor would having none.
-  claim result.form is :coded(image) and every owner in 0..opcode_count {
-    if written(Coder.new(program.operations), toggled(choice_of(image), owner)) returns other {
+  claim every owner in 0..opcode_count {
+    if written(Coder.new(program.operations), choice.toggled(owner)) returns other {
       other.plan.size() >= result.bits.total()
     }
   }
@@ -130,7 +134,7 @@ pub fn Image.packed(program: Program, max_values: MaxValues = 32) -> Image {
   claim if packing.choose(program.operations, max_values) returns chosen {
     result.form is :coded(image)
       and image.plan.operand_tables == chosen.coder.operand_tables
-      and choice_of(image) == chosen.choice
+      and has_choice(image, chosen.coder, chosen.choice)
       and result.bits.total() == image_bits(chosen.coder, chosen.choice)
   }
 
@@ -160,7 +164,7 @@ pub fn Image.packed(program: Program, max_values: MaxValues = 32) -> Image {
 
   claim if packing.choose(program.operations, max_values) returns chosen {
     selection.is_settled(chosen.coder, chosen.choice) and every extra in result.extra_tables {
-      if written(chosen.coder, toggled(chosen.choice, Int(extra.after))) returns without {
+      if written(chosen.coder, chosen.choice.toggled(Int(extra.after))) returns without {
         without.plan.size() > result.bits.total()
           and without.plan.size() == result.bits.total() - extra.occupied_bits + extra.saved_bits
       }
@@ -180,15 +184,16 @@ pub fn Image.packed(program: Program, max_values: MaxValues = 32) -> Image {
   coded_image(chosen.coder, chosen.choice, program.labels, chosen.describe())
 }
 
-spec fn choice_of(image: CodedImage) -> Choice {
-  Choice { owners: image.plan.owners, orders: image.plan.orders }
+spec fn has_choice(image: CodedImage, coder: Coder, choice: Choice) -> Bool {
+  image.plan.owners == choice.owners
+    and image.plan.orders == coder.header_orders(choice.distance_orders)
 }
 
 // The image that another choice of tables would give.
 fn written(coder: Coder, choice: Choice) -> CodedImage {
   claim result.plan.size() == image_bits(coder, choice)
 
-  coder.encode(layout_of(coder, choice))
+  coder.encode(coder.lay_out(choice))
 }
 
 fn coded_image(
@@ -204,20 +209,20 @@ fn coded_image(
     and image.plan.operand_tables == coder.operand_tables
     and image.plan.operations == coder.operations
     and image.plan.owners == choice.owners
-    and image.plan.orders == layout_of(coder, choice).orders
+    and has_choice(image, coder, coder.lay_out(choice).choice)
 
   // Fitting its number codes again, to the distances that it holds, wouldn't make it shorter.
   claim result.form is :coded(image)
-    and image.plan.distances == layout_of(coder, choice).distances
-    and coder.is_fitted(layout_of(coder, choice))
+    and image.plan.distances == coder.lay_out(choice).distances
+    and coder.is_fitted(coder.lay_out(choice))
 
   claim result.bits.total() == image_bits(coder, choice)
   claim every extra in result.extra_tables {
-    image_bits(coder, toggled(choice, Int(extra.after)))
+    image_bits(coder, choice.toggled(Int(extra.after)))
       == result.bits.total() - extra.occupied_bits + extra.saved_bits
   }
 
-  chosen = layout_of(coder, choice)
+  chosen = coder.lay_out(choice)
   Image {
     bits: chosen.bits,
     base_table: chosen.codebook.report(base),

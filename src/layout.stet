@@ -14,46 +14,43 @@ part proofs/layout
 
 import ./bit_writer { BitWriter }
 import ./branches { Branch, Extent, distance_bits, has_distance, is_branch, rank_of }
+import ./choice { Choice }
 import ./code_table { Codeword }
 import ./codebook { Codebook, are_tables }
 import ./context { Context, Owners, base, context_of, no_owners }
-import ./header { Tables, opcodes_with_operands }
-import ./number { Order, Orders }
+import ./header { Tables }
+import ./number { Order }
 import ./opcode { Opcode, opcode_count }
-import ./operand_table { Operand, OperandCodes, OperandTables, Slot, call_slot, slot_opcodes }
-import ./plan {
-  Entry, Plan, branch_lands, differ_only_for_branches, distances_add_up,
-  extents_ignore_branch_orders, start_adds_up,
+import ./operand_table {
+  Operand, OperandCodes, OperandTables, Slot, call_slot, slot_of, slot_opcodes,
 }
+import ./orders { DistanceOrders, Orders, ValueOrders, by_opcode, call_kind, kind_count }
+import ./plan { Entry, Plan }
 import ./program { Operation, is_closed }
 
 // Distances are first measured with this order, to find better ones. It suits nearby targets.
 const trial_order = 6
-
-const branch_opcodes: List<Opcode> = Opcode.all.filter(each => each.operand is :target)
 
 // How many of an image's bits go to each purpose. `tables` is all that precedes the instructions.
 pub data Bits { tables: Int = 0, opcodes: Int = 0, operands: Int = 0, markers: Int = 0 }
 
 pub fn Bits.total(self) -> Int { @tables + @opcodes + @operands + @markers }
 
-// A program, with the parts of its coding that don't depend on its opcodes' tables. Distances do,
-// so each layout fits the branches' orders for itself.
+// A program, with the parts of its coding that don't depend on its opcodes' tables.
 pub type Coder {
   pub readonly operations: [Operation],
   pub readonly operand_tables: OperandTables,
-  branches: List<Branch>,
-  pub readonly orders: Orders,
-  // The owners in the layout that the branches' orders came from.
-  fitted_for: Owners = no_owners,
+  pub readonly value_orders: ValueOrders,
+  pub readonly branches: List<Branch>,
+  // The choice of the simpler encoding that this one builds on.
+  pub readonly baseline: Choice,
 }
   claim is_closed(@operations)
     and branches.are_all(@branches, @operations, @operand_tables.routines())
 
 pub data Layout {
-  owners: Owners,
+  choice: Choice,
   codebook: Codebook,
-  orders: Orders,
   stored_tables: OperandTables,
   distances: List<u32>,
   bits: Bits,
@@ -61,18 +58,19 @@ pub data Layout {
 
 pub spec fn Coder.plan(self, layout: Layout) -> Plan {
   Plan {
-    ..@first_plan(layout.owners, layout.codebook),
-    orders: layout.orders,
+    ..@plan_without_distances(layout.choice.owners, layout.codebook),
+    orders: @header_orders(layout.choice.distance_orders),
     stored_tables: layout.stored_tables,
     code_start: layout.bits.tables,
     distances: layout.distances,
   }
 }
 
-spec fn Coder.first_plan(self, owners: Owners, codebook: Codebook) -> Plan {
+// The plan before the distances, and so the size of the header, are known.
+spec fn Coder.plan_without_distances(self, owners: Owners, codebook: Codebook) -> Plan {
   Plan {
     operations: @operations,
-    orders: @orders,
+    orders: @header_orders([Order(0); kind_count]),
     owners,
     codebook,
     operand_tables: @operand_tables,
@@ -86,30 +84,29 @@ pub fn Coder.new(operations: [Operation]) -> Coder {
   proved require is_closed(operations)
   claim result.operations == operations and result.operand_tables.is_empty()
 
-  var orders = [Order(trial_order); opcode_count]
-  for opcode in opcodes_with_operands.filter(each => each.operand is not :target) {
-    operands = operations.filter(each => each.opcode == opcode).map(each => each.operand)
-    orders[Int(opcode)] = number.best_order(operands)
+  var value_orders = [Order(0); call_slot]
+  for slot in 0..call_slot {
+    uses = operations.filter(each => each.opcode == slot_opcodes[slot])
+    value_orders[slot] = number.best_order(uses.map(each => each.operand))
   }
 
   coder = Coder {
     operations,
     operand_tables: OperandTables.empty(),
+    value_orders,
     branches: branches.find(operations, []),
-    orders,
+    baseline: Choice { owners: no_owners, distance_orders: [trial_order; kind_count] },
   }
 
-  fitted = coder.lay_out(no_owners)
-  coder.starting_from(fitted)
+  fitted = coder.lay_out(coder.baseline)
+  coder.with_baseline(fitted.choice)
 }
 
-// The same coder, but with this layout's orders for branches.
-pub fn Coder.starting_from(take self, layout: Layout) -> Coder {
+pub fn Coder.with_baseline(take self, baseline: Choice) -> Coder {
   from self
   claim result.operations == old @operations and result.operand_tables == old @operand_tables
 
-  @orders = @orders_from(layout.orders)
-  @fitted_for = layout.owners
+  @baseline = baseline
   self
 }
 
@@ -120,46 +117,44 @@ pub fn Coder.with_table(take self, slot: Slot, take codes: OperandCodes, order: 
   claim result.operations == old @operations
   claim result.operand_tables.slots == (old @operand_tables).slots.with_item_at(slot, old codes)
 
-  operand_tables = @operand_tables.with_table(slot, codes)
-  var orders = @orders
-  orders[Int(slot_opcodes[slot])] = order
-  Coder {
-    operations: @operations,
-    branches: if slot == call_slot {
-      branches.find(@operations, operand_tables.routines())
-    } else {
-      take @branches
-    },
-    operand_tables,
-    orders,
-    fitted_for: @fitted_for,
+  @operand_tables = @operand_tables.with_table(slot, codes)
+  if slot == call_slot {
+    @branches = branches.find(@operations, @operand_tables.routines())
+    @baseline.distance_orders[call_kind] = order
+  } else {
+    @value_orders[slot] = order
   }
+
+  self
+}
+
+// The orders that the header has, if distances are written with these.
+pub fn Coder.header_orders(self, distance_orders: DistanceOrders) -> Orders {
+  by_opcode(@value_orders, distance_orders)
 }
 
 // Derives all the codes and measures the image, without writing it.
 //
 // Branches' orders and their distances affect each other, so they're fitted in turn for as long as
-// that shortens the image. This begins with the orders in `start`, or else with the coder's.
-pub fn Coder.lay_out(self, owners: Owners, start: Orders? = none) -> Layout {
-  claim result.owners == owners and @plan(result).is_sound()
+// that shortens the image. This begins with the choice's orders.
+pub fn Coder.lay_out(self, choice: Choice) -> Layout {
+  claim result.choice.owners == choice.owners and @plan(result).is_sound()
   claim result.bits.total() == @plan(result).size()
   claim @is_fitted(result)
-  claim result.bits.total() == @bits_with(owners, result.orders)
-  claim result.bits.total() <= @bits_with(owners, start else @orders)
+  claim result.bits.total() == @bits_with(result.choice)
+  claim result.bits.total() <= @bits_with(choice)
 
-  outline = @outline(owners)
-  var best = @complete(outline, @orders_from(start else @orders))
-  var tried: List<Orders> = [best.orders], rivals = @rivals_of(best)
+  outline = @outline(choice.owners)
+  var best = @complete(outline, choice.distance_orders)
+  var tried: List<DistanceOrders> = [choice.distance_orders], rivals = @rivals_of(best)
   loop {
-    invariant best.owners == owners
+    invariant best.choice.owners == choice.owners
       and @plan(best).is_sound()
       and best.bits.total() == @plan(best).size()
-    invariant differ_only_for_branches(best.orders, @orders)
-      and best == @complete(outline, best.orders)
-    invariant best.bits.total() <= @bits_with(owners, start else @orders)
+    invariant best == @complete(outline, best.choice.distance_orders)
+    invariant best.bits.total() <= @bits_with(choice)
     invariant @is_unbeaten_by(outline, best, tried)
     invariant every fitted in @fitted_orders(best.distances) { rivals.has(fitted) }
-    invariant every rival in rivals { differ_only_for_branches(rival, @orders) }
 
     orders = rivals.first_where(rival => not tried.has(rival)) else break
     tried.push(orders)
@@ -171,45 +166,31 @@ pub fn Coder.lay_out(self, owners: Owners, start: Orders? = none) -> Layout {
   best
 }
 
-// The orders that might shorten a layout. The coder's own are those of a simpler encoding, and
-// trying them keeps a table from being said to save more than its user can see that it does.
-fn Coder.rivals_of(self, layout: Layout) -> List<Orders> {
+// The orders that might shorten a layout.
+fn Coder.rivals_of(self, layout: Layout) -> List<DistanceOrders> {
   claim every fitted in @fitted_orders(layout.distances) { result.has(fitted) }
-  claim every rival in result { differ_only_for_branches(rival, @orders) }
 
   var rivals = @fitted_orders(layout.distances)
-  if layout.owners == @fitted_for { rivals.push(@orders) }
+  if layout.choice.owners == @baseline.owners { rivals.push(@baseline.distance_orders) }
   rivals
 }
 
 // The orders that write these distances in the fewest bits, with and without the bits that store
 // the orders themselves. Either may give the shorter image, since a shorter code also shortens the
 // branches that pass over it.
-fn Coder.fitted_orders(self, distances: [u32]) -> List<Orders> {
-  claim every orders in result { differ_only_for_branches(orders, @orders) }
+fn Coder.fitted_orders(self, distances: [u32]) -> List<DistanceOrders> {
+  var by_kind = List.filled(kind_count, List<u32>())
+  for rank, branch in @branches { by_kind[branch.kind].push(distances[rank]) }
 
-  var by_opcode = List.filled(opcode_count, List<u32>())
-  for rank, branch in @branches { by_opcode[Int(branch.opcode)].push(distances[rank]) }
-
-  var with_header = @orders, without_header = @orders
-  for opcode in branch_opcodes {
-    sizes = number.sizes_by_order(by_opcode[Int(opcode)])
+  var with_header = [Order(0); kind_count], without_header = [Order(0); kind_count]
+  for kind in 0..kind_count {
+    sizes = number.sizes_by_order(by_kind[kind])
     totals = List.filled_by(sizes.size, order => sizes[order] + header.order_bits(order))
-    with_header[Int(opcode)] = number.cheapest_order(totals)
-    without_header[Int(opcode)] = number.cheapest_order(sizes)
+    with_header[kind] = number.cheapest_order(totals)
+    without_header[kind] = number.cheapest_order(sizes)
   }
 
   [with_header, without_header]
-}
-
-// These orders for branches, and the coder's own for the other opcodes.
-fn Coder.orders_from(self, orders: Orders) -> Orders {
-  claim differ_only_for_branches(result, @orders)
-  claim if differ_only_for_branches(orders, @orders) { result == orders }
-
-  var merged = @orders
-  for opcode in branch_opcodes { merged[Int(opcode)] = orders[Int(opcode)] }
-  merged
 }
 
 // All of a layout that doesn't depend on its branches' orders.
@@ -224,39 +205,39 @@ fn Coder.outline(self, owners: Owners) -> Outline {
 }
 
 // Adds the distances and the header, as these orders write them.
-fn Coder.complete(self, outline: Outline, orders: Orders) -> Layout {
-  proved require @has_outline(outline), differ_only_for_branches(orders, @orders)
-  claim result.owners == outline.owners and result.orders == orders
+fn Coder.complete(self, outline: Outline, orders: DistanceOrders) -> Layout {
+  proved require @has_outline(outline)
+  claim result.choice == Choice { owners: outline.owners, distance_orders: orders }
   claim @plan(result).is_sound() and result.bits.total() == @plan(result).size()
 
   Outline { owners, codebook, extents, other_bits } = outline
   distances = branches.distances(@branches, extents, orders)
   stored_tables = @stored_tables(extents, distances, orders)
-  header_bits = header.write(orders, Tables { codebook, operands: stored_tables }).bit_count
+  tables = Tables { codebook, operands: stored_tables }
+  header_bits = header.write(@header_orders(orders), tables).bit_count
   var bits = Bits { ..other_bits, tables: header_bits }
   for rank, branch in @branches {
     invariant bits.tables == header_bits
       and bits.total()
         == header_bits + other_bits.total() + distance_bits(@branches, distances, orders, rank)
 
-    bits.operands += number.size(distances[rank], orders[Int(branch.opcode)])
+    bits.operands += number.size(distances[rank], orders[branch.kind])
   }
 
-  layout = Layout { owners, codebook, orders, stored_tables, distances, bits }
+  choice = Choice { owners, distance_orders: orders }
+  layout = Layout { choice, codebook, stored_tables, distances, bits }
   spec plan = @plan(layout)
-  proof extents_ignore_branch_orders(@first_plan(owners, codebook), orders, @operations.size)
-  prove plan.without_distances().has_extents(extents)
-  proof distances_add_up(plan, @branches, @operations.size)
+  proof distances_add_up(self, layout, @operations.size)
   prove every index in 0..@operations.size {
     if is_branch(@operations, @operand_tables.routines(), index) { plan.lands(index) }
   } by {
-    branch_lands(plan, @branches, extents, index)
+    branch_lands(self, layout, extents, index)
   }
 
   prove every row, code in @operand_tables.routines() {
     plan.is_stored_as(call_slot, code, layout.stored_tables.routines()[row])
   } by {
-    if code.symbol is :value(routine) { start_adds_up(plan, @branches, extents, routine) }
+    if code.symbol is :value(routine) { start_adds_up(self, layout, extents, routine) }
   }
 
   prove plan.has_stored_tables()
@@ -265,7 +246,12 @@ fn Coder.complete(self, outline: Outline, orders: Orders) -> Layout {
 
 // Replaces each listed routine with its address. That counts from the first instruction, so it
 // doesn't depend on the size of the table that it's stored in.
-fn Coder.stored_tables(self, extents: [Extent], distances: [u32], orders: Orders) -> OperandTables {
+fn Coder.stored_tables(
+  self,
+  extents: [Extent],
+  distances: [u32],
+  orders: DistanceOrders,
+) -> OperandTables {
   spec routines = @operand_tables.routines()
 
   claim every slot in 0..call_slot { result.slots[slot] == @operand_tables.slots[slot] }
@@ -306,7 +292,7 @@ spec fn Coder.is_placed(
   stored: Codeword<Operand>,
   extents: [Extent],
   distances: [u32],
-  orders: Orders,
+  orders: DistanceOrders,
 ) -> Bool {
   stored.length == code.length and stored.bits == code.bits and match code.symbol {
     :value(routine) => {
@@ -321,9 +307,9 @@ spec fn Coder.is_placed(
 
 // Measures all but the header and the distances.
 fn Coder.measure(self, owners: Owners, codebook: Codebook) -> (List<Extent>, Bits) {
-  spec plan = @first_plan(owners, codebook)
+  spec plan = @plan_without_distances(owners, codebook)
 
-  claim result.0.size == @operations.size and plan.has_extents(result.0)
+  claim result.0.size == @operations.size and has_extents(plan, result.0)
   claim result.1.tables == 0 and result.1.total() == plan.size_before(@operations.size)
 
   has_operand_tables = not @operand_tables.is_empty()
@@ -352,8 +338,8 @@ fn Coder.measure(self, owners: Owners, codebook: Codebook) -> (List<Extent>, Bit
 
 // The bits of a constant or an address that's written as a number.
 inline fn Coder.number_bits(self, operation: Operation) -> Int {
-  if operation.opcode.operand is not :constant | :address { return 0 }
-  number.size(operation.operand, @orders[Int(operation.opcode)])
+  slot = slot_of(operation.opcode) else return 0
+  if slot == call_slot { 0 } else { number.size(operation.operand, @value_orders[slot]) }
 }
 
 fn Coder.derive_tables(self, owners: Owners) -> List<List<Codeword<Opcode>>> {
@@ -398,7 +384,8 @@ pub fn Coder.encode(self, layout: Layout, labeled: [Size] = []) -> CodedImage {
   claim result.has_entries_of(labeled)
 
   tables = Tables { codebook: layout.codebook, operands: layout.stored_tables }
-  var writer = header.write(layout.orders, tables), rank = 0
+  orders = @header_orders(layout.choice.distance_orders)
+  var writer = header.write(orders, tables), rank = 0
   var sizes_before = List<u32>()
   sizes_before.reserve(@operations.size)
   for index, operation in @operations {
@@ -409,13 +396,13 @@ pub fn Coder.encode(self, layout: Layout, labeled: [Size] = []) -> CodedImage {
       and every done, size in sizes_before { size == plan.size_before(done) }
     invariant every image: List<u8> {
       if writer.begins(image) {
-        header.is_stored(image, layout.orders, tables)
+        header.is_stored(image, orders, tables)
           and every done in 0..index { plan.has_operation(image, done) }
       }
     }
 
     sizes_before.push(u32(writer.bit_count))
-    @write_operation(edit writer, layout, index, rank)
+    @write_operation(edit writer, layout, orders, index, rank)
     if has_distance(operation, @operand_tables.routines()) { rank += 1 }
   }
 
@@ -431,7 +418,7 @@ inline fn Coder.entry(self, layout: Layout, index: Size, size_before: Int) -> En
 
   claim if size_before == plan.size_before(index) { plan.is_entry_of(result, index) }
 
-  Context { table, marker_table } = context_of(@operations, index, layout.owners)
+  Context { table, marker_table } = context_of(@operations, index, layout.choice.owners)
   var offset = size_before - layout.bits.tables
   if marker_table is some(previous) { offset += layout.codebook.code(previous, :rejoin).length }
   Entry { offset, table }
@@ -442,6 +429,7 @@ inline fn Coder.write_operation(
   self,
   edit writer: BitWriter,
   layout: Layout,
+  orders: Orders,
   index: Size,
   rank: Int,
 ) {
@@ -449,7 +437,7 @@ inline fn Coder.write_operation(
 
   proved require index < @operations.size,
     rank == rank_of(@operations, @operand_tables.routines(), index)
-  proved require writer.bit_count == plan.size_before(index)
+  proved require writer.bit_count == plan.size_before(index), orders == plan.orders
   claim writer.bit_count == plan.size_before(index + 1)
   claim every image: List<u8> {
     if writer.begins(image) {
@@ -458,7 +446,7 @@ inline fn Coder.write_operation(
   }
 
   Operation { opcode, operand, .. } = @operations[index]
-  Context { table, marker_table } = context_of(@operations, index, layout.owners)
+  Context { table, marker_table } = context_of(@operations, index, layout.choice.owners)
   if marker_table is some(previous) { layout.codebook.write(edit writer, previous, :rejoin) }
   layout.codebook.write(edit writer, table, opcode)
   if @operand_tables.has_table(opcode) {
@@ -469,7 +457,7 @@ inline fn Coder.write_operation(
 
   match opcode.operand {
     :absent => {}
-    :constant | :address => number.write(edit writer, operand, layout.orders[Int(opcode)])
-    :target => number.write(edit writer, layout.distances[rank], layout.orders[Int(opcode)])
+    :constant | :address => number.write(edit writer, operand, orders[Int(opcode)])
+    :target => number.write(edit writer, layout.distances[rank], orders[Int(opcode)])
   }
 }

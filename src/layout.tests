@@ -6,7 +6,6 @@ import /tests/sources
 import ./buffer { Buffer }
 import ./image { Image }
 import ./machine { Machine }
-import ./operand_table { slot_of }
 import ./packing
 import ./program { Program }
 
@@ -28,7 +27,7 @@ fn number_bits(number: Int, order: Int) -> Int {
 }
 
 fn sketch_of(coder: Coder, owners: Owners) -> Sketch {
-  codebook = coder.lay_out(owners).codebook
+  codebook = coder.outline(owners).codebook
   pieces = List.filled_by(coder.operations.size, index => {
     operation = coder.operations[index]
     opcode = operation.opcode
@@ -51,8 +50,10 @@ fn sketch_of(coder: Coder, owners: Owners) -> Sketch {
 
     match opcode.operand {
       :absent => {}
-      :constant | :address =>
-        piece.bits += number_bits(operation.operand, coder.orders[Int(opcode)])
+      :constant | :address => {
+        slot = with_values.find(opcode) else panic("the opcode has a value")
+        piece.bits += number_bits(operation.operand, coder.value_orders[slot])
+      }
       :target => piece.target = Int(operation.operand)
     }
 
@@ -61,7 +62,7 @@ fn sketch_of(coder: Coder, owners: Owners) -> Sketch {
 
   // Each table has a prefix of 6 or 8 bits, except that the base one has just the final zero.
   routines = coder.operand_tables.values(call_slot)
-  var header_bits = with_values.sum(opcode => number_bits(coder.orders[Int(opcode)], 1)) - 5
+  var header_bits = coder.value_orders.sum(order => number_bits(order, 1)) - 5
   for codes in codebook.tables {
     if not codes.is_empty() { header_bits += 6 + code_table.size(codes) }
   }

@@ -8,14 +8,10 @@ part proofs/number
 import cursor/bits { bit_at, number_at }
 import ./bit_writer { BitWriter }
 import ./buffer { Buffer, field_splits, is_window }
-import ./opcode { opcode_count }
 
 const max_order = 31
 
 pub type Order = Int where 0 <= it <= max_order
-
-// The order of each opcode's operands.
-pub type Orders = [Order; opcode_count]
 
 // Maps 0, -1, 1, -2… to 0, 1, 2, 3…, so that a small number of either sign needs few bits.
 pub fn zigzag(value: i32) -> u32 {

@@ -1,6 +1,7 @@
 // Chooses a packed image's operand tables, and the values in them.
 
 import ./census { Census, MaxValues }
+import ./choice { Choice }
 import ./code_table { CodeLength }
 import ./header
 import ./layout { Coder }
@@ -8,7 +9,7 @@ import ./number { unzigzag }
 import ./opcode { Opcode }
 import ./operand_table { OperandCodes, OperandTables, slot_count, slot_of, slot_opcodes }
 import ./program { Operation, is_closed }
-import ./selection { Choice, image_bits, layout_of }
+import ./selection { image_bits }
 
 // What was chosen. The coder has the operand tables, and there's a census for each slot.
 pub data Packing { coder: Coder, choice: Choice, censuses: List<Census> }
@@ -32,10 +33,9 @@ pub fn choose(operations: [Operation], max_values: MaxValues) -> Packing {
 
   plain = Coder.new(operations)
   dense_choice = selection.choose(plain)
-  dense = layout_of(plain, dense_choice)
-  var coder = (copy plain).starting_from(dense), choice = dense_choice
-  censuses =
-    List.filled_by(slot_count, slot => Census.new(coder, dense.distances, slot, max_values))
+  dense = plain.lay_out(dense_choice)
+  var coder = (copy plain).with_baseline(dense_choice), choice = dense_choice
+  censuses = List.filled_by(slot_count, slot => Census.new(coder, dense, slot, max_values))
 
   for census in censuses { coder = with_best_proposal(census, coder, choice) }
   settle(censuses, edit coder, edit choice)
@@ -164,7 +164,7 @@ pub fn Packing.describe(self) -> List<OperandTable> {
         == image_bits(@coder, @choice) - reported.occupied_bits + reported.saved_bits
   }
 
-  chosen = layout_of(@coder, @choice)
+  chosen = @coder.lay_out(@choice)
   var tables = List<OperandTable>()
   for slot, codes in @coder.operand_tables.slots {
     invariant every other in 0..slot_count {

@@ -93,7 +93,7 @@ test "a table that only breaks even isn't kept, and one that saves a bit more is
 }
 
 fn written_bits(coder: Coder, choice: Choice) -> Int {
-  layout = layout_of(coder, choice)
+  layout = coder.lay_out(choice)
   expect coder.encode(layout).bytes.size == layout.bits.total().ceil_div(8)
   layout.bits.total()
 }
@@ -115,7 +115,7 @@ test "an image written without any one table or value is larger" (
 
   Packing { coder, choice, censuses } = choose(program.operations, max_values)
   for extra in packed.extra_tables {
-    expect written_bits(coder, selection.toggled(choice, Int(extra.after))) > bits
+    expect written_bits(coder, choice.toggled(Int(extra.after))) > bits
   }
 
   for reported in packed.operand_tables {
@@ -138,8 +138,9 @@ test "settling removes values and tables that don't pay, and extra tables too" {
     List.filled(50, Instruction.push(1 << 30)) + [:push(1), :push(2), :push(3), :get(1), :get(2)]
   program = sources.build(source)
   var coder = Coder.new(program.operations)
-  var choice = Choice { owners: [true; opcode.opcode_count], orders: coder.orders }
-  censuses = List.filled_by(slot_count, slot => Census.new(coder, [], slot, 32))
+  var choice = Choice { ..coder.baseline, owners: [true; opcode.opcode_count] }
+  plain = coder.lay_out(coder.baseline)
+  censuses = List.filled_by(slot_count, slot => Census.new(coder, plain, slot, 32))
   for census in censuses { coder = census.list(coder, [1 << 31, 1, 2]) }
   settle(censuses, edit coder, edit choice)
   expect coder.operand_tables.values(0) == [1 << 31] and coder.operand_tables.values(1) == []

@@ -3,16 +3,17 @@
 
 part proofs/plan
 
-import ./branches { distance_bits, is_branch, rank_of }
+import ./branches { is_branch, rank_of }
 import ./code_table { Codeword }
 import ./codebook { Codebook }
 import ./context { Context, Owners, base, context_of }
 import ./decoder { Listing }
 import ./header { Tables }
-import ./number { Orders, unzigzag }
-import ./operand_table { Operand, OperandTables, Slot, call_slot, slot_of }
-import ./program { Operation, is_closed }
+import ./number { unzigzag }
 import ./opcode { Opcode }
+import ./operand_table { Operand, OperandTables, Slot, call_slot, slot_of }
+import ./orders { Orders }
+import ./program { Operation, is_closed }
 
 // A program, and all that the encoder chose for it. `distances` has one for each branch.
 // `stored_tables` are the operand tables with addresses in place of routines.

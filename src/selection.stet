@@ -1,34 +1,27 @@
 // Chooses which opcodes get a table of their own.
 
+import ./choice { Choice }
 import ./code_table
 import ./codebook { Code }
-import ./context { Owners, no_owners }
 import ./layout { Coder, Layout }
-import ./number { Orders }
 import ./opcode { Opcode, opcode_bits, opcode_count }
-
-// Which opcodes own tables, and the orders of that image. A changed image is fitted starting from
-// those orders, or a table could be kept just because it happened to lead to better ones.
-pub data Choice { owners: Owners, orders: Orders }
-
-pub fn no_tables(coder: Coder) -> Choice { Choice { owners: no_owners, orders: coder.orders } }
 
 pub fn choose(coder: Coder) -> Choice {
   claim is_settled(coder, result)
 
   // Asking for extra tables never costs memory.
-  claim image_bits(coder, result) <= image_bits(coder, no_tables(coder))
+  claim image_bits(coder, result) <= image_bits(coder, coder.baseline)
 
-  improve(coder, no_tables(coder))
+  improve(coder, coder.baseline)
 }
 
 // Without any one of the chosen tables the image would be larger, and no other would shrink it.
 pub spec fn is_settled(coder: Coder, choice: Choice) -> Bool {
-  choice.orders == layout_of(coder, choice).orders and every owner in 0..opcode_count {
+  choice == coder.lay_out(choice).choice and every owner in 0..opcode_count {
     if choice.owners[owner] {
-      image_bits(coder, toggled(choice, owner)) > image_bits(coder, choice)
+      image_bits(coder, choice.toggled(owner)) > image_bits(coder, choice)
     } else {
-      image_bits(coder, toggled(choice, owner)) >= image_bits(coder, choice)
+      image_bits(coder, choice.toggled(owner)) >= image_bits(coder, choice)
     }
   }
 }
@@ -47,17 +40,16 @@ pub fn improve(coder: Coder, first: Choice) -> Choice {
 
     var has_changed = false
     for owner in 0..opcode_count {
-      invariant coder.bits_with(choice.owners, choice.orders) == best
-        and best <= image_bits(coder, first)
+      invariant coder.bits_with(choice) == best and best <= image_bits(coder, first)
       invariant has_changed or is_current(coder, choice, best)
       invariant has_changed or every tried in 0..owner {
-        image_bits(coder, toggled(choice, tried)) >= best + Int(choice.owners[tried])
+        image_bits(coder, choice.toggled(tried)) >= best + Int(choice.owners[tried])
       }
 
-      candidate = layout_of(coder, toggled(choice, owner))
+      candidate = coder.lay_out(choice.toggled(owner))
       bits = candidate.bits.total()
       if bits < best or (bits == best and choice.owners[owner]) {
-        (choice, best) = (Choice { owners: candidate.owners, orders: candidate.orders }, bits)
+        (choice, best) = (candidate.choice, bits)
         has_changed = true
       }
     }
@@ -70,44 +62,24 @@ pub fn improve(coder: Coder, first: Choice) -> Choice {
 // Gives the choice the orders that its image ends up with, and returns that image's bits.
 pub fn update_orders(coder: Coder, edit choice: Choice) -> ignorable Int {
   claim is_current(coder, choice, result)
-  claim result
-    <= image_bits(coder, old choice)
-    <= coder.bits_with((old choice).owners, (old choice).orders)
+  claim result <= image_bits(coder, old choice) <= coder.bits_with(old choice)
 
   loop {
-    invariant choice == old choice
-      or coder.bits_with(choice.owners, choice.orders) <= image_bits(coder, old choice)
+    invariant choice == old choice or coder.bits_with(choice) <= image_bits(coder, old choice)
 
-    layout = layout_of(coder, choice)
+    layout = coder.lay_out(choice)
     bits = layout.bits.total()
-    if layout.orders == choice.orders { return bits }
-    choice.orders = layout.orders
+    if layout.choice == choice { return bits }
+    choice = layout.choice
   }
 }
 
 // Whether the choice's image has its orders, and this many bits.
 spec fn is_current(coder: Coder, choice: Choice, bits: Int) -> Bool {
-  choice.orders == layout_of(coder, choice).orders and bits == image_bits(coder, choice)
+  choice == coder.lay_out(choice).choice and bits == image_bits(coder, choice)
 }
 
-pub fn toggled(choice: Choice, owner: Size) -> Choice {
-  require owner < opcode_count
-  claim every other in 0..opcode_count {
-    (result.owners[other] != choice.owners[other]) == (other == owner)
-  }
-
-  claim result.orders == choice.orders
-
-  var changed = choice
-  changed.owners[owner] = not choice.owners[owner]
-  changed
-}
-
-pub fn layout_of(coder: Coder, choice: Choice) -> Layout {
-  coder.lay_out(choice.owners, choice.orders)
-}
-
-pub fn image_bits(coder: Coder, choice: Choice) -> Int { layout_of(coder, choice).bits.total() }
+pub fn image_bits(coder: Coder, choice: Choice) -> Int { coder.lay_out(choice).bits.total() }
 
 // The table that decodes whatever follows the opcode `after`. Without it, the rest of the image
 // would be `saved_bits` longer.
@@ -115,32 +87,32 @@ pub data ExtraTable { after: Opcode, codes: List<Code>, occupied_bits: Int, save
   where saved_bits > occupied_bits
 
 pub fn describe(coder: Coder, choice: Choice, chosen: Layout) -> List<ExtraTable> {
-  claim every owner, is_owner in chosen.owners {
+  claim every owner, is_owner in chosen.choice.owners {
     is_owner == result.any(extra => Int(extra.after) == owner)
   }
 
   claim every extra in result {
     chosen.codebook.is_reported_as(Int(extra.after), extra.codes)
-      and image_bits(coder, toggled(choice, Int(extra.after)))
+      and image_bits(coder, choice.toggled(Int(extra.after)))
         == chosen.bits.total() - extra.occupied_bits + extra.saved_bits
   }
 
   var extras = List<ExtraTable>()
   for owner, after in Opcode.all {
-    invariant every other, is_owner in chosen.owners {
+    invariant every other, is_owner in chosen.choice.owners {
       (is_owner and other < owner) == extras.any(extra => Int(extra.after) == other)
     }
 
     invariant every extra in extras {
       chosen.codebook.is_reported_as(Int(extra.after), extra.codes)
-        and image_bits(coder, toggled(choice, Int(extra.after)))
+        and image_bits(coder, choice.toggled(Int(extra.after)))
           == chosen.bits.total() - extra.occupied_bits + extra.saved_bits
     }
 
-    if not chosen.owners[owner] { continue }
+    if not chosen.choice.owners[owner] { continue }
     codes = chosen.codebook.report(after)
     occupied_bits = 1 + opcode_bits + code_table.size(chosen.codebook.tables[owner])
-    bits_without = image_bits(coder, toggled(choice, owner))
+    bits_without = image_bits(coder, choice.toggled(owner))
     saved_bits = bits_without - (chosen.bits.total() - occupied_bits)
     extras.push(ExtraTable { after, codes, occupied_bits, saved_bits })
   }

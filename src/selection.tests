@@ -1,5 +1,6 @@
 import random
 import /tests/sources
+import ./context { no_owners }
 import ./image { Image }
 import ./instruction { Instruction }
 
@@ -30,12 +31,12 @@ test "an image written without a kept table is larger by what was reported" (see
   expect dense.bytes().size <= Image.single_table(program).bytes().size
 
   coder = Coder.new(program.operations)
-  orders = choose(coder).orders
+  chosen = choose(coder)
   for left_out in dense.extra_tables {
     var owners = no_owners
     for other in dense.extra_tables { owners[Int(other.after)] = other != left_out }
     bits = dense.bits.total() - left_out.occupied_bits + left_out.saved_bits
     expect bits > dense.bits.total()
-    expect coder.encode(coder.lay_out(owners, orders)).bytes.size == bits.ceil_div(8)
+    expect coder.encode(coder.lay_out(Choice { ..chosen, owners })).bytes.size == bits.ceil_div(8)
   }
 }

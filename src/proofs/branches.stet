@@ -27,11 +27,11 @@ spec fn total(sizes: [Int], count: Int) -> Int {
 spec fn Branch.is_settled(
   self,
   extents: [Extent],
-  orders: Orders,
+  orders: DistanceOrders,
   sizes: [Int],
   rank: Int,
   distance: u32,
 ) -> Bool {
-  sizes.get(rank) == number.size(distance, orders[Int(@opcode)])
+  sizes.get(rank) == number.size(distance, orders[@kind])
     and @lands(extents, distance, total(sizes, rank + 1), total(sizes, @target_rank))
 }

@@ -1,90 +1,6 @@
-// Why distances that were worked out from extents are right in the finished image.
+// What a decoder may conclude from a sound plan, about its branches and its operands' codes.
 
 part of plan
-
-// The plan before the distances, and so the size of the header, are known.
-pub spec fn Plan.without_distances(self) -> Plan {
-  Plan { ..self, stored_tables: @operand_tables, code_start: 0, distances: [] }
-}
-
-pub spec fn Plan.has_extents(self, extents: [branches.Extent]) -> Bool {
-  every index, extent in extents {
-    extent.start == @start(index) and extent.end == @size_before(index + 1)
-  }
-}
-
-pub spec fn differ_only_for_branches(a: Orders, b: Orders) -> Bool {
-  every opcode: Opcode {
-    opcode.operand is :target or a[Int(opcode)] == b[Int(opcode)]
-  }
-}
-
-pub proof fn extents_ignore_branch_orders(plan: Plan, orders: Orders, count: Int) {
-  require plan.distances.is_empty(), differ_only_for_branches(orders, plan.orders)
-  decreases count
-  claim every index in 0..=count {
-    Plan { ..plan, orders }.size_before(index) == plan.size_before(index)
-  }
-
-  if count > 0 { extents_ignore_branch_orders(plan, orders, count - 1) }
-}
-
-pub proof fn distances_add_up(plan: Plan, all: [branches.Branch], index: Int) {
-  require branches.are_all(all, plan.operations, plan.operand_tables.routines()),
-    plan.distances.size == all.size
-  require 0 <= index <= plan.operations.size
-  decreases index
-  claim plan.size_before(index)
-    == plan.code_start
-      + plan.without_distances().size_before(index)
-      + distance_bits(
-        all,
-        plan.distances,
-        plan.orders,
-        rank_of(plan.operations, plan.operand_tables.routines(), index),
-      )
-
-  if index > 0 { distances_add_up(plan, all, index - 1) }
-}
-
-pub proof fn start_adds_up(
-  plan: Plan,
-  all: [branches.Branch],
-  extents: [branches.Extent],
-  index: Int,
-) {
-  spec rank = rank_of(plan.operations, plan.operand_tables.routines(), index)
-
-  require branches.are_all(all, plan.operations, plan.operand_tables.routines()),
-    plan.distances.size == all.size
-  require 0 <= index < extents.size,
-    extents.size == plan.operations.size,
-    plan.without_distances().has_extents(extents)
-
-  claim plan.start(index)
-    == plan.code_start
-      + extents[index].start
-      + distance_bits(all, plan.distances, plan.orders, rank)
-
-  distances_add_up(plan, all, index)
-}
-
-pub proof fn branch_lands(
-  plan: Plan,
-  all: [branches.Branch],
-  extents: [branches.Extent],
-  index: Int,
-) {
-  require branches.are_all(all, plan.operations, plan.operand_tables.routines()),
-    is_branch(plan.operations, plan.operand_tables.routines(), index)
-  require extents.size == plan.operations.size, plan.without_distances().has_extents(extents)
-  require branches.all_land(all, extents, plan.orders, plan.distances)
-  claim plan.lands(index)
-
-  unfold branches.all_land(all, extents, plan.orders, plan.distances)
-  distances_add_up(plan, all, index + 1)
-  distances_add_up(plan, all, plan.operations[index].operand)
-}
 
 pub proof fn listed_branch_lands(plan: Plan, index: Int) {
   spec end = plan.size_before(index + 1)
