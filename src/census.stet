@@ -2,6 +2,7 @@
 // derived without reading the program again.
 
 import ./code_table
+import ./fitter { Fitter }
 import ./header
 import ./layout { Coder, Layout }
 import ./number { Order }
@@ -135,32 +136,32 @@ fn Census.coding(self, values: [u32]) -> Coding {
   Coding { codes, order, operand_bits: code_bits + escaped.bits[order] }
 }
 
-// Gives the coder a table of just these candidates, or no table if there are none.
-pub fn Census.list(self, take coder: Coder, values: [u32]) -> Coder {
-  from coder
-  claim result.operations == (old coder).operations
-  claim every slot, codes in result.operand_tables.slots {
-    slot == @slot or codes == (old coder).operand_tables.slots[slot]
+// Gives the fitter a table of just these candidates, or no table if there are none.
+pub fn Census.list(self, take fitter: Fitter, values: [u32]) -> Fitter {
+  from fitter
+  claim result.coder.operations == (old fitter).coder.operations
+  claim every slot, codes in result.coder.operand_tables.slots {
+    slot == @slot or codes == (old fitter).coder.operand_tables.slots[slot]
   }
 
-  claim every code in result.operand_tables.slots[@slot] {
+  claim every code in result.coder.operand_tables.slots[@slot] {
     if code.symbol is :value(value) { values.has(value) }
   }
 
-  claim if values.is_empty() { result.operand_tables.slots[@slot].is_empty() }
+  claim if values.is_empty() { result.coder.operand_tables.slots[@slot].is_empty() }
 
   Coding { codes, order, .. } = @coding(values)
-  coder.with_table(@slot, codes, order)
+  fitter.with_table(@slot, codes, order)
 }
 
-// Derives the coder's table again, without one of its values.
-pub fn Census.unlist(self, take coder: Coder, value: u32) -> Coder {
-  from coder
-  claim result.operations == (old coder).operations
-  claim every code in result.operand_tables.slots[@slot] { code.symbol != :value(value) }
+// Derives the fitter's table again, without one of its values.
+pub fn Census.unlist(self, take fitter: Fitter, value: u32) -> Fitter {
+  from fitter
+  claim result.coder.operations == (old fitter).coder.operations
+  claim every code in result.coder.operand_tables.slots[@slot] { code.symbol != :value(value) }
 
-  others = coder.operand_tables.values(@slot).filter(other => other != value)
-  @list(coder, others)
+  others = fitter.coder.operand_tables.values(@slot).filter(other => other != value)
+  @list(fitter, others)
 }
 
 // Returns as many of each ranking's first values as look best, and at least one. It ignores what a

@@ -8,8 +8,8 @@ const wide = 1 << 30
 
 fn census_of(source: [Instruction], slot: Slot, max_values: MaxValues = 32) -> Census {
   program = sources.build(source)
-  coder = Coder.new(program.operations)
-  Census.new(coder, coder.lay_out(coder.baseline), slot, max_values)
+  fitter = Fitter.new(program.operations)
+  Census.new(fitter.coder, fitter.fit(fitter.baseline), slot, max_values)
 }
 
 // Each run is an address, and how often it's read.

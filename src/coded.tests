@@ -5,7 +5,7 @@ import /tests/large_sources
 import /tests/sources
 import ./choice { Choice }
 import ./context { Owners, no_owners }
-import ./layout { Coder }
+import ./fitter { Fitter }
 import ./opcode { opcode_count }
 import ./operand_table { Operand, slot_count, slot_opcodes }
 import ./program { Operation }
@@ -25,8 +25,8 @@ fn decode_next(edit decoder: CodedDecoder<slot_count>) -> Decoded {
 }
 
 // Lists any of the operands, with codes of any length.
-fn with_any_tables(edit rng: random.Rng, operations: [Operation]) -> Coder {
-  var coder = Coder.new(operations)
+fn with_any_tables(edit rng: random.Rng, operations: [Operation]) -> Fitter {
+  var fitter = Fitter.new(operations)
   for slot, opcode in slot_opcodes {
     var values =
       Set.of(operations.filter(each => each.opcode == opcode).map(each => each.operand)).keys()
@@ -36,24 +36,24 @@ fn with_any_tables(edit rng: random.Rng, operations: [Operation]) -> Coder {
     if symbols.size < values.size { symbols.push(:escape) }
     var counts = [0; 33]
     for edit count in counts[..symbols.size] { count = 1 << rng.below(12) }
-    coder = coder.with_table(slot, code_table.derive(symbols, counts), rng.below(32))
+    fitter = fitter.with_table(slot, code_table.derive(symbols, counts), rng.below(32))
   }
 
-  coder
+  fitter
 }
 
 fn expect_one_decoding(operations: [Operation], owners: Owners) {
   var rng = random.new(u64(operations.size))
-  expect_decodes_one_way(Coder.new(operations), owners)
+  expect_decodes_one_way(Fitter.new(operations), owners)
   expect_decodes_one_way(with_any_tables(edit rng, operations), owners)
 }
 
 // Reads the image from start to end, and then starts at every instruction, and follows every jump,
 // call and return that it could make.
-fn expect_decodes_one_way(coder: Coder, owners: Owners) {
-  operations = coder.operations
-  layout = coder.lay_out(Choice { ..coder.baseline, owners })
-  image = coder.encode(layout, List.filled_by(operations.size, index => Size(index)))
+fn expect_decodes_one_way(fitter: Fitter, owners: Owners) {
+  operations = fitter.coder.operations
+  layout = fitter.fit(Choice { ..fitter.baseline, owners })
+  image = fitter.coder.encode(layout, List.filled_by(operations.size, index => Size(index)))
   header = Header.read(image)
   var decoder = CodedDecoder<slot_count>.new(image, header, Machine {})
   in_order = operations.map(_ => decode_next(edit decoder))
@@ -111,6 +111,6 @@ test "instructions that take no bits share an address with a target" {
 test "a listed routine that's also fallen into starts after its marker, and after any distances" {
   program = sources.build([:call("4"), :call("3"), :jump_if_zero("0"), :dup, :negate, :ret])
   codes = code_table.derive([Operand.value(4), each(Operand.value(3), :escape)], [1, 1])
-  coder = Coder.new(program.operations).with_table(operand_table.call_slot, codes, 0)
-  expect_decodes_one_way(coder, [each(false, true); opcode_count])
+  fitter = Fitter.new(program.operations).with_table(operand_table.call_slot, codes, 0)
+  expect_decodes_one_way(fitter, [each(false, true); opcode_count])
 }

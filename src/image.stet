@@ -6,9 +6,10 @@ import ./choice { Choice }
 import ./codebook { Code }
 import ./coded { CodedDecoder }
 import ./context { base }
+import ./fitter { Fitter, is_fitted }
 import ./fixed { FixedDecoder, FixedImage }
 import ./header { Header }
-import ./layout { Bits, CodedImage, Coder }
+import ./layout { Bits, CodedImage }
 import ./machine { Machine, Stalls }
 import ./meaning { ending_of }
 import ./opcode { Opcode, opcode_bits, opcode_count }
@@ -18,7 +19,7 @@ import ./packing { OperandTable, are_reported }
 import ./plan { Entry }
 import ./processor { Core }
 import ./program { Labels, Operation, Program }
-import ./selection { ExtraTable, image_bits }
+import ./selection { ExtraTable }
 
 type Form = fixed(FixedImage) | coded(CodedImage)
 
@@ -91,21 +92,21 @@ pub fn Image.fixed_width(program: Program) -> Image {
 pub fn Image.single_table(program: Program) -> Image {
   claim result.form.operations() == program.operations and identical(result.labels, program.labels)
 
-  coder = Coder.new(program.operations)
-  coded_image(coder, coder.baseline, program.labels)
+  fitter = Fitter.new(program.operations)
+  coded_image(fitter, fitter.baseline, program.labels)
 }
 
 // Adds a table for what follows an opcode, wherever that saves more bits than the table occupies.
 pub fn Image.dense(program: Program) -> Image {
-  spec choice = selection.choose(Coder.new(program.operations))
+  spec choice = selection.choose(Fitter.new(program.operations))
 
-  claim result.form is :coded(image) and has_choice(image, Coder.new(program.operations), choice)
+  claim result.form is :coded(image) and has_choice(image, Fitter.new(program.operations), choice)
   claim result.form.operations() == program.operations and identical(result.labels, program.labels)
 
   // Written without any one of its extra tables, the image is longer, by just what was reported.
   claim every extra in result.extra_tables {
     others = choice.toggled(Int(extra.after))
-    if written(Coder.new(program.operations), others) returns without {
+    if written(Fitter.new(program.operations), others) returns without {
       without.plan.size() > result.bits.total()
         and without.plan.size() == result.bits.total() - extra.occupied_bits + extra.saved_bits
     }
@@ -113,15 +114,15 @@ pub fn Image.dense(program: Program) -> Image {
 
   // No one more table would make it shorter, and nor would having none.
   claim every owner in 0..opcode_count {
-    if written(Coder.new(program.operations), choice.toggled(owner)) returns other {
+    if written(Fitter.new(program.operations), choice.toggled(owner)) returns other {
       other.plan.size() >= result.bits.total()
     }
   }
 
   claim if Image.single_table(program) returns single { result.bits.total() <= single.bits.total() }
 
-  coder = Coder.new(program.operations)
-  coded_image(coder, selection.choose(coder), program.labels)
+  fitter = Fitter.new(program.operations)
+  coded_image(fitter, selection.choose(fitter), program.labels)
 }
 
 // The densest form. It codes opcodes as `dense` does, and also gives short codes to the common
@@ -133,16 +134,16 @@ pub fn Image.packed(program: Program, max_values: MaxValues = 32) -> Image {
   // unlisted, it's longer, and for a table by just what was reported.
   claim if packing.choose(program.operations, max_values) returns chosen {
     result.form is :coded(image)
-      and image.plan.operand_tables == chosen.coder.operand_tables
-      and has_choice(image, chosen.coder, chosen.choice)
-      and result.bits.total() == image_bits(chosen.coder, chosen.choice)
+      and image.plan.operand_tables == chosen.fitter.coder.operand_tables
+      and has_choice(image, chosen.fitter, chosen.choice)
+      and result.bits.total() == chosen.fitter.image_bits(chosen.choice)
   }
 
   claim if packing.choose(program.operations, max_values) returns chosen {
     every reported in result.operand_tables {
       slot_of(reported.opcode) is some(slot)
         and if written(
-          chosen.censuses[slot].list(chosen.coder, []),
+          chosen.censuses[slot].list(chosen.fitter, []),
           chosen.choice,
         ) returns without {
           without.plan.size() > result.bits.total()
@@ -154,8 +155,8 @@ pub fn Image.packed(program: Program, max_values: MaxValues = 32) -> Image {
 
   claim if packing.choose(program.operations, max_values) returns chosen {
     every slot, census in chosen.censuses {
-      every value in chosen.coder.operand_tables.values(slot) {
-        if written(census.unlist(chosen.coder, value), chosen.choice) returns without {
+      every value in chosen.fitter.coder.operand_tables.values(slot) {
+        if written(census.unlist(chosen.fitter, value), chosen.choice) returns without {
           without.plan.size() > result.bits.total()
         }
       }
@@ -163,8 +164,8 @@ pub fn Image.packed(program: Program, max_values: MaxValues = 32) -> Image {
   }
 
   claim if packing.choose(program.operations, max_values) returns chosen {
-    selection.is_settled(chosen.coder, chosen.choice) and every extra in result.extra_tables {
-      if written(chosen.coder, chosen.choice.toggled(Int(extra.after))) returns without {
+    selection.is_settled(chosen.fitter, chosen.choice) and every extra in result.extra_tables {
+      if written(chosen.fitter, chosen.choice.toggled(Int(extra.after))) returns without {
         without.plan.size() > result.bits.total()
           and without.plan.size() == result.bits.total() - extra.occupied_bits + extra.saved_bits
       }
@@ -181,54 +182,54 @@ pub fn Image.packed(program: Program, max_values: MaxValues = 32) -> Image {
   }
 
   chosen = packing.choose(program.operations, max_values)
-  coded_image(chosen.coder, chosen.choice, program.labels, chosen.describe())
+  coded_image(chosen.fitter, chosen.choice, program.labels, chosen.describe())
 }
 
-spec fn has_choice(image: CodedImage, coder: Coder, choice: Choice) -> Bool {
+spec fn has_choice(image: CodedImage, fitter: Fitter, choice: Choice) -> Bool {
   image.plan.owners == choice.owners
-    and image.plan.orders == coder.header_orders(choice.distance_orders)
+    and image.plan.orders == fitter.coder.header_orders(choice.distance_orders)
 }
 
 // The image that another choice of tables would give.
-fn written(coder: Coder, choice: Choice) -> CodedImage {
-  claim result.plan.size() == image_bits(coder, choice)
+fn written(fitter: Fitter, choice: Choice) -> CodedImage {
+  claim result.plan.size() == fitter.image_bits(choice)
 
-  coder.encode(coder.lay_out(choice))
+  fitter.coder.encode(fitter.fit(choice))
 }
 
 fn coded_image(
-  coder: Coder,
+  fitter: Fitter,
   choice: Choice,
   labels: Labels,
   take operand_tables: List<OperandTable> = [],
 ) -> Image {
-  proved require are_reported(coder.operand_tables, operand_tables)
-  proved require every _, index in labels.value { index < coder.operations.size }
+  proved require are_reported(fitter.coder.operand_tables, operand_tables)
+  proved require every _, index in labels.value { index < fitter.coder.operations.size }
   claim result.operand_tables == old operand_tables and identical(result.labels, labels)
   claim result.form is :coded(image)
-    and image.plan.operand_tables == coder.operand_tables
-    and image.plan.operations == coder.operations
+    and image.plan.operand_tables == fitter.coder.operand_tables
+    and image.plan.operations == fitter.coder.operations
     and image.plan.owners == choice.owners
-    and has_choice(image, coder, coder.lay_out(choice).choice)
+    and has_choice(image, fitter, fitter.fit(choice).choice)
 
   // Fitting its number codes again, to the distances that it holds, wouldn't make it shorter.
   claim result.form is :coded(image)
-    and image.plan.distances == coder.lay_out(choice).distances
-    and coder.is_fitted(coder.lay_out(choice))
+    and image.plan.distances == fitter.fit(choice).distances
+    and is_fitted(fitter.coder, fitter.fit(choice))
 
-  claim result.bits.total() == image_bits(coder, choice)
+  claim result.bits.total() == fitter.image_bits(choice)
   claim every extra in result.extra_tables {
-    image_bits(coder, choice.toggled(Int(extra.after)))
+    fitter.image_bits(choice.toggled(Int(extra.after)))
       == result.bits.total() - extra.occupied_bits + extra.saved_bits
   }
 
-  chosen = coder.lay_out(choice)
+  chosen = fitter.fit(choice)
   Image {
     bits: chosen.bits,
     base_table: chosen.codebook.report(base),
-    extra_tables: selection.describe(coder, choice, chosen),
+    extra_tables: selection.describe(fitter, choice, chosen),
     operand_tables,
-    form: :coded(coder.encode(chosen, labels.value.values())),
+    form: :coded(fitter.coder.encode(chosen, labels.value.values())),
     labels,
   }
 }

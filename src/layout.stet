@@ -17,19 +17,16 @@ import ./branches { Branch, Extent, distance_bits, has_distance, is_branch, rank
 import ./choice { Choice }
 import ./code_table { Codeword }
 import ./codebook { Codebook, are_tables }
-import ./context { Context, Owners, base, context_of, no_owners }
+import ./context { Context, Owners, base, context_of }
 import ./header { Tables }
 import ./number { Order }
 import ./opcode { Opcode, opcode_count }
 import ./operand_table {
   Operand, OperandCodes, OperandTables, Slot, call_slot, slot_of, slot_opcodes,
 }
-import ./orders { DistanceOrders, Orders, ValueOrders, by_opcode, call_kind, kind_count }
+import ./orders { DistanceOrders, Orders, ValueOrders, by_opcode, kind_count }
 import ./plan { Entry, Plan }
 import ./program { Operation, is_closed }
-
-// Distances are first measured with this order, to find better ones. It suits nearby targets.
-const trial_order = 6
 
 // How many of an image's bits go to each purpose. `tables` is all that precedes the instructions.
 pub data Bits { tables: Int = 0, opcodes: Int = 0, operands: Int = 0, markers: Int = 0 }
@@ -42,8 +39,6 @@ pub type Coder {
   pub readonly operand_tables: OperandTables,
   pub readonly value_orders: ValueOrders,
   pub readonly branches: List<Branch>,
-  // The choice of the simpler encoding that this one builds on.
-  pub readonly baseline: Choice,
 }
   claim is_closed(@operations)
     and branches.are_all(@branches, @operations, @operand_tables.routines())
@@ -90,42 +85,28 @@ pub fn Coder.new(operations: [Operation]) -> Coder {
     value_orders[slot] = number.best_order(uses.map(each => each.operand))
   }
 
-  coder = Coder {
+  Coder {
     operations,
     operand_tables: OperandTables.empty(),
     value_orders,
     branches: branches.find(operations, []),
-    baseline: Choice { owners: no_owners, distance_orders: [trial_order; kind_count] },
   }
-
-  fitted = coder.lay_out(coder.baseline)
-  coder.with_baseline(fitted.choice)
 }
 
-pub fn Coder.with_baseline(take self, baseline: Choice) -> Coder {
-  from self
-  claim result.operations == old @operations and result.operand_tables == old @operand_tables
-
-  @baseline = baseline
-  self
-}
-
-// The same coder, but with these codes for one opcode's operands, and this order for those that
-// are still written as numbers.
-pub fn Coder.with_table(take self, slot: Slot, take codes: OperandCodes, order: Order) -> Coder {
-  proved require codes.is_empty() or code_table.is_canonical(codes)
-  claim result.operations == old @operations
-  claim result.operand_tables.slots == (old @operand_tables).slots.with_item_at(slot, old codes)
+// Gives push, get or set these codes, and this order for the operands that are still numbers.
+pub fn Coder.set_value_table(edit self, slot: Slot, take codes: OperandCodes, order: Order) {
+  proved require slot != call_slot, codes.is_empty() or code_table.is_canonical(codes)
 
   @operand_tables = @operand_tables.with_table(slot, codes)
-  if slot == call_slot {
-    @branches = branches.find(@operations, @operand_tables.routines())
-    @baseline.distance_orders[call_kind] = order
-  } else {
-    @value_orders[slot] = order
-  }
+  @value_orders[slot] = order
+}
 
-  self
+// A call to a listed routine has no distance, so this changes which operations are branches.
+pub fn Coder.set_call_table(edit self, take codes: OperandCodes) {
+  proved require codes.is_empty() or code_table.is_canonical(codes)
+
+  @operand_tables = @operand_tables.with_table(call_slot, codes)
+  @branches = branches.find(@operations, @operand_tables.routines())
 }
 
 // The orders that the header has, if distances are written with these.
@@ -133,70 +114,10 @@ pub fn Coder.header_orders(self, distance_orders: DistanceOrders) -> Orders {
   by_opcode(@value_orders, distance_orders)
 }
 
-// Derives all the codes and measures the image, without writing it.
-//
-// Branches' orders and their distances affect each other, so they're fitted in turn for as long as
-// that shortens the image. This begins with the choice's orders.
-pub fn Coder.lay_out(self, choice: Choice) -> Layout {
-  claim result.choice.owners == choice.owners and @plan(result).is_sound()
-  claim result.bits.total() == @plan(result).size()
-  claim @is_fitted(result)
-  claim result.bits.total() == @bits_with(result.choice)
-  claim result.bits.total() <= @bits_with(choice)
-
-  outline = @outline(choice.owners)
-  var best = @complete(outline, choice.distance_orders)
-  var tried: List<DistanceOrders> = [choice.distance_orders], rivals = @rivals_of(best)
-  loop {
-    invariant best.choice.owners == choice.owners
-      and @plan(best).is_sound()
-      and best.bits.total() == @plan(best).size()
-    invariant best == @complete(outline, best.choice.distance_orders)
-    invariant best.bits.total() <= @bits_with(choice)
-    invariant @is_unbeaten_by(outline, best, tried)
-    invariant every fitted in @fitted_orders(best.distances) { rivals.has(fitted) }
-
-    orders = rivals.first_where(rival => not tried.has(rival)) else break
-    tried.push(orders)
-    other = @complete(outline, orders)
-    if other.bits.total() < best.bits.total() { (rivals, best) = (@rivals_of(other), other) }
-  }
-
-  prove every fitted in @fitted_orders(best.distances) { tried.has(fitted) }
-  best
-}
-
-// The orders that might shorten a layout.
-fn Coder.rivals_of(self, layout: Layout) -> List<DistanceOrders> {
-  claim every fitted in @fitted_orders(layout.distances) { result.has(fitted) }
-
-  var rivals = @fitted_orders(layout.distances)
-  if layout.choice.owners == @baseline.owners { rivals.push(@baseline.distance_orders) }
-  rivals
-}
-
-// The orders that write these distances in the fewest bits, with and without the bits that store
-// the orders themselves. Either may give the shorter image, since a shorter code also shortens the
-// branches that pass over it.
-fn Coder.fitted_orders(self, distances: [u32]) -> List<DistanceOrders> {
-  var by_kind = List.filled(kind_count, List<u32>())
-  for rank, branch in @branches { by_kind[branch.kind].push(distances[rank]) }
-
-  var with_header = [Order(0); kind_count], without_header = [Order(0); kind_count]
-  for kind in 0..kind_count {
-    sizes = number.sizes_by_order(by_kind[kind])
-    totals = List.filled_by(sizes.size, order => sizes[order] + header.order_bits(order))
-    with_header[kind] = number.cheapest_order(totals)
-    without_header[kind] = number.cheapest_order(sizes)
-  }
-
-  [with_header, without_header]
-}
-
 // All of a layout that doesn't depend on its branches' orders.
-data Outline { owners: Owners, codebook: Codebook, extents: List<Extent>, other_bits: Bits }
+pub data Outline { owners: Owners, codebook: Codebook, extents: List<Extent>, other_bits: Bits }
 
-fn Coder.outline(self, owners: Owners) -> Outline {
+pub fn Coder.outline(self, owners: Owners) -> Outline {
   claim result.owners == owners and @has_outline(result)
 
   codebook = Codebook.new(@derive_tables(owners))
@@ -205,7 +126,7 @@ fn Coder.outline(self, owners: Owners) -> Outline {
 }
 
 // Adds the distances and the header, as these orders write them.
-fn Coder.complete(self, outline: Outline, orders: DistanceOrders) -> Layout {
+pub fn Coder.complete(self, outline: Outline, orders: DistanceOrders) -> Layout {
   proved require @has_outline(outline)
   claim result.choice == Choice { owners: outline.owners, distance_orders: orders }
   claim @plan(result).is_sound() and result.bits.total() == @plan(result).size()

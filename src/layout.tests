@@ -4,6 +4,7 @@
 import random
 import /tests/sources
 import ./buffer { Buffer }
+import ./context { no_owners }
 import ./image { Image }
 import ./machine { Machine }
 import ./packing
@@ -159,7 +160,7 @@ fn coded_images(program: Program) -> List<(Image, Coder)> {
   [
     (Image.single_table(program), Coder.new(program.operations)),
     (Image.dense(program), Coder.new(program.operations)),
-    (Image.packed(program), packing.choose(program.operations, 32).coder),
+    (Image.packed(program), packing.choose(program.operations, 32).fitter.coder),
   ]
 }
 
@@ -191,10 +192,10 @@ test "operand tables and their values pay, once the codes are fitted without the
   (owners, orders) = (owners_of(image), orders_of(image))
   for reported in image.operand_tables {
     census = chosen.censuses[slot_of(reported.opcode) else panic("its opcode has a slot")]
-    without = fitted_bits(sketch_of(census.list(copy chosen.coder, []), owners), orders)
+    without = fitted_bits(sketch_of(census.list(copy chosen.fitter, []).coder, owners), orders)
     expect without - image.bits.total() >= reported.saved_bits - reported.occupied_bits
-    for value in chosen.coder.operand_tables.values(census.slot) {
-      unlisted = sketch_of(census.unlist(copy chosen.coder, value), owners)
+    for value in chosen.fitter.coder.operand_tables.values(census.slot) {
+      unlisted = sketch_of(census.unlist(copy chosen.fitter, value).coder, owners)
       expect fitted_bits(unlisted, orders) > image.bits.total()
     }
   }

@@ -4,93 +4,93 @@ import ./census { Census, MaxValues }
 import ./choice { Choice }
 import ./code_table { CodeLength }
 import ./header
-import ./layout { Coder }
+import ./fitter { Fitter }
 import ./number { unzigzag }
 import ./opcode { Opcode }
 import ./operand_table { OperandCodes, OperandTables, slot_count, slot_of, slot_opcodes }
 import ./program { Operation, is_closed }
-import ./selection { image_bits }
+import ./selection
 
-// What was chosen. The coder has the operand tables, and there's a census for each slot.
-pub data Packing { coder: Coder, choice: Choice, censuses: List<Census> }
+// What was chosen. The fitter has the operand tables, and there's a census for each slot.
+pub data Packing { fitter: Fitter, choice: Choice, censuses: List<Census> }
 
 // Starts from the dense image and the tables that look best, and removes what doesn't pay.
 pub fn choose(operations: [Operation], max_values: MaxValues) -> Packing {
   proved require is_closed(operations)
-  claim result.coder.operations == operations
+  claim result.fitter.coder.operations == operations
   claim result.censuses.size == slot_count and every slot, census in result.censuses {
-    census.slot == slot and pays(census, result.coder, result.choice)
+    census.slot == slot and pays(census, result.fitter, result.choice)
   }
 
-  claim selection.is_settled(result.coder, result.choice)
-  claim if result.coder.operand_tables.is_empty() {
-    result.coder == Coder.new(operations)
-      and result.choice == selection.choose(Coder.new(operations))
+  claim selection.is_settled(result.fitter, result.choice)
+  claim if result.fitter.coder.operand_tables.is_empty() {
+    result.fitter == Fitter.new(operations)
+      and result.choice == selection.choose(Fitter.new(operations))
   } else {
-    image_bits(result.coder, result.choice)
-      < image_bits(Coder.new(operations), selection.choose(Coder.new(operations)))
+    result.fitter.image_bits(result.choice)
+      < Fitter.new(operations).image_bits(selection.choose(Fitter.new(operations)))
   }
 
-  plain = Coder.new(operations)
+  plain = Fitter.new(operations)
   dense_choice = selection.choose(plain)
-  dense = plain.lay_out(dense_choice)
-  var coder = (copy plain).with_baseline(dense_choice), choice = dense_choice
-  censuses = List.filled_by(slot_count, slot => Census.new(coder, dense, slot, max_values))
+  dense = plain.fit(dense_choice)
+  var fitter = Fitter { ..plain, baseline: dense_choice }, choice = dense_choice
+  censuses = List.filled_by(slot_count, slot => Census.new(plain.coder, dense, slot, max_values))
 
-  for census in censuses { coder = with_best_proposal(census, coder, choice) }
-  settle(censuses, edit coder, edit choice)
+  for census in censuses { fitter = with_best_proposal(census, fitter, choice) }
+  settle(censuses, edit fitter, edit choice)
 
   // Tables that each pay when the others are there might still not pay together.
-  if coder.operand_tables.is_empty() or image_bits(coder, choice) >= dense.bits.total() {
-    return Packing { coder: plain, choice: dense_choice, censuses }
+  if fitter.coder.operand_tables.is_empty() or fitter.image_bits(choice) >= dense.bits.total() {
+    return Packing { fitter: plain, choice: dense_choice, censuses }
   }
 
-  Packing { coder, choice, censuses }
+  Packing { fitter, choice, censuses }
 }
 
 // Lists whichever of the census's proposals gives the shorter image.
-fn with_best_proposal(census: Census, take coder: Coder, choice: Choice) -> Coder {
-  from coder
-  claim result.operations == (old coder).operations
+fn with_best_proposal(census: Census, take fitter: Fitter, choice: Choice) -> Fitter {
+  from fitter
+  claim result.coder.operations == (old fitter).coder.operations
 
   proposals = census.proposals()
-  best = proposals.find_min_by(values => image_bits(census.list(copy coder, values), choice))
-    else return coder
-  census.list(coder, proposals[best])
+  best = proposals.find_min_by(values => census.list(copy fitter, values).image_bits(choice))
+    else return fitter
+  census.list(fitter, proposals[best])
 }
 
 // Whether the image would be longer without this table, or with any one of its values unlisted.
-pub spec fn pays(census: Census, coder: Coder, choice: Choice) -> Bool {
+pub spec fn pays(census: Census, fitter: Fitter, choice: Choice) -> Bool {
   opaque
 
-  bits = image_bits(coder, choice)
-  coder.operand_tables.slots[census.slot].is_empty()
-    or (image_bits(census.list(coder, []), choice) > bits
-      and every value in coder.operand_tables.values(census.slot) {
-        image_bits(census.unlist(coder, value), choice) > bits
+  bits = fitter.image_bits(choice)
+  fitter.coder.operand_tables.slots[census.slot].is_empty()
+    or (census.list(fitter, []).image_bits(choice) > bits
+      and every value in fitter.coder.operand_tables.values(census.slot) {
+        census.unlist(fitter, value).image_bits(choice) > bits
       })
 }
 
 // Each change moves addresses, and so can stop another table or value from paying. So this goes on
 // until a whole round changes nothing.
-fn settle(censuses: [Census], edit coder: Coder, edit choice: Choice) {
-  claim coder.operations == (old coder).operations
-  claim coder.operand_tables.is_empty()
-    or (selection.is_settled(coder, choice)
-      and every census in censuses { pays(census, coder, choice) })
+fn settle(censuses: [Census], edit fitter: Fitter, edit choice: Choice) {
+  claim fitter.coder.operations == (old fitter).coder.operations
+  claim fitter.coder.operand_tables.is_empty()
+    or (selection.is_settled(fitter, choice)
+      and every census in censuses { pays(census, fitter, choice) })
 
   // Whether the extra tables have been chosen since the operand tables last changed.
   var is_improved = false
-  while not coder.operand_tables.is_empty() {
+  while not fitter.coder.operand_tables.is_empty() {
     // This is why they needn't be chosen again.
-    invariant if is_improved { selection.is_settled(coder, choice) }
+    invariant if is_improved { selection.is_settled(fitter, choice) }
 
-    if not is_improved { selection.update_orders(coder, edit choice) }
+    if not is_improved { choice = fitter.fit(choice).choice }
     var has_changed = false
     for done, census in censuses {
-      invariant has_changed or every other in censuses[..done] { pays(other, coder, choice) }
+      invariant has_changed or every other in censuses[..done] { pays(other, fitter, choice) }
 
-      if prune(census, edit coder, choice) { has_changed = true }
+      if prune(census, edit fitter, choice) { has_changed = true }
     }
 
     if has_changed {
@@ -99,7 +99,7 @@ fn settle(censuses: [Census], edit coder: Coder, edit choice: Choice) {
     }
 
     if is_improved { return }
-    improved = selection.improve(coder, choice)
+    improved = selection.improve(fitter, choice)
     if improved == choice { return }
     (choice, is_improved) = (improved, true)
   }
@@ -107,29 +107,29 @@ fn settle(censuses: [Census], edit coder: Coder, edit choice: Choice) {
 
 // Removes each of a table's values that doesn't pay, and then the table if that doesn't. Each is
 // judged by the exact size of the whole image. Returns whether anything was removed.
-fn prune(census: Census, edit coder: Coder, choice: Choice) -> Bool {
-  claim coder.operations == (old coder).operations
-  claim result or (identical(coder, old coder) and pays(census, coder, choice))
+fn prune(census: Census, edit fitter: Fitter, choice: Choice) -> Bool {
+  claim fitter.coder.operations == (old fitter).coder.operations
+  claim result or (identical(fitter, old fitter) and pays(census, fitter, choice))
 
-  if coder.operand_tables.slots[census.slot].is_empty() { return false }
-  var best = image_bits(coder, choice), has_changed = false
-  values = coder.operand_tables.values(census.slot)
+  if fitter.coder.operand_tables.slots[census.slot].is_empty() { return false }
+  var best = fitter.image_bits(choice), has_changed = false
+  values = fitter.coder.operand_tables.values(census.slot)
   for done, value in reverse values {
     invariant has_changed
-      or (identical(coder, old coder)
-        and best == image_bits(coder, choice)
+      or (identical(fitter, old fitter)
+        and best == fitter.image_bits(choice)
         and every other in values[done..] {
-          image_bits(census.unlist(coder, other), choice) > best
+          census.unlist(fitter, other).image_bits(choice) > best
         })
 
-    candidate = census.unlist(coder, value)
-    bits = image_bits(candidate, choice)
-    if bits <= best { (coder, best, has_changed) = (candidate, bits, true) }
+    candidate = census.unlist(fitter, value)
+    bits = candidate.image_bits(choice)
+    if bits <= best { (fitter, best, has_changed) = (candidate, bits, true) }
   }
 
-  without_table = census.list(coder, [])
-  if image_bits(without_table, choice) > best { return has_changed }
-  coder = without_table
+  without_table = census.list(fitter, [])
+  if without_table.image_bits(choice) > best { return has_changed }
+  fitter = without_table
   true
 }
 
@@ -157,31 +157,31 @@ pub spec fn are_reported(tables: OperandTables, report: [OperandTable]) -> Bool 
 }
 
 pub fn Packing.describe(self) -> List<OperandTable> {
-  claim are_reported(@coder.operand_tables, result)
+  claim are_reported(@fitter.coder.operand_tables, result)
   claim every reported in result {
     slot_of(reported.opcode) is some(slot)
-      and image_bits(@censuses[slot].list(@coder, []), @choice)
-        == image_bits(@coder, @choice) - reported.occupied_bits + reported.saved_bits
+      and @censuses[slot].list(@fitter, []).image_bits(@choice)
+        == @fitter.image_bits(@choice) - reported.occupied_bits + reported.saved_bits
   }
 
-  chosen = @coder.lay_out(@choice)
+  chosen = @fitter.fit(@choice)
   var tables = List<OperandTable>()
-  for slot, codes in @coder.operand_tables.slots {
+  for slot, codes in @fitter.coder.operand_tables.slots {
     invariant every other in 0..slot_count {
-      (other < slot and not @coder.operand_tables.slots[other].is_empty())
+      (other < slot and not @fitter.coder.operand_tables.slots[other].is_empty())
         == tables.any(reported => reported.opcode == slot_opcodes[other])
     }
 
     invariant every reported in tables {
       slot_of(reported.opcode) is some(own)
-        and image_bits(@censuses[own].list(@coder, []), @choice)
-          == image_bits(@coder, @choice) - reported.occupied_bits + reported.saved_bits
+        and @censuses[own].list(@fitter, []).image_bits(@choice)
+          == @fitter.image_bits(@choice) - reported.occupied_bits + reported.saved_bits
     }
 
     if codes.is_empty() { continue }
     opcode = slot_opcodes[slot]
     occupied_bits = header.operand_table_bits(chosen.stored_tables.slots[slot])
-    bits_without = image_bits(@censuses[slot].list(copy @coder, []), @choice)
+    bits_without = @censuses[slot].list(copy @fitter, []).image_bits(@choice)
     tables.push(OperandTable {
       opcode,
       values: value_codes(opcode, codes),

@@ -92,9 +92,9 @@ test "a table that only breaks even isn't kept, and one that saves a bit more is
   ]
 }
 
-fn written_bits(coder: Coder, choice: Choice) -> Int {
-  layout = coder.lay_out(choice)
-  expect coder.encode(layout).bytes.size == layout.bits.total().ceil_div(8)
+fn written_bits(fitter: Fitter, choice: Choice) -> Int {
+  layout = fitter.fit(choice)
+  expect fitter.coder.encode(layout).bytes.size == layout.bits.total().ceil_div(8)
   layout.bits.total()
 }
 
@@ -113,19 +113,19 @@ test "an image written without any one table or value is larger" (
     bits < dense.bits.total()
   }
 
-  Packing { coder, choice, censuses } = choose(program.operations, max_values)
+  Packing { fitter, choice, censuses } = choose(program.operations, max_values)
   for extra in packed.extra_tables {
-    expect written_bits(coder, choice.toggled(Int(extra.after))) > bits
+    expect written_bits(fitter, choice.toggled(Int(extra.after))) > bits
   }
 
   for reported in packed.operand_tables {
     census = censuses[operand_table.slot_of(reported.opcode) else panic("its opcode has a slot")]
-    expect written_bits(census.list(coder, []), choice)
+    expect written_bits(census.list(fitter, []), choice)
       == bits - reported.occupied_bits + reported.saved_bits
-    values = coder.operand_tables.values(census.slot).sorted()
+    values = fitter.coder.operand_tables.values(census.slot).sorted()
     for value in values {
-      without = census.unlist(coder, value)
-      expect without.operand_tables.values(census.slot).sorted()
+      without = census.unlist(fitter, value)
+      expect without.coder.operand_tables.values(census.slot).sorted()
         == values.filter(other => other != value)
       expect written_bits(without, choice) > bits
     }
@@ -137,12 +137,13 @@ test "settling removes values and tables that don't pay, and extra tables too" {
   source =
     List.filled(50, Instruction.push(1 << 30)) + [:push(1), :push(2), :push(3), :get(1), :get(2)]
   program = sources.build(source)
-  var coder = Coder.new(program.operations)
-  var choice = Choice { ..coder.baseline, owners: [true; opcode.opcode_count] }
-  plain = coder.lay_out(coder.baseline)
-  censuses = List.filled_by(slot_count, slot => Census.new(coder, plain, slot, 32))
-  for census in censuses { coder = census.list(coder, [1 << 31, 1, 2]) }
-  settle(censuses, edit coder, edit choice)
-  expect coder.operand_tables.values(0) == [1 << 31] and coder.operand_tables.values(1) == []
-  expect choice.owners == selection.choose(Coder.new(program.operations)).owners
+  var fitter = Fitter.new(program.operations)
+  var choice = Choice { ..fitter.baseline, owners: [true; opcode.opcode_count] }
+  plain = fitter.fit(fitter.baseline)
+  censuses = List.filled_by(slot_count, slot => Census.new(fitter.coder, plain, slot, 32))
+  for census in censuses { fitter = census.list(fitter, [1 << 31, 1, 2]) }
+  settle(censuses, edit fitter, edit choice)
+  expect fitter.coder.operand_tables.values(0) == [1 << 31]
+    and fitter.coder.operand_tables.values(1) == []
+  expect choice.owners == selection.choose(Fitter.new(program.operations)).owners
 }

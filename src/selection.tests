@@ -30,13 +30,14 @@ test "an image written without a kept table is larger by what was reported" (see
   dense = Image.dense(program)
   expect dense.bytes().size <= Image.single_table(program).bytes().size
 
-  coder = Coder.new(program.operations)
-  chosen = choose(coder)
+  fitter = Fitter.new(program.operations)
+  chosen = choose(fitter)
   for left_out in dense.extra_tables {
     var owners = no_owners
     for other in dense.extra_tables { owners[Int(other.after)] = other != left_out }
     bits = dense.bits.total() - left_out.occupied_bits + left_out.saved_bits
     expect bits > dense.bits.total()
-    expect coder.encode(coder.lay_out(Choice { ..chosen, owners })).bytes.size == bits.ceil_div(8)
+    expect fitter.coder.encode(fitter.fit(Choice { ..chosen, owners })).bytes.size
+      == bits.ceil_div(8)
   }
 }

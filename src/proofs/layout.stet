@@ -2,33 +2,7 @@
 
 part of layout
 
-// The size of the image that has just this choice's orders.
-pub spec fn Coder.bits_with(self, choice: Choice) -> Int {
-  opaque
-
-  @complete(@outline(choice.owners), choice.distance_orders).bits.total()
-}
-
-// Whether fitting the branches' orders to a layout's own distances would fail to shorten it.
-pub spec fn Coder.is_fitted(self, layout: Layout) -> Bool {
-  opaque
-
-  @is_unbeaten_by(@outline(layout.choice.owners), layout, @fitted_orders(layout.distances))
-}
-
-// Whether none of these orders would give a shorter layout.
-spec fn Coder.is_unbeaten_by(
-  self,
-  outline: Outline,
-  layout: Layout,
-  rivals: [DistanceOrders],
-) -> Bool {
-  every orders in rivals {
-    @complete(outline, orders).bits.total() >= layout.bits.total()
-  }
-}
-
-spec fn Coder.has_outline(self, outline: Outline) -> Bool {
+pub spec fn Coder.has_outline(self, outline: Outline) -> Bool {
   opaque
 
   Outline { owners, codebook, extents, other_bits } = outline
