@@ -71,37 +71,50 @@ pub spec fn pays(census: Census, fitter: Fitter, choice: Choice) -> Bool {
       })
 }
 
-// Each change moves addresses, and so can stop another table or value from paying. So this goes on
-// until a whole round changes nothing.
+// Pruning the operand tables and choosing the extra ones both move addresses, so each can give the
+// other more to do. They take turns until one of them changes nothing, or no operand table is left.
 fn settle(censuses: [Census], edit fitter: Fitter, edit choice: Choice) {
   claim fitter.coder.operations == (old fitter).coder.operations
   claim fitter.coder.operand_tables.is_empty()
     or (selection.is_settled(fitter, choice)
       and every census in censuses { pays(census, fitter, choice) })
 
-  // Whether the extra tables have been chosen since the operand tables last changed.
-  var is_improved = false
+  choice = fitter.fit(choice).choice
+  prune_all(censuses, edit fitter, edit choice)
   while not fitter.coder.operand_tables.is_empty() {
-    // This is why they needn't be chosen again.
-    invariant if is_improved { selection.is_settled(fitter, choice) }
+    invariant every census in censuses { pays(census, fitter, choice) }
 
-    if not is_improved { choice = fitter.fit(choice).choice }
-    var has_changed = false
-    for done, census in censuses {
-      invariant has_changed or every other in censuses[..done] { pays(other, fitter, choice) }
-
-      if prune(census, edit fitter, choice) { has_changed = true }
-    }
-
-    if has_changed {
-      is_improved = false
-      continue
-    }
-
-    if is_improved { return }
     improved = selection.improve(fitter, choice)
     if improved == choice { return }
-    (choice, is_improved) = (improved, true)
+    choice = improved
+    if not prune_all(censuses, edit fitter, edit choice) { return }
+  }
+}
+
+// Prunes the tables until a whole round removes nothing, since one removal can stop another value
+// from paying. Returns whether anything was removed.
+fn prune_all(censuses: [Census], edit fitter: Fitter, edit choice: Choice) -> ignorable Bool {
+  claim fitter.coder.operations == (old fitter).coder.operations
+  claim every census in censuses { pays(census, fitter, choice) }
+  claim result or (identical(fitter, old fitter) and choice == old choice)
+
+  var has_removed = false
+  loop {
+    invariant has_removed or (identical(fitter, old fitter) and choice == old choice)
+
+    var all_pay = true
+    for done, census in censuses {
+      invariant has_removed or not all_pay or identical(fitter, old fitter)
+      invariant if all_pay {
+        every other in censuses[..done] { pays(other, fitter, choice) }
+      }
+
+      if prune(census, edit fitter, choice) { all_pay = false }
+    }
+
+    if all_pay { return has_removed }
+    has_removed = true
+    choice = fitter.fit(choice).choice
   }
 }
 
