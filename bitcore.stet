@@ -6,16 +6,13 @@ pub module
 
 import ./src/census
 import ./src/code_table
-import ./src/codebook
 import ./src/image
 import ./src/instruction
-import ./src/layout
 import ./src/machine
 import ./src/opcode
 import ./src/outcome
-import ./src/packing
 import ./src/program
-import ./src/selection
+import ./src/report
 
 pub type Instruction = instruction.Instruction
 pub type Builder = program.Builder
@@ -23,12 +20,12 @@ pub type BuildError = program.BuildError
 pub type Program = program.Program
 
 pub type Image = image.Image
-pub type Bits = layout.Bits
-pub type ExtraTable = selection.ExtraTable
-pub type Code = codebook.Code
-pub type OperandTable = packing.OperandTable
-pub type ValueCode = packing.ValueCode
-pub type EscapeCode = packing.EscapeCode
+pub type Bits = report.Bits
+pub type ExtraTable = report.ExtraTable
+pub type Code = report.Code
+pub type OperandTable = report.OperandTable
+pub type ValueCode = report.ValueCode
+pub type EscapeCode = report.EscapeCode
 pub type MaxValues = census.MaxValues
 pub type CodeLength = code_table.CodeLength
 pub type Opcode = opcode.Opcode

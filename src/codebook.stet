@@ -1,12 +1,9 @@
 // All of a program's opcode tables.
 
 import ./bit_writer { BitWriter }
-import ./code_table { CodeLength, Codeword }
+import ./code_table { Codeword }
 import ./context { base }
 import ./opcode { Opcode, opcode_count }
-
-// An opcode's code, as it's reported. It's the low `length` bits of `bits`.
-pub data Code { opcode: Opcode, length: CodeLength, bits: u8 }
 
 pub type Codebook {
   // The codes that follow each opcode. There are none for one that owns no table.
@@ -50,22 +47,6 @@ pub fn Codebook.new(take tables: List<List<Codeword<Opcode>>>) -> Codebook {
 
 pub fn Codebook.has_extra_table(self, owner: Int) -> Bool {
   owner != Int(base) and @tables.get(owner) is some(codes) and not codes.is_empty()
-}
-
-pub fn Codebook.report(self, table: Opcode) -> List<Code> {
-  claim @is_reported_as(Int(table), result)
-
-  @tables[Int(table)].map(code => Code {
-    opcode: code.symbol,
-    length: code.length,
-    bits: code.bits,
-  })
-}
-
-pub spec fn Codebook.is_reported_as(self, table: Int, codes: [Code]) -> Bool {
-  @tables.get(table) is some(stored) and stored.size == codes.size and every index, code in codes {
-    stored[index] == Codeword { symbol: code.opcode, length: code.length, bits: code.bits }
-  }
 }
 
 pub spec fn Codebook.find(self, table: Opcode, opcode: Opcode) -> Codeword<Opcode>? {

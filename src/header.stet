@@ -3,7 +3,7 @@
 import cursor/bits { bit_at, number_at }
 import ./bit_writer { BitWriter }
 import ./buffer { Buffer }
-import ./code_table { Lookup }
+import ./code_table { Codeword, Lookup }
 import ./codebook { Codebook }
 import ./context { base }
 import ./layout { CodedImage }
@@ -24,8 +24,14 @@ pub const opcodes_with_operands: List<Opcode> =
 // The tables after the base one are numbered by the opcodes that own them, and then by their slots.
 const table_count = opcode_count + slot_count
 
-// An operand table starts with a one, the marker as its owner, and its slot.
-const operand_table_prefix_bits = 1 + opcode_bits + slot_bits
+// An extra table starts with a one and its owner. An operand table has the marker as its owner, and
+// then its slot.
+const extra_table_prefix_bits = 1 + opcode_bits
+const operand_table_prefix_bits = extra_table_prefix_bits + slot_bits
+
+pub fn extra_table_bits(codes: [Codeword<Opcode>]) -> Int {
+  extra_table_prefix_bits + code_table.size(codes)
+}
 
 pub fn operand_table_bits(codes: OperandCodes) -> Int {
   operand_table_prefix_bits + code_table.size(codes)

@@ -3,23 +3,24 @@
 import ./buffer { Buffer }
 import ./census { MaxValues }
 import ./choice { Choice }
-import ./codebook { Code }
 import ./coded { CodedDecoder }
 import ./context { base }
 import ./fitter { Fitter, is_fitted }
 import ./fixed { FixedDecoder, FixedImage }
 import ./header { Header }
-import ./layout { Bits, CodedImage }
+import ./layout { CodedImage }
 import ./machine { Machine, Stalls }
 import ./meaning { ending_of }
 import ./opcode { Opcode, opcode_bits, opcode_count }
 import ./operand_table { slot_count, slot_of }
 import ./outcome { Fault, Outcome, Refused, Results, Stopped }
-import ./packing { OperandTable, are_reported }
+import ./packing
 import ./plan { Entry }
 import ./processor { Core }
 import ./program { Labels, Operation, Program }
-import ./selection { ExtraTable }
+import ./report { Bits, Code, ExtraTable, OperandTable, are_codes_of, are_reported }
+import ./savings
+import ./selection
 
 type Form = fixed(FixedImage) | coded(CodedImage)
 
@@ -59,10 +60,10 @@ pub type Image {
   claim @bits.tables + @bits.opcodes + @bits.operands + @bits.markers == @form.bit_count()
   // Every table in the bytes is reported.
   claim if @form is :coded(image) {
-    image.plan.codebook.is_reported_as(Int(base), @base_table) and every owner: Opcode {
+    are_codes_of(@base_table, image.plan.codebook, base) and every owner: Opcode {
       if image.plan.codebook.has_extra_table(Int(owner)) {
         any extra in @extra_tables {
-          extra.after == owner and image.plan.codebook.is_reported_as(Int(owner), extra.codes)
+          extra.after == owner and are_codes_of(extra.codes, image.plan.codebook, owner)
         }
       }
     }
@@ -182,7 +183,7 @@ pub fn Image.packed(program: Program, max_values: MaxValues = 32) -> Image {
   }
 
   chosen = packing.choose(program.operations, max_values)
-  coded_image(chosen.fitter, chosen.choice, program.labels, chosen.describe())
+  coded_image(chosen.fitter, chosen.choice, program.labels, savings.operand_tables(chosen))
 }
 
 spec fn has_choice(image: CodedImage, fitter: Fitter, choice: Choice) -> Bool {
@@ -226,8 +227,8 @@ fn coded_image(
   chosen = fitter.fit(choice)
   Image {
     bits: chosen.bits,
-    base_table: chosen.codebook.report(base),
-    extra_tables: selection.describe(fitter, choice, chosen),
+    base_table: report.opcode_codes(chosen.codebook, base),
+    extra_tables: savings.extra_tables(fitter, choice, chosen),
     operand_tables,
     form: :coded(fitter.coder.encode(chosen, labels.value.values())),
     labels,

@@ -27,11 +27,7 @@ import ./operand_table {
 import ./orders { DistanceOrders, Orders, ValueOrders, by_opcode, kind_count }
 import ./plan { Entry, Plan }
 import ./program { Operation, is_closed }
-
-// How many of an image's bits go to each purpose. `tables` is all that precedes the instructions.
-pub data Bits { tables: Int = 0, opcodes: Int = 0, operands: Int = 0, markers: Int = 0 }
-
-pub fn Bits.total(self) -> Int { @tables + @opcodes + @operands + @markers }
+import ./report { Bits }
 
 // A program, with the parts of its coding that don't depend on its opcodes' tables.
 pub type Coder {

@@ -2,12 +2,8 @@
 
 import ./census { Census, MaxValues }
 import ./choice { Choice }
-import ./code_table { CodeLength }
-import ./header
 import ./fitter { Fitter }
-import ./number { unzigzag }
-import ./opcode { Opcode }
-import ./operand_table { OperandCodes, OperandTables, slot_count, slot_of, slot_opcodes }
+import ./operand_table { slot_count }
 import ./program { Operation, is_closed }
 import ./selection
 
@@ -144,78 +140,4 @@ fn prune(census: Census, edit fitter: Fitter, choice: Choice) -> Bool {
   if without_table.image_bits(choice) > best { return has_changed }
   fitter = without_table
   true
-}
-
-// A value is a constant, an address, or the number of a routine's first instruction, counting from
-// 0. Its code is the low `length` bits of `bits`.
-pub data ValueCode { value: Int, length: CodeLength, bits: u8 }
-
-pub data EscapeCode { length: CodeLength, bits: u8 }
-
-// The table for one opcode's operands, with the shortest codes first. Without it, the rest of the
-// image would be `saved_bits` longer.
-pub data OperandTable {
-  opcode: Opcode,
-  values: List<ValueCode>,
-  escape: EscapeCode?,
-  occupied_bits: Int,
-  saved_bits: Int,
-} where saved_bits > occupied_bits
-
-// Whether just the opcodes that have a table are in the report.
-pub spec fn are_reported(tables: OperandTables, report: [OperandTable]) -> Bool {
-  every slot, codes in tables.slots {
-    codes.is_empty() != report.any(reported => reported.opcode == slot_opcodes[slot])
-  }
-}
-
-pub fn Packing.describe(self) -> List<OperandTable> {
-  claim are_reported(@fitter.coder.operand_tables, result)
-  claim every reported in result {
-    slot_of(reported.opcode) is some(slot)
-      and @censuses[slot].list(@fitter, []).image_bits(@choice)
-        == @fitter.image_bits(@choice) - reported.occupied_bits + reported.saved_bits
-  }
-
-  chosen = @fitter.fit(@choice)
-  var tables = List<OperandTable>()
-  for slot, codes in @fitter.coder.operand_tables.slots {
-    invariant every other in 0..slot_count {
-      (other < slot and not @fitter.coder.operand_tables.slots[other].is_empty())
-        == tables.any(reported => reported.opcode == slot_opcodes[other])
-    }
-
-    invariant every reported in tables {
-      slot_of(reported.opcode) is some(own)
-        and @censuses[own].list(@fitter, []).image_bits(@choice)
-          == @fitter.image_bits(@choice) - reported.occupied_bits + reported.saved_bits
-    }
-
-    if codes.is_empty() { continue }
-    opcode = slot_opcodes[slot]
-    occupied_bits = header.operand_table_bits(chosen.stored_tables.slots[slot])
-    bits_without = @censuses[slot].list(copy @fitter, []).image_bits(@choice)
-    tables.push(OperandTable {
-      opcode,
-      values: value_codes(opcode, codes),
-      escape: escape_code(codes),
-      occupied_bits,
-      saved_bits: bits_without - (chosen.bits.total() - occupied_bits),
-    })
-  }
-
-  tables
-}
-
-fn value_codes(opcode: Opcode, codes: OperandCodes) -> List<ValueCode> {
-  codes.filter_map(code => {
-    :value(operand) = code.symbol else return none
-    value = if opcode.operand is :constant { Int(unzigzag(operand)) } else { Int(operand) }
-    ValueCode { value, length: code.length, bits: code.bits }
-  })
-}
-
-fn escape_code(codes: OperandCodes) -> EscapeCode? {
-  code = try codes.first_where(code => code.symbol is :escape)
-  EscapeCode { length: code.length, bits: code.bits }
 }

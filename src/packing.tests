@@ -3,7 +3,10 @@ import /tests/sources
 import ./code_table
 import ./image { Image }
 import ./instruction { Instruction }
+import ./opcode
 import ./operand_table { Operand }
+import ./report { OperandTable, ValueCode }
+import ./number
 
 // The bits that a program's addresses take, with their order and any table, by layout.stet's
 // format.

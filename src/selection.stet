@@ -1,11 +1,8 @@
 // Chooses which opcodes get a table of their own.
 
 import ./choice { Choice }
-import ./code_table
-import ./codebook { Code }
 import ./fitter { Fitter, unfitted_bits }
-import ./layout { Layout }
-import ./opcode { Opcode, opcode_bits, opcode_count }
+import ./opcode { opcode_count }
 
 pub fn choose(fitter: Fitter) -> Choice {
   claim is_settled(fitter, result)
@@ -59,43 +56,4 @@ pub fn improve(fitter: Fitter, first: Choice) -> Choice {
 
     if not has_changed { return choice }
   }
-}
-
-// The table that decodes whatever follows the opcode `after`. Without it, the rest of the image
-// would be `saved_bits` longer.
-pub data ExtraTable { after: Opcode, codes: List<Code>, occupied_bits: Int, saved_bits: Int }
-  where saved_bits > occupied_bits
-
-pub fn describe(fitter: Fitter, choice: Choice, chosen: Layout) -> List<ExtraTable> {
-  claim every owner, is_owner in chosen.choice.owners {
-    is_owner == result.any(extra => Int(extra.after) == owner)
-  }
-
-  claim every extra in result {
-    chosen.codebook.is_reported_as(Int(extra.after), extra.codes)
-      and fitter.image_bits(choice.toggled(Int(extra.after)))
-        == chosen.bits.total() - extra.occupied_bits + extra.saved_bits
-  }
-
-  var extras = List<ExtraTable>()
-  for owner, after in Opcode.all {
-    invariant every other, is_owner in chosen.choice.owners {
-      (is_owner and other < owner) == extras.any(extra => Int(extra.after) == other)
-    }
-
-    invariant every extra in extras {
-      chosen.codebook.is_reported_as(Int(extra.after), extra.codes)
-        and fitter.image_bits(choice.toggled(Int(extra.after)))
-          == chosen.bits.total() - extra.occupied_bits + extra.saved_bits
-    }
-
-    if not chosen.choice.owners[owner] { continue }
-    codes = chosen.codebook.report(after)
-    occupied_bits = 1 + opcode_bits + code_table.size(chosen.codebook.tables[owner])
-    bits_without = fitter.image_bits(choice.toggled(owner))
-    saved_bits = bits_without - (chosen.bits.total() - occupied_bits)
-    extras.push(ExtraTable { after, codes, occupied_bits, saved_bits })
-  }
-
-  extras
 }

@@ -3,6 +3,7 @@ import /tests/sources
 import ./context { no_owners }
 import ./image { Image }
 import ./instruction { Instruction }
+import ./report { Code, ExtraTable }
 
 fn pairs_then_halt(count: Size) -> Image {
   source = List.filled_by(2 * count, i => if i % 2 == 0 { Instruction.dup } else { :add })
