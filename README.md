@@ -35,7 +35,7 @@ fn main() {
 | `image.run(arguments, memory, machine)` | Runs to a halt, and returns the stack, memory, instruction count and stalls. On a fault it fails with `Stopped`, which has the same so far. |
 | `image.run_from(label, arguments, memory, machine)` | Does the same from a label, and also ends at a ret with no call to go back to. It fails with `Refused` if no instruction has that label. |
 
-The processor is a 32-bit stack machine, whose 31 instructions are listed in [src/instruction.stet](src/instruction.stet). By default a `Machine` allows 256 words of stack, 256 nested calls and a billion instructions. Both stacks are allocated in full, so a limit that's too large for the host ends your program. [src/layout.stet](src/layout.stet) gives the image's format.
+The processor is a 32-bit stack machine, whose 31 instructions are listed in [src/instruction.stet](src/instruction.stet). By default a `Machine` allows 256 words of stack, 256 nested calls and a billion instructions. Both stacks are allocated in full, so a limit that's too large for the host ends your program. [src/format.stet](src/format.stet) gives the image's format.
 
 ## Timing one routine
 Name a routine's or a handler's label, and you get what it costs with the codes of your real image. Any label will do, even one that nothing jumps to or calls.

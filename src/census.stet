@@ -2,9 +2,10 @@
 // derived without reading the program again.
 
 import ./code_table
+import ./coder { Coder }
 import ./fitter { Fitter }
 import ./header
-import ./layout { Coder, Layout }
+import ./layout { Layout }
 import ./number { Order }
 import ./operand_table { Operand, OperandCodes, Slot, slot_opcodes }
 

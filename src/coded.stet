@@ -1,11 +1,11 @@
-// Decodes the image that layout.stet writes. It's given nothing but the image's bytes.
+// Decodes the image that encoder.stet writes. It's given nothing but the image's bytes.
 
 import ./buffer { Buffer }
 import ./code_table { CodeLength }
 import ./context { Context, base, context_of }
 import ./decoder { Decoder, Listing }
+import ./format { CodedImage }
 import ./header { Header }
-import ./layout { CodedImage }
 import ./machine { DecodeBits, Machine, Stalls }
 import ./number { unzigzag }
 import ./opcode { Opcode }

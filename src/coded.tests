@@ -5,6 +5,7 @@ import /tests/large_sources
 import /tests/sources
 import ./choice { Choice }
 import ./context { Owners, no_owners }
+import ./encoder
 import ./fitter { Fitter }
 import ./opcode { opcode_count }
 import ./operand_table { Operand, slot_count, slot_opcodes }
@@ -53,7 +54,8 @@ fn expect_one_decoding(operations: [Operation], owners: Owners) {
 fn expect_decodes_one_way(fitter: Fitter, owners: Owners) {
   operations = fitter.coder.operations
   layout = fitter.fit(Choice { ..fitter.baseline, owners })
-  image = fitter.coder.encode(layout, List.filled_by(operations.size, index => Size(index)))
+  image =
+    encoder.encode(fitter.coder, layout, List.filled_by(operations.size, index => Size(index)))
   header = Header.read(image)
   var decoder = CodedDecoder<slot_count>.new(image, header, Machine {})
   in_order = operations.map(_ => decode_next(edit decoder))

@@ -4,13 +4,15 @@
 // turn for as long as that shortens the image. Where that ends depends on where it begins.
 
 import ./choice { Choice }
-import ./context { no_owners }
 import ./code_table
+import ./coder { Coder }
+import ./context { no_owners }
 import ./header
-import ./layout { Coder, Layout, Outline }
+import ./layout { Layout }
 import ./number { Order }
 import ./operand_table { OperandCodes, Slot, call_slot }
 import ./orders { DistanceOrders, call_kind, kind_count }
+import ./outline { Outline }
 import ./program { Operation, is_closed }
 
 // Distances are first measured with this order, to find better ones. It suits nearby targets.
@@ -55,8 +57,8 @@ pub fn Fitter.with_table(take self, slot: Slot, take codes: OperandCodes, order:
 // Returns the shortest layout that it finds with the choice's tables, beginning with its orders.
 // The layout's own choice has the orders that it ended with.
 pub fn Fitter.fit(self, choice: Choice) -> Layout {
-  claim result.choice.owners == choice.owners and @coder.plan(result).is_sound()
-  claim result.bits.total() == @coder.plan(result).size()
+  claim result.choice.owners == choice.owners and result.plan(@coder).is_sound()
+  claim result.bits.total() == result.plan(@coder).size()
   claim is_fitted(@coder, result)
   claim result.bits.total() == unfitted_bits(@coder, result.choice)
   claim result.bits.total() <= unfitted_bits(@coder, choice)
@@ -65,14 +67,14 @@ pub fn Fitter.fit(self, choice: Choice) -> Layout {
   claim @is_final(result.choice)
   claim if @is_final(choice) { result.choice == choice }
 
-  outline = @coder.outline(choice.owners)
-  var best = @coder.complete(outline, choice.distance_orders)
+  outline = Outline.new(@coder, choice.owners)
+  var best = Layout.new(@coder, outline, choice.distance_orders)
   var tried: List<DistanceOrders> = [choice.distance_orders], rivals = @rivals_of(best)
   loop {
     invariant best.choice.owners == choice.owners
-      and @coder.plan(best).is_sound()
-      and best.bits.total() == @coder.plan(best).size()
-    invariant best == @coder.complete(outline, best.choice.distance_orders)
+      and best.plan(@coder).is_sound()
+      and best.bits.total() == best.plan(@coder).size()
+    invariant best == Layout.new(@coder, outline, best.choice.distance_orders)
     invariant best.bits.total() <= unfitted_bits(@coder, choice)
     invariant is_unbeaten_by(@coder, outline, best, tried)
     invariant rivals == @rivals_of(best)
@@ -80,7 +82,7 @@ pub fn Fitter.fit(self, choice: Choice) -> Layout {
 
     orders = rivals.first_where(rival => not tried.has(rival)) else break
     tried.push(orders)
-    other = @coder.complete(outline, orders)
+    other = Layout.new(@coder, outline, orders)
     if other.bits.total() < best.bits.total() { (rivals, best) = (@rivals_of(other), other) }
   }
 
@@ -126,14 +128,14 @@ fn fitted_orders(coder: Coder, distances: [u32]) -> List<DistanceOrders> {
 pub spec fn unfitted_bits(coder: Coder, choice: Choice) -> Int {
   opaque
 
-  coder.complete(coder.outline(choice.owners), choice.distance_orders).bits.total()
+  Layout.new(coder, Outline.new(coder, choice.owners), choice.distance_orders).bits.total()
 }
 
 // Whether fitting the orders to a layout's own distances would fail to shorten it.
 pub spec fn is_fitted(coder: Coder, layout: Layout) -> Bool {
   opaque
 
-  outline = coder.outline(layout.choice.owners)
+  outline = Outline.new(coder, layout.choice.owners)
   is_unbeaten_by(coder, outline, layout, fitted_orders(coder, layout.distances))
 }
 
@@ -141,8 +143,8 @@ pub spec fn is_fitted(coder: Coder, layout: Layout) -> Bool {
 pub spec fn Fitter.is_final(self, choice: Choice) -> Bool {
   opaque
 
-  outline = @coder.outline(choice.owners)
-  layout = @coder.complete(outline, choice.distance_orders)
+  outline = Outline.new(@coder, choice.owners)
+  layout = Layout.new(@coder, outline, choice.distance_orders)
   is_unbeaten_by(@coder, outline, layout, @rivals_of(layout))
 }
 
@@ -154,6 +156,6 @@ spec fn is_unbeaten_by(
   rivals: [DistanceOrders],
 ) -> Bool {
   every orders in rivals {
-    coder.complete(outline, orders).bits.total() >= layout.bits.total()
+    Layout.new(coder, outline, orders).bits.total() >= layout.bits.total()
   }
 }

@@ -1,4 +1,4 @@
-// Writes and reads all that precedes a coded image's instructions. layout.stet gives the format.
+// Writes and reads all that precedes a coded image's instructions. format.stet gives the format.
 
 import cursor/bits { bit_at, number_at }
 import ./bit_writer { BitWriter }
@@ -6,7 +6,7 @@ import ./buffer { Buffer }
 import ./code_table { Codeword, Lookup }
 import ./codebook { Codebook }
 import ./context { base }
-import ./layout { CodedImage }
+import ./format { CodedImage }
 import ./machine { Machine }
 import ./number { Order }
 import ./opcode { Opcode, opcode_bits, opcode_count }

@@ -5,10 +5,11 @@ import ./census { MaxValues }
 import ./choice { Choice }
 import ./coded { CodedDecoder }
 import ./context { base }
+import ./encoder
 import ./fitter { Fitter, is_fitted }
 import ./fixed { FixedDecoder, FixedImage }
+import ./format { CodedImage }
 import ./header { Header }
-import ./layout { CodedImage }
 import ./machine { Machine, Stalls }
 import ./meaning { ending_of }
 import ./opcode { Opcode, opcode_bits, opcode_count }
@@ -195,7 +196,7 @@ spec fn has_choice(image: CodedImage, fitter: Fitter, choice: Choice) -> Bool {
 fn written(fitter: Fitter, choice: Choice) -> CodedImage {
   claim result.plan.size() == fitter.image_bits(choice)
 
-  fitter.coder.encode(fitter.fit(choice))
+  encoder.encode(fitter.coder, fitter.fit(choice))
 }
 
 fn coded_image(
@@ -230,7 +231,7 @@ fn coded_image(
     base_table: report.opcode_codes(chosen.codebook, base),
     extra_tables: savings.extra_tables(fitter, choice, chosen),
     operand_tables,
-    form: :coded(fitter.coder.encode(chosen, labels.value.values())),
+    form: :coded(encoder.encode(fitter.coder, chosen, labels.value.values())),
     labels,
   }
 }

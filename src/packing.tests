@@ -1,14 +1,15 @@
 import random
 import /tests/sources
 import ./code_table
+import ./encoder
 import ./image { Image }
 import ./instruction { Instruction }
+import ./number
 import ./opcode
 import ./operand_table { Operand }
 import ./report { OperandTable, ValueCode }
-import ./number
 
-// The bits that a program's addresses take, with their order and any table, by layout.stet's
+// The bits that a program's addresses take, with their order and any table, by format.stet's
 // format.
 fn address_bits(addresses: [u32], listed: [u32]) -> Int {
   escaped = addresses.filter(address => not listed.has(address))
@@ -97,7 +98,7 @@ test "a table that only breaks even isn't kept, and one that saves a bit more is
 
 fn written_bits(fitter: Fitter, choice: Choice) -> Int {
   layout = fitter.fit(choice)
-  expect fitter.coder.encode(layout).bytes.size == layout.bits.total().ceil_div(8)
+  expect encoder.encode(fitter.coder, layout).bytes.size == layout.bits.total().ceil_div(8)
   layout.bits.total()
 }
 

@@ -1,6 +1,7 @@
 import random
 import /tests/sources
 import ./context { no_owners }
+import ./encoder
 import ./image { Image }
 import ./instruction { Instruction }
 import ./report { Code, ExtraTable }
@@ -38,7 +39,7 @@ test "an image written without a kept table is larger by what was reported" (see
     for other in dense.extra_tables { owners[Int(other.after)] = other != left_out }
     bits = dense.bits.total() - left_out.occupied_bits + left_out.saved_bits
     expect bits > dense.bits.total()
-    expect fitter.coder.encode(fitter.fit(Choice { ..chosen, owners })).bytes.size
+    expect encoder.encode(fitter.coder, fitter.fit(Choice { ..chosen, owners })).bytes.size
       == bits.ceil_div(8)
   }
 }

@@ -1,12 +1,15 @@
-// A plain model of an image's size, by layout.stet's format. It's given the lengths of the tables'
+// A plain model of an image's size, by format.stet's format. It's given the lengths of the tables'
 // codes, and works out the addresses, the distances and their number codes for itself.
 
 import random
 import /tests/sources
 import ./buffer { Buffer }
-import ./context { no_owners }
+import ./context { Owners, context_of }
 import ./image { Image }
 import ./machine { Machine }
+import ./opcode { Opcode, opcode_count }
+import ./operand_table { slot_of }
+import ./orders { Orders }
 import ./packing
 import ./program { Program }
 
@@ -28,7 +31,7 @@ fn number_bits(number: Int, order: Int) -> Int {
 }
 
 fn sketch_of(coder: Coder, owners: Owners) -> Sketch {
-  codebook = coder.outline(owners).codebook
+  codebook = Outline.new(coder, owners).codebook
   pieces = List.filled_by(coder.operations.size, index => {
     operation = coder.operations[index]
     opcode = operation.opcode
