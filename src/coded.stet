@@ -10,7 +10,8 @@ import ./machine { DecodeBits, Machine, Stalls }
 import ./number { unzigzag }
 import ./opcode { Opcode }
 import ./operand_table { slot_of }
-import ./plan { Entry, Plan, listed_branch_lands, operand_code_is_stored, routine_is_listed }
+import ./plan { Plan, listed_branch_lands, operand_code_is_stored, routine_is_listed }
+import ./start { Start }
 
 // `slots` is how many operand tables it can use. With 0, it doesn't spend time looking for any.
 pub type CodedDecoder<slots> {
@@ -31,22 +32,21 @@ pub inline fn CodedDecoder.new(
   image: CodedImage,
   header: Header,
   machine: Machine,
-  entry: Entry = Entry {},
+  start: Start,
 ) -> CodedDecoder<slots> {
   proved require slots > 0 or not header.has_operand_tables()
   proved require header.has(image.plan.orders, image.plan.tables())
   claim result.listing().operations == image.plan.operations
-  claim every index in 0..image.plan.operations.size {
-    if image.plan.is_entry_of(entry, index) { result.is_at(index) }
-  }
+  claim if image.can_start_at(start) { result.is_at(start.index()) }
 
+  point = image.entry_point(start)
   var buffer = Buffer.new(image.bytes, machine)
-  buffer.jump(header.code_start + entry.offset)
+  buffer.jump(header.code_start + point.offset)
   CodedDecoder {
     header,
     buffer,
     decode_bits: machine.decode_bits,
-    previous: entry.table,
+    previous: point.table,
     plan: image.plan,
   }
 }

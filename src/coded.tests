@@ -10,6 +10,7 @@ import ./fitter { Fitter }
 import ./opcode { opcode_count }
 import ./operand_table { Operand, slot_count, slot_opcodes }
 import ./program { Operation }
+import ./start { Label }
 
 // A branch's operand is the bit address that it leads to.
 data Decoded { opcode: Opcode, operand: Int, end: Size }
@@ -57,7 +58,7 @@ fn expect_decodes_one_way(fitter: Fitter, owners: Owners) {
   image =
     encoder.encode(fitter.coder, layout, List.filled_by(operations.size, index => Size(index)))
   header = Header.read(image)
-  var decoder = CodedDecoder<slot_count>.new(image, header, Machine {})
+  var decoder = CodedDecoder<slot_count>.new(image, header, Machine {}, :beginning)
   in_order = operations.map(_ => decode_next(edit decoder))
   expect decoder.position().ceil_div(8) == image.bytes.size
 
@@ -65,7 +66,8 @@ fn expect_decodes_one_way(fitter: Fitter, owners: Owners) {
     decoded = in_order[index]
     expect decoded.opcode == operation.opcode
 
-    var started = CodedDecoder<slot_count>.new(image, header, Machine {}, image.entries[index])
+    start = Start.label(Label { position: index, index })
+    var started = CodedDecoder<slot_count>.new(image, header, Machine {}, start)
     expect decode_next(edit started) == decoded
     expect started.stalls().jump == 1 and started.stalls().rejoin == 0
 

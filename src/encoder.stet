@@ -4,21 +4,20 @@ import ./bit_writer { BitWriter }
 import ./branches { has_distance, rank_of }
 import ./coder { Coder }
 import ./context { Context, context_of }
-import ./format { CodedImage }
+import ./format { CodedImage, EntryPoint }
 import ./header { Tables }
 import ./layout { Layout }
 import ./number
 import ./orders { Orders }
-import ./plan { Entry }
 import ./program { Operation }
 
-// `labeled` has the indexes of the operations that need an entry, which costs no bits.
+// `labeled` has the indexes of the operations that need an entry point, which costs no bits.
 pub fn encode(coder: Coder, layout: Layout, labeled: [Size] = []) -> CodedImage {
   spec plan = layout.plan(coder)
 
   proved require plan.is_sound()
   claim result.plan == plan
-  claim result.has_entries_of(labeled)
+  claim result.has_entry_points_of(labeled)
 
   tables = Tables { codebook: layout.codebook, operands: layout.stored_tables }
   orders = coder.header_orders(layout.choice.distance_orders)
@@ -44,21 +43,21 @@ pub fn encode(coder: Coder, layout: Layout, labeled: [Size] = []) -> CodedImage 
   }
 
   if writer.bit_count != layout.bits.total() { panic("an image has the size that was measured") }
-  entries = labeled.map(index => entry(coder, layout, index, sizes_before[index]))
-  CodedImage.new(writer.bytes, entries, proof_only(plan))
+  entry_points = labeled.map(index => entry_point(coder, layout, index, sizes_before[index]))
+  CodedImage.new(writer.bytes, entry_points, proof_only(plan))
 }
 
 // An operation that nothing jumps to may be coded with the previous opcode's table, so a start
 // can't just select the base one, as a jump does.
-inline fn entry(coder: Coder, layout: Layout, index: Size, size_before: Int) -> Entry {
+inline fn entry_point(coder: Coder, layout: Layout, index: Size, size_before: Int) -> EntryPoint {
   spec plan = layout.plan(coder)
 
-  claim if size_before == plan.size_before(index) { plan.is_entry_of(result, index) }
+  claim if size_before == plan.size_before(index) { result.leads_to(plan, index) }
 
   Context { table, marker_table } = context_of(coder.operations, index, layout.choice.owners)
   var offset = size_before - layout.bits.tables
   if marker_table is some(previous) { offset += layout.codebook.code(previous, :rejoin).length }
-  Entry { offset, table }
+  EntryPoint { offset, table }
 }
 
 // `rank` is how many branches come before the operation.

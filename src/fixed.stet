@@ -8,6 +8,7 @@ import ./decoder { Decoder, Listing }
 import ./machine { Machine, Stalls }
 import ./opcode { Opcode, opcode_bits }
 import ./program { Operation, is_closed }
+import ./start { Start }
 
 fn operand_width(operations: [Operation]) -> FieldWidth {
   var largest = u32(0)
@@ -59,12 +60,11 @@ pub type FixedDecoder {
 }
   claim is_closed(@operations) and is_stored(@buffer.image, @width, @operations)
 
-// `first` is the index of the operation to start at.
-pub inline fn FixedDecoder.new(image: FixedImage, machine: Machine, first: Size) -> FixedDecoder {
-  claim result.listing().operations == image.operations and result.is_at(first)
+pub inline fn FixedDecoder.new(image: FixedImage, machine: Machine, start: Start) -> FixedDecoder {
+  claim result.listing().operations == image.operations and result.is_at(start.index())
 
   var buffer = Buffer.new(image.bytes, machine)
-  buffer.jump(first * (opcode_bits + image.width))
+  buffer.jump(start.index() * (opcode_bits + image.width))
   FixedDecoder { buffer, width: image.width, operations: image.operations }
 }
 

@@ -16,12 +16,12 @@ import ./opcode { Opcode, opcode_bits, opcode_count }
 import ./operand_table { slot_count, slot_of }
 import ./outcome { Fault, Outcome, Refused, Results, Stopped }
 import ./packing
-import ./plan { Entry }
 import ./processor { Core }
 import ./program { Labels, Operation, Program }
 import ./report { Bits, Code, ExtraTable, OperandTable, are_codes_of, are_reported }
 import ./savings
 import ./selection
+import ./start { Start }
 
 type Form = fixed(FixedImage) | coded(CodedImage)
 
@@ -72,7 +72,7 @@ pub type Image {
   claim if @form is :coded(image) { are_reported(image.plan.operand_tables, @operand_tables) }
   // A run can start at each label.
   claim every _, index in @labels.value { index < @form.operations().size }
-  claim if @form is :coded(image) { image.has_entries_of(@labels.value.values()) }
+  claim if @form is :coded(image) { image.has_entry_points_of(@labels.value.values()) }
 
 // The whole of program memory, tables included.
 pub fn Image.bytes(self) -> [u8] { @form.bytes() }
@@ -244,7 +244,7 @@ pub fn Image.run(
   take memory: List<i32> = [],
   machine: Machine = Machine {},
 ) -> Outcome fails Stopped {
-  spec expected = ending_of(@form.operations(), none, arguments, old memory, machine)
+  spec expected = ending_of(@form.operations(), :beginning, arguments, old memory, machine)
 
   // The results and any fault are those of the program that was encoded.
   claim if succeeds { expected.is_reported_as(result.results, none, machine) }
@@ -256,7 +256,7 @@ pub fn Image.run(
   claim never uses Buffer.new except [Form.run]
 
   var core = Core.new(memory, machine)
-  (fault, stalls) = @form.run(edit core, none, arguments)
+  (fault, stalls) = @form.run(edit core, :beginning, arguments)
   core.finish(fault, stalls)
 }
 
@@ -270,13 +270,15 @@ pub fn Image.run_from(
   machine: Machine = Machine {},
 ) -> Outcome fails Refused | Stopped {
   spec index = @labels.value.get(label)
-  spec expected = ending_of(@form.operations(), index, arguments, old memory, machine)
+  spec found = Start.at_label(@labels, label) else :beginning
+  spec expected = ending_of(@form.operations(), found, arguments, old memory, machine)
 
   // It's refused just when the label names no instruction, and then nothing runs.
   claim (fails Refused) == (index is none)
   claim if fails Refused(refused) { refused.label == label and Form.run never called }
 
   // The results and any fault are those of the program that was encoded, started at that label.
+  claim if index is some(named) { found is :label(own) and own.index == named }
   claim if succeeds { expected.is_reported_as(result.results, none, machine) }
   claim if fails Stopped(stopped) {
     expected.is_reported_as(stopped.outcome.results, stopped.fault, machine)
@@ -284,50 +286,34 @@ pub fn Image.run_from(
 
   claim never uses Buffer.new except [Form.run]
 
-  position = @labels.value.position(label) else fail Refused { label }
-  start = Label { position, index: @labels.value.value_at(position) }
+  start = Start.at_label(@labels, label) else fail Refused { label }
   var core = Core.new(memory, machine)
   (fault, stalls) = @form.run(edit core, start, arguments)
   core.finish(fault, stalls)
 }
 
-// A label's position among the program's labels, and the index of the operation that it names.
-data Label { position: Size, index: Size }
-
-inline fn Form.run(self, edit core: Core, label: Label?, arguments: [i32]) -> (Fault?, Stalls) {
+inline fn Form.run(self, edit core: Core, start: Start, arguments: [i32]) -> (Fault?, Stalls) {
   proved require core.is_new()
-  proved require if label is some(Label { position, index }) {
-    index < @operations().size
-      and if self is :coded(image) {
-        image.entries.get(position) is some(entry) and image.plan.is_entry_of(entry, index)
-      }
-  }
-
+  proved require start.index() < @operations().size
+  proved require if self is :coded(image) { image.can_start_at(start) }
   claim core.machine == old core.machine
   claim core.ending(result.0)
-    == ending_of(@operations(), label?.index, arguments, old core.memory, core.machine)
+    == ending_of(@operations(), start, arguments, old core.memory, core.machine)
 
   // There's nowhere for an expanded copy of the program to go.
   claim never allocates
 
+  machine = core.machine
   match self {
-    :fixed(image) => {
-      var decoder = FixedDecoder.new(image, core.machine, label?.index else 0)
-      fault = core.run(edit decoder, label?.index, arguments)
-      (fault, decoder.stalls())
-    }
+    :fixed(image) => core.run(FixedDecoder.new(image, machine, start), start, arguments)
     :coded(image) => {
+      // An image without operand tables runs faster on a decoder that never looks for one.
       header = Header.read(image)
-      entry = if label is some(start) { image.entries[start.position] } else { Entry {} }
       if header.has_operand_tables() {
-        var decoder = CodedDecoder<slot_count>.new(image, header, core.machine, entry)
-        fault = core.run(edit decoder, label?.index, arguments)
-        return (fault, decoder.stalls())
+        core.run(CodedDecoder<slot_count>.new(image, header, machine, start), start, arguments)
+      } else {
+        core.run(CodedDecoder<0>.new(image, header, machine, start), start, arguments)
       }
-
-      var decoder = CodedDecoder<0>.new(image, header, core.machine, entry)
-      fault = core.run(edit decoder, label?.index, arguments)
-      (fault, decoder.stalls())
     }
   }
 }

@@ -6,6 +6,7 @@ import ./number { unzigzag }
 import ./opcode { Opcode }
 import ./outcome { Fault, Results }
 import ./program { Operation }
+import ./start { Start }
 
 // `next` is the index of an operation, and `calls` has those of the calls that haven't returned.
 pub spec data State { stack: List<i32>, memory: List<i32>, calls: List<Int> = [], next: Int = 0 }
@@ -20,10 +21,9 @@ pub spec fn Ending.is_reported_as(self, results: Results, fault: Fault?, machine
     and fault == @fault
 }
 
-// `label` is the index of the operation to start at, if the run names a label.
 pub spec fn ending_of(
   operations: [Operation],
-  label: Size?,
+  start: Start,
   arguments: [i32],
   memory: [i32],
   machine: Machine,
@@ -40,14 +40,14 @@ pub spec fn ending_of(
     }
   }
 
-  first = State { stack: arguments, memory, next: label else 0 }
-  first.run(operations, label is not none, budget, machine)
+  next = if start is :label(label) { label.index } else { 0 }
+  State { stack: arguments, memory, next }.run(operations, start, budget, machine)
 }
 
 pub spec fn State.run(
   self,
   operations: [Operation],
-  is_from_label: Bool,
+  start: Start,
   budget: Int,
   machine: Machine,
 ) -> Ending {
@@ -55,13 +55,15 @@ pub spec fn State.run(
 
   if budget <= 0 { return @end(budget, :instruction_limit) }
   operation = operations.get(@next) else return @end(budget, none)
-  if operation.opcode is :halt { return @end(budget - 1, none) }
-  if is_from_label and operation.opcode is :ret and @calls.is_empty() {
-    return @end(budget - 1, none)
-  }
-
+  if @ends_at(operation, start) { return @end(budget - 1, none) }
   state = @after(operation, machine) catch fault { return @end(budget, fault) }
-  state.run(operations, is_from_label, budget - 1, machine)
+  state.run(operations, start, budget - 1, machine)
+}
+
+// A run ends at a halt. One from a label also ends at a ret with no call to go back to.
+pub spec fn State.ends_at(self, operation: Operation, start: Start) -> Bool {
+  operation.opcode is :halt
+    or (start is :label(_) and operation.opcode is :ret and @calls.is_empty())
 }
 
 spec fn State.end(self, budget: Int, fault: Fault?) -> Ending {

@@ -6,11 +6,10 @@ part proofs/plan
 import ./branches { is_branch, rank_of }
 import ./code_table { Codeword }
 import ./codebook { Codebook }
-import ./context { Context, Owners, base, context_of }
+import ./context { Context, Owners, context_of }
 import ./decoder { Listing }
 import ./header { Tables }
 import ./number { unzigzag }
-import ./opcode { Opcode }
 import ./operand_table { Operand, OperandTables, Slot, call_slot, slot_of }
 import ./orders { Orders }
 import ./program { Operation, is_closed }
@@ -37,17 +36,6 @@ pub spec fn Plan.listing(self) -> Listing {
     starts: indexes.map(index => @start(index)),
     ends: indexes.map(index => @size_before(index + 1)),
   }
-}
-
-// Where a decoder starts: how many bits after the header, and with which table. The default is the
-// first operation.
-pub data Entry { offset: Size = 0, table: Opcode = base }
-
-// Whether the entry is an operation's first bit, after any marker, and has the table that codes it.
-pub spec fn Plan.is_entry_of(self, entry: Entry, index: Int) -> Bool {
-  0 <= index < @operations.size
-    and @code_start + entry.offset == @start(index)
-    and entry.table == context_of(@operations, index, @owners).table
 }
 
 pub spec fn Plan.is_stored(self, image: [u8]) -> Bool {

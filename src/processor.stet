@@ -7,6 +7,7 @@ import ./number { unzigzag }
 import ./outcome { Fault, Outcome, Results, Stopped }
 import ./program { is_closed }
 import ./stack { Stack }
+import ./start { Start }
 
 // All the memory that a run needs. It's allocated without sight of the program.
 pub type Core {
@@ -37,28 +38,29 @@ pub spec fn Core.is_new(self) -> Bool {
   @stack.contents().is_empty() and @call_depth == 0 and @budget == @machine.max_instructions
 }
 
-// Runs to the end or to a fault. If the run names a label, `label` is its operation's index.
+// Runs to the end or to a fault, and also returns the decoder's stalls.
 pub inline fn Core.run<D: Decoder>(
   edit self,
-  edit decoder: D,
-  label: Size?,
+  take decoder: D,
+  start: Start,
   arguments: [i32],
-) -> Fault? {
+) -> (Fault?, Stalls) {
   spec operations = (old decoder).listing().operations
 
   proved require @is_new() and is_closed(operations)
-  proved require (label else 0) < operations.size and decoder.is_at(label else 0)
+  proved require start.index() < operations.size and decoder.is_at(start.index())
   claim @machine == old @machine
-  claim @ending(result) == ending_of(operations, label, arguments, old @memory, @machine)
+  claim @ending(result.0) == ending_of(operations, start, arguments, old @memory, @machine)
 
   for index, argument in arguments {
     invariant @stack.contents() == arguments[..index]
       and @stack.capacity() == @machine.max_stack_depth
 
-    @stack.push(argument) catch fault { return fault }
+    @stack.push(argument) catch fault { return (fault, decoder.stalls()) }
   }
 
-  @execute(edit decoder, label)
+  fault = @execute(edit decoder, start)
+  (fault, decoder.stalls())
 }
 
 pub inline fn Core.finish(take self, fault: Fault?, stalls: Stalls) -> Outcome fails Stopped {
@@ -93,27 +95,22 @@ spec fn are_returns(returns: [Size], calls: [Int], listing: Listing) -> Bool {
 }
 
 // Runs to the end, and takes one from the budget for each instruction that completes.
-inline fn Core.execute<D: Decoder>(edit self, edit decoder: D, label: Size?) -> Fault? {
+inline fn Core.execute<D: Decoder>(edit self, edit decoder: D, start: Start) -> Fault? {
   spec operations = (old decoder).listing().operations
-  spec first = State { stack: (old @stack).contents(), memory: old @memory, next: label else 0 }
+  spec first = State { stack: (old @stack).contents(), memory: old @memory, next: start.index() }
 
   proved require is_closed(operations) and @is_in(first, decoder)
   claim @machine == old @machine
-  claim @ending(result) == first.run(operations, label is not none, old @budget, @machine)
+  claim @ending(result) == first.run(operations, start, old @budget, @machine)
 
   var state: ProofOnly<State> = proof_only(first)
   while @budget > 0 {
     invariant decoder.listing() == (old decoder).listing() and @machine == old @machine
     invariant @is_in(state, decoder)
-    invariant state.run(operations, label is not none, @budget, @machine)
-      == first.run(operations, label is not none, old @budget, @machine)
+    invariant state.run(operations, start, @budget, @machine)
+      == first.run(operations, start, old @budget, @machine)
 
-    continues = @step(edit decoder, state) catch fault {
-      // In a run from a label, a ret with no call to go back to is like a halt.
-      if label is none or fault is not :return_without_call { return fault }
-      false
-    }
-
+    continues = @step(edit decoder, start, state) catch fault { return fault }
     @budget -= 1
     if not continues { return none }
     state = proof_only(state.after(operations[state.next], @machine))
@@ -122,20 +119,27 @@ inline fn Core.execute<D: Decoder>(edit self, edit decoder: D, label: Size?) -> 
   :instruction_limit
 }
 
-// Runs one instruction, and returns false if it's a halt.
-inline fn Core.step<D: Decoder>(edit self, edit decoder: D, state: ProofOnly<State>) -> Bool
-    fails Fault {
+// Runs one instruction, and returns false if it ends the run.
+inline fn Core.step<D: Decoder>(
+  edit self,
+  edit decoder: D,
+  start: Start,
+  state: ProofOnly<State>,
+) -> Bool fails Fault {
   spec operation = (old decoder).listing().operations[state.next]
+  spec is_last = state.ends_at(operation, start)
 
   proved require is_closed(decoder.listing().operations) and @is_in(state, decoder)
   claim decoder.listing() == (old decoder).listing()
     and @machine == old @machine
     and @budget == old @budget
-  claim if state.after(operation, @machine) fails fault { fails fault and @has_words_of(state) }
-  claim if state.after(operation, @machine) returns next {
-    succeeds
-      and result == (operation.opcode is not :halt)
-      and if result { @is_in(next, decoder) } else { @has_words_of(state) }
+  claim if is_last { succeeds and not result and @has_words_of(state) }
+  claim if not is_last and state.after(operation, @machine) fails fault {
+    fails fault and @has_words_of(state)
+  }
+
+  claim if not is_last and state.after(operation, @machine) returns next {
+    succeeds and result and @is_in(next, decoder)
   }
 
   match decoder.opcode() {
@@ -189,7 +193,11 @@ inline fn Core.step<D: Decoder>(edit self, edit decoder: D, state: ProofOnly<Sta
       decoder.jump_to(target)
     }
     :ret => {
-      if @call_depth == 0 { fail :return_without_call }
+      if @call_depth == 0 {
+        if start is :label(_) { return false }
+        fail :return_without_call
+      }
+
       @call_depth -= 1
       decoder.return_to(@returns[@call_depth])
     }
