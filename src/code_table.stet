@@ -54,7 +54,7 @@ pub fn derive<S: Symbol, n>(symbols: [S], counts: [Int; n]) -> List<Codeword<S>>
   claim is_canonical(result) and not result.is_empty()
   claim every code in result { symbols.has(code.symbol) }
 
-  // A commoner symbol never has a longer code.
+  // Rule 6 in NOTES.md: a commoner symbol never has a longer code.
   claim every a in result {
     every b in result {
       if count_of(a.symbol, symbols, counts) > count_of(b.symbol, symbols, counts) {

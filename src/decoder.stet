@@ -1,5 +1,5 @@
 // What the execution core asks of an encoding. Each decoder has to prove the claims here, which say
-// that it gives the program's own instructions, however they're reached.
+// that it gives the program's own instructions, however they're reached (rule 2 in NOTES.md).
 
 import ./machine { Stalls }
 import ./opcode { Opcode }

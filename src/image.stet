@@ -1,4 +1,4 @@
-// A program's encoded bytes, and how to run them.
+// A program's encoded bytes, and how to run them. The claims cite the rules in NOTES.md by number.
 
 import ./buffer { Buffer }
 import ./census { MaxValues }
@@ -13,13 +13,13 @@ import ./header { Header }
 import ./machine { Machine, Stalls }
 import ./meaning { ending_of }
 import ./opcode { Opcode, opcode_bits, opcode_count }
-import ./operand_table { slot_count, slot_of }
+import ./operand_table { slot_count }
 import ./outcome { Fault, Outcome, Refused, Results, Stopped }
 import ./packing
 import ./processor { Core }
 import ./program { Labels, Operation, Program }
 import ./report { Bits, Code, ExtraTable, OperandTable, are_codes_of, are_reported }
-import ./savings
+import ./savings { extra_tables_pay, operand_tables_pay, values_pay, written }
 import ./selection
 import ./start { Start }
 
@@ -56,7 +56,7 @@ pub type Image {
   form: Form,
   labels: Labels,
 } where form.bytes().size == bits.total().ceil_div(8)
-  // The reported size runs from the first bit of the tables to the last bit of the last
+  // Rule 4: the reported size runs from the first bit of the tables to the last bit of the last
   // instruction.
   claim @bits.tables + @bits.opcodes + @bits.operands + @bits.markers == @form.bit_count()
   // Every table in the bytes is reported.
@@ -77,9 +77,9 @@ pub type Image {
 // The whole of program memory, tables included.
 pub fn Image.bytes(self) -> [u8] { @form.bytes() }
 
-// Encodes every instruction in the same number of bits, as a baseline.
+// Encodes every instruction in the same number of bits, to compare the others with.
 pub fn Image.fixed_width(program: Program) -> Image {
-  claim result.form.operations() == program.operations and identical(result.labels, program.labels)
+  claim result.encodes(program)
 
   count = program.instruction_count()
   image = fixed.encode(program.operations)
@@ -92,7 +92,7 @@ pub fn Image.fixed_width(program: Program) -> Image {
 
 // Gives the commonest opcodes the shortest codes, with one table for the whole program.
 pub fn Image.single_table(program: Program) -> Image {
-  claim result.form.operations() == program.operations and identical(result.labels, program.labels)
+  claim result.encodes(program)
 
   fitter = Fitter.new(program.operations)
   coded_image(fitter, fitter.baseline, program.labels)
@@ -100,23 +100,17 @@ pub fn Image.single_table(program: Program) -> Image {
 
 // Adds a table for what follows an opcode, wherever that saves more bits than the table occupies.
 pub fn Image.dense(program: Program) -> Image {
-  spec choice = selection.choose(Fitter.new(program.operations))
+  spec plain = Fitter.new(program.operations)
+  spec choice = selection.choose(plain)
 
-  claim result.form is :coded(image) and has_choice(image, Fitter.new(program.operations), choice)
-  claim result.form.operations() == program.operations and identical(result.labels, program.labels)
+  claim result.encodes(program) and result.is_written_with(plain, choice)
 
-  // Written without any one of its extra tables, the image is longer, by just what was reported.
-  claim every extra in result.extra_tables {
-    others = choice.toggled(Int(extra.after))
-    if written(Fitter.new(program.operations), others) returns without {
-      without.plan.size() > result.bits.total()
-        and without.plan.size() == result.bits.total() - extra.occupied_bits + extra.saved_bits
-    }
-  }
+  // Rule 3: each table pays.
+  claim extra_tables_pay(result.extra_tables, plain, choice)
 
   // No one more table would make it shorter, and nor would having none.
   claim every owner in 0..opcode_count {
-    if written(Fitter.new(program.operations), choice.toggled(owner)) returns other {
+    if written(plain, choice.toggled(owner)) returns other {
       other.plan.size() >= result.bits.total()
     }
   }
@@ -130,51 +124,19 @@ pub fn Image.dense(program: Program) -> Image {
 // The densest form. It codes opcodes as `dense` does, and also gives short codes to the common
 // operands of push, get, set and call. Each of those may have a table of up to `max_values` values.
 pub fn Image.packed(program: Program, max_values: MaxValues = 32) -> Image {
-  claim result.form.operations() == program.operations and identical(result.labels, program.labels)
+  spec packed = packing.choose(program.operations, max_values)
 
-  // It has the tables that were chosen. Written without any one of them, or with any one value
-  // unlisted, it's longer, and for a table by just what was reported.
-  claim if packing.choose(program.operations, max_values) returns chosen {
-    result.form is :coded(image)
-      and image.plan.operand_tables == chosen.fitter.coder.operand_tables
-      and has_choice(image, chosen.fitter, chosen.choice)
-      and result.bits.total() == chosen.fitter.image_bits(chosen.choice)
-  }
+  claim result.encodes(program) and result.is_written_with(packed.fitter, packed.choice)
 
-  claim if packing.choose(program.operations, max_values) returns chosen {
-    every reported in result.operand_tables {
-      slot_of(reported.opcode) is some(slot)
-        and if written(
-          chosen.censuses[slot].list(chosen.fitter, []),
-          chosen.choice,
-        ) returns without {
-          without.plan.size() > result.bits.total()
-            and without.plan.size()
-              == result.bits.total() - reported.occupied_bits + reported.saved_bits
-        }
-    }
-  }
+  // Rule 3: each table pays, and so does each listed value.
+  claim extra_tables_pay(result.extra_tables, packed.fitter, packed.choice)
+  claim operand_tables_pay(result.operand_tables, packed)
+  claim values_pay(packed)
 
-  claim if packing.choose(program.operations, max_values) returns chosen {
-    every slot, census in chosen.censuses {
-      every value in chosen.fitter.coder.operand_tables.values(slot) {
-        if written(census.unlist(chosen.fitter, value), chosen.choice) returns without {
-          without.plan.size() > result.bits.total()
-        }
-      }
-    }
-  }
+  // No one more extra table would make it shorter.
+  claim selection.is_settled(packed.fitter, packed.choice)
 
-  claim if packing.choose(program.operations, max_values) returns chosen {
-    selection.is_settled(chosen.fitter, chosen.choice) and every extra in result.extra_tables {
-      if written(chosen.fitter, chosen.choice.toggled(Int(extra.after))) returns without {
-        without.plan.size() > result.bits.total()
-          and without.plan.size() == result.bits.total() - extra.occupied_bits + extra.saved_bits
-      }
-    }
-  }
-
-  // It's shorter than the dense image if it has an operand table, and otherwise it's the same.
+  // Rule 8: it's shorter than the dense image if it has an operand table, and otherwise the same.
   claim if Image.dense(program) returns dense {
     if result.operand_tables.is_empty() {
       result.bytes() == dense.bytes()
@@ -187,16 +149,18 @@ pub fn Image.packed(program: Program, max_values: MaxValues = 32) -> Image {
   coded_image(chosen.fitter, chosen.choice, program.labels, savings.operand_tables(chosen))
 }
 
-spec fn has_choice(image: CodedImage, fitter: Fitter, choice: Choice) -> Bool {
-  image.plan.owners == choice.owners
-    and image.plan.orders == fitter.coder.header_orders(choice.distance_orders)
+spec fn Image.encodes(self, program: Program) -> Bool {
+  @form.operations() == program.operations and identical(@labels, program.labels)
 }
 
-// The image that another choice of tables would give.
-fn written(fitter: Fitter, choice: Choice) -> CodedImage {
-  claim result.plan.size() == fitter.image_bits(choice)
-
-  encoder.encode(fitter.coder, fitter.fit(choice))
+// Whether it has the fitter's operand tables, the choice's owners and orders, and the size that
+// those give.
+spec fn Image.is_written_with(self, fitter: Fitter, choice: Choice) -> Bool {
+  @form is :coded(image)
+    and image.plan.operand_tables == fitter.coder.operand_tables
+    and image.plan.owners == choice.owners
+    and image.plan.orders == fitter.coder.header_orders(choice.distance_orders)
+    and @bits.total() == fitter.image_bits(choice)
 }
 
 fn coded_image(
@@ -208,22 +172,17 @@ fn coded_image(
   proved require are_reported(fitter.coder.operand_tables, operand_tables)
   proved require every _, index in labels.value { index < fitter.coder.operations.size }
   claim result.operand_tables == old operand_tables and identical(result.labels, labels)
-  claim result.form is :coded(image)
-    and image.plan.operand_tables == fitter.coder.operand_tables
-    and image.plan.operations == fitter.coder.operations
-    and image.plan.owners == choice.owners
-    and has_choice(image, fitter, fitter.fit(choice).choice)
+  claim result.form.operations() == fitter.coder.operations
+  claim result.bits.total() == fitter.image_bits(choice)
+  claim if fitter.fit(choice).choice == choice { result.is_written_with(fitter, choice) }
 
-  // Fitting its number codes again, to the distances that it holds, wouldn't make it shorter.
+  // Rule 3: each extra table pays.
+  claim extra_tables_pay(result.extra_tables, fitter, choice)
+
+  // Rule 11: fitting its number codes again, to the distances that it holds, wouldn't shorten it.
   claim result.form is :coded(image)
     and image.plan.distances == fitter.fit(choice).distances
     and is_fitted(fitter.coder, fitter.fit(choice))
-
-  claim result.bits.total() == fitter.image_bits(choice)
-  claim every extra in result.extra_tables {
-    fitter.image_bits(choice.toggled(Int(extra.after)))
-      == result.bits.total() - extra.occupied_bits + extra.saved_bits
-  }
 
   chosen = fitter.fit(choice)
   Image {
@@ -246,13 +205,13 @@ pub fn Image.run(
 ) -> Outcome fails Stopped {
   spec expected = ending_of(@form.operations(), :beginning, arguments, old memory, machine)
 
-  // The results and any fault are those of the program that was encoded.
+  // Rule 1: the results and any fault are those of the program that was encoded.
   claim if succeeds { expected.is_reported_as(result.results, none, machine) }
   claim if fails stopped {
     expected.is_reported_as(stopped.outcome.results, stopped.fault, machine)
   }
 
-  // A Buffer is the only way to decode an image, so all decoding is where nothing is allocated.
+  // Rule 5: only a Buffer can decode an image, so all decoding is where nothing is allocated.
   claim never uses Buffer.new except [Form.run]
 
   var core = Core.new(memory, machine)
@@ -277,7 +236,7 @@ pub fn Image.run_from(
   claim (fails Refused) == (index is none)
   claim if fails Refused(refused) { refused.label == label and Form.run never called }
 
-  // The results and any fault are those of the program that was encoded, started at that label.
+  // Rules 1 and 9: the results and any fault are those of the program, started at that label.
   claim if index is some(named) { found is :label(own) and own.index == named }
   claim if succeeds { expected.is_reported_as(result.results, none, machine) }
   claim if fails Stopped(stopped) {
@@ -300,7 +259,7 @@ inline fn Form.run(self, edit core: Core, start: Start, arguments: [i32]) -> (Fa
   claim core.ending(result.0)
     == ending_of(@operations(), start, arguments, old core.memory, core.machine)
 
-  // There's nowhere for an expanded copy of the program to go.
+  // Rule 5: there's nowhere for an expanded copy of the program to go.
   claim never allocates
 
   machine = core.machine
@@ -318,7 +277,7 @@ inline fn Form.run(self, edit core: Core, start: Start, arguments: [i32]) -> (Fa
   }
 }
 
-// Any two images of a program give the same results, even when it faults.
+// Rule 1: any two images of a program give the same results, even when it faults.
 pub proof fn results_match(a: Image, b: Image, arguments: [i32], memory: [i32], machine: Machine) {
   require a.form.operations() == b.form.operations()
   claim if a.results(arguments, memory, machine) returns first

@@ -1,7 +1,10 @@
-// Reports each of an image's tables, with what it occupies and what it saves.
+// Reports each of an image's tables, with what it occupies and what it saves. That's measured
+// against the image that would be written without it.
 
 import ./choice { Choice }
+import ./encoder
 import ./fitter { Fitter }
+import ./format { CodedImage }
 import ./header
 import ./layout { Layout }
 import ./opcode { Opcode }
@@ -9,16 +12,63 @@ import ./operand_table { slot_count, slot_of, slot_opcodes }
 import ./packing { Packing }
 import ./report { ExtraTable, OperandTable, are_codes_of, are_reported }
 
+// The image that these tables would give. Only claims call this.
+pub fn written(fitter: Fitter, choice: Choice) -> CodedImage {
+  claim result.plan.size() == fitter.image_bits(choice)
+
+  encoder.encode(fitter.coder, fitter.fit(choice))
+}
+
+// Whether the image without a table is longer than `bits`, by just what was reported.
+spec fn pays_as_reported(
+  without: CodedImage,
+  bits: Int,
+  occupied_bits: Int,
+  saved_bits: Int,
+) -> Bool {
+  without.plan.size() > bits and without.plan.size() == bits - occupied_bits + saved_bits
+}
+
+pub spec fn extra_tables_pay(tables: [ExtraTable], fitter: Fitter, choice: Choice) -> Bool {
+  every each in tables {
+    if written(fitter, choice.toggled(Int(each.after))) returns without {
+      pays_as_reported(without, fitter.image_bits(choice), each.occupied_bits, each.saved_bits)
+    }
+  }
+}
+
+pub spec fn operand_tables_pay(tables: [OperandTable], packing: Packing) -> Bool {
+  Packing { fitter, choice, censuses } = packing
+  every each in tables {
+    slot_of(each.opcode) is some(slot)
+      and censuses.get(slot) is some(census)
+      and if written(census.list(fitter, []), choice) returns without {
+        pays_as_reported(without, fitter.image_bits(choice), each.occupied_bits, each.saved_bits)
+      }
+  }
+}
+
+// Whether the image would be longer with any one value unlisted.
+pub spec fn values_pay(packing: Packing) -> Bool {
+  Packing { fitter, choice, censuses } = packing
+  every slot, census in censuses {
+    every value in fitter.coder.operand_tables.values(slot) {
+      if written(census.unlist(fitter, value), choice) returns without {
+        without.plan.size() > fitter.image_bits(choice)
+      }
+    }
+  }
+}
+
+// `chosen` is the choice's layout, which takes too long to work out again.
 pub fn extra_tables(fitter: Fitter, choice: Choice, chosen: Layout) -> List<ExtraTable> {
+  proved require chosen.bits.total() == fitter.image_bits(choice)
   claim every owner, is_owner in chosen.choice.owners {
     is_owner == result.any(extra => Int(extra.after) == owner)
   }
 
-  claim every extra in result {
-    are_codes_of(extra.codes, chosen.codebook, extra.after)
-      and fitter.image_bits(choice.toggled(Int(extra.after)))
-        == chosen.bits.total() - extra.occupied_bits + extra.saved_bits
-  }
+  claim every extra in result { are_codes_of(extra.codes, chosen.codebook, extra.after) }
+  claim extra_tables_pay(result, fitter, choice)
 
   var extras = List<ExtraTable>()
   for owner, after in Opcode.all {
@@ -26,11 +76,8 @@ pub fn extra_tables(fitter: Fitter, choice: Choice, chosen: Layout) -> List<Extr
       (is_owner and other < owner) == extras.any(extra => Int(extra.after) == other)
     }
 
-    invariant every extra in extras {
-      are_codes_of(extra.codes, chosen.codebook, extra.after)
-        and fitter.image_bits(choice.toggled(Int(extra.after)))
-          == chosen.bits.total() - extra.occupied_bits + extra.saved_bits
-    }
+    invariant every extra in extras { are_codes_of(extra.codes, chosen.codebook, extra.after) }
+    invariant extra_tables_pay(extras, fitter, choice)
 
     if not chosen.choice.owners[owner] { continue }
     codes = report.opcode_codes(chosen.codebook, after)
@@ -45,32 +92,23 @@ pub fn extra_tables(fitter: Fitter, choice: Choice, chosen: Layout) -> List<Extr
 
 pub fn operand_tables(packing: Packing) -> List<OperandTable> {
   claim are_reported(packing.fitter.coder.operand_tables, result)
-  claim every reported in result {
-    slot_of(reported.opcode) is some(slot)
-      and packing.censuses[slot].list(packing.fitter, []).image_bits(packing.choice)
-        == packing.fitter.image_bits(packing.choice) - reported.occupied_bits + reported.saved_bits
-  }
+  claim operand_tables_pay(result, packing)
 
-  chosen = packing.fitter.fit(packing.choice)
+  Packing { fitter, choice, censuses } = packing
+  chosen = fitter.fit(choice)
   var tables = List<OperandTable>()
-  for slot, codes in packing.fitter.coder.operand_tables.slots {
+  for slot, codes in fitter.coder.operand_tables.slots {
     invariant every other in 0..slot_count {
-      (other < slot and not packing.fitter.coder.operand_tables.slots[other].is_empty())
+      (other < slot and not fitter.coder.operand_tables.slots[other].is_empty())
         == tables.any(reported => reported.opcode == slot_opcodes[other])
     }
 
-    invariant every reported in tables {
-      slot_of(reported.opcode) is some(own)
-        and packing.censuses[own].list(packing.fitter, []).image_bits(packing.choice)
-          == packing.fitter.image_bits(packing.choice)
-            - reported.occupied_bits
-            + reported.saved_bits
-    }
+    invariant operand_tables_pay(tables, packing)
 
     if codes.is_empty() { continue }
     opcode = slot_opcodes[slot]
     occupied_bits = header.operand_table_bits(chosen.stored_tables.slots[slot])
-    bits_without = packing.censuses[slot].list(copy packing.fitter, []).image_bits(packing.choice)
+    bits_without = censuses[slot].list(copy fitter, []).image_bits(choice)
     tables.push(OperandTable {
       opcode,
       values: report.value_codes(opcode, codes),
