@@ -7,37 +7,44 @@ import ./fitter { Fitter }
 import ./header
 import ./layout { Layout }
 import ./number { Order }
+import ./opcode { Opcode }
 import ./operand_table { Operand, OperandCodes, Slot, slot_opcodes }
+import ./program { Operation }
 
 const largest_table = 32
 
 // The most values that one table may list. The escape doesn't count.
 pub type MaxValues = Int where 0 <= it <= largest_table
 
-// How many operands there are, and the bits that they take as numbers of each order.
-data Tally { count: Int, bits: List<Int> }
+// One operand in the program, and the number that's written for it if no table lists it. They only
+// differ for a call, whose value is its routine and whose number is its distance.
+data Use { value: u32, number: u32 }
 
-fn Tally.of(numbers: [u32]) -> Tally {
-  Tally { count: numbers.size, bits: number.sizes_by_order(numbers) }
-}
-
-data Candidate { value: u32, tally: Tally }
+// How often a value is used. A table has to store it once, so its cost, which is what a table could
+// save, is the bits of the uses after the first.
+data Tally { value: u32, count: u32, cost: Int }
 
 pub type Census {
   pub readonly slot: Slot,
   // The order that the opcode has without a table.
   plain_order: Order,
-  all: Tally,
-  // The values that may be listed, with the costliest first.
-  candidates: List<Candidate>,
-  // The commonest values and the costliest, each in order, and as many as a table may list.
-  rankings: List<List<u32>>,
+  // How many uses there are in all, and the bits that they take as numbers of each order.
+  use_count: Size,
+  all_sizes: List<Int>,
+  // Each of these is in order, and has as many values as a table may list.
+  commonest: List<u32>,
+  costliest: List<u32>,
+  // The values in either list, with the costliest first.
+  candidates: List<Tally>,
+  // Each candidate's share of `all_sizes`. It would be too slow to keep this in every value's
+  // tally.
+  sizes_by_value: Map<u32, List<Int>>,
 }
   claim are_distinct(@candidates)
 
-spec fn are_distinct(candidates: [Candidate]) -> Bool {
-  every i in 0..candidates.size {
-    every j in 0..i { candidates[i].value != candidates[j].value }
+spec fn are_distinct(tallies: [Tally]) -> Bool {
+  every i in 0..tallies.size {
+    every j in 0..i { tallies[i].value != tallies[j].value }
   }
 }
 
@@ -46,59 +53,64 @@ pub fn Census.new(coder: Coder, layout: Layout, slot: Slot, max_values: MaxValue
   claim result.slot == slot
 
   opcode = slot_opcodes[slot]
-  var uses = List<(u32, u32)>(), rank = 0
-  for operation in coder.operations {
+  uses = uses_of(opcode, coder.operations, layout.distances)
+  plain_order = coder.header_orders(layout.choice.distance_orders)[Int(opcode)]
+  by_cost = costliest_first(uses, plain_order)
+  var by_count = copy by_cost
+  by_count.sort_by_int(tally => -Int(tally.count))
+
+  commonest = by_count.first_items(max_values).map(tally => tally.value)
+  costliest = by_cost.first_items(max_values).map(tally => tally.value)
+  candidates = by_cost.filter(tally => commonest.has(tally.value) or costliest.has(tally.value))
+  sizes_by_value = Map.of(candidates, tally => {
+    (tally.value, sizes_by_order(uses.filter(use => use.value == tally.value)))
+  })
+
+  Census {
+    slot,
+    plain_order,
+    use_count: uses.size,
+    all_sizes: sizes_by_order(uses),
+    commonest,
+    costliest,
+    candidates,
+    sizes_by_value,
+  }
+}
+
+fn uses_of(opcode: Opcode, operations: [Operation], distances: [u32]) -> List<Use> {
+  var uses = List<Use>(), rank = 0
+  for operation in operations {
     is_branch = operation.opcode.operand is :target
     if operation.opcode == opcode {
-      uses.push(
-        (operation.operand, if is_branch { layout.distances[rank] } else { operation.operand })
-      )
+      value = operation.operand
+      uses.push(Use { value, number: if is_branch { distances[rank] } else { value } })
     }
 
     rank += Int(is_branch)
   }
 
-  plain_order = coder.header_orders(layout.choice.distance_orders)[Int(opcode)]
-  by_cost = costliest_first(uses, plain_order)
-  var by_count = copy by_cost
-  by_count.sort_by_int(((_, usage)) => -usage.count)
-  rankings: List<List<u32>> = [
-    first_values(by_count, max_values),
-    first_values(by_cost, max_values),
-  ]
-  values = by_cost.map(((value, _)) => value).filter(value => rankings.any(each => each.has(value)))
-  candidates = values.map(value => {
-    numbers = uses.filter(use => use.0 == value).map(use => use.1)
-    Candidate { value, tally: Tally.of(numbers) }
-  })
-
-  Census { slot, plain_order, all: Tally.of(uses.map(use => use.1)), candidates, rankings }
+  uses
 }
 
-// A table has to store a value once, so what it can save is the bits of the later uses.
-data Usage { count: Int, repeated_bits: Int }
+fn sizes_by_order(uses: [Use]) -> List<Int> { number.sizes_by_order(uses.map(use => use.number)) }
 
-// Each use is a value, and the number that's written for it.
-fn costliest_first(uses: [(u32, u32)], order: Order) -> List<(u32, Usage)> {
-  claim every i in 0..result.size {
-    every j in 0..i { result[i].0 != result[j].0 }
+fn costliest_first(uses: [Use], order: Order) -> List<Tally> {
+  claim are_distinct(result)
+
+  var tallies = Map<u32, Tally>()
+  for use in uses {
+    invariant every value, tally in tallies { tally.value == value }
+
+    size = number.size(use.number, order)
+    edit tally = tallies.get_or_insert(use.value, Tally { value: use.value, count: 0, cost: -size })
+    tally.count += 1
+    tally.cost += size
   }
 
-  var usages = Map<u32, Usage>()
-  for (value, written) in uses {
-    size = number.size(written, order)
-    edit usage = usages.get_or_insert(value, Usage { count: 0, repeated_bits: -size })
-    usage.count += 1
-    usage.repeated_bits += size
-  }
-
-  var ranked = usages.into_list()
-  ranked.sort_by_int(((_, usage)) => -usage.repeated_bits)
+  var ranked = tallies.values()
+  ranked.sort_by_int(tally => -tally.cost)
   ranked
-}
-
-fn first_values(ranked: [(u32, Usage)], count: MaxValues) -> List<u32> {
-  ranked.first_items(count).map(((value, _)) => value)
 }
 
 // A table, the order of the operands that it leaves as numbers, and the bits of all the operands.
@@ -114,68 +126,81 @@ fn Census.coding(self, values: [u32]) -> Coding {
 
   listed = @candidates.filter(candidate => values.has(candidate.value))
   if listed.is_empty() {
-    return Coding { codes: [], order: @plain_order, operand_bits: @all.bits[@plain_order] }
+    return Coding { codes: [], order: @plain_order, operand_bits: @all_sizes[@plain_order] }
   }
 
-  var counts = [0; largest_table + 1], escaped = copy @all
+  var counts = [0; largest_table + 1]
+  var escaped_count: Int = @use_count
+  var escaped_sizes = copy @all_sizes
   for index, candidate in listed {
-    counts[index] = candidate.tally.count
-    escaped.count -= candidate.tally.count
-    for order, bits in candidate.tally.bits { escaped.bits[order] -= bits }
+    counts[index] = candidate.count
+    escaped_count -= candidate.count
+    for order, bits in @sizes_by_value[candidate.value] { escaped_sizes[order] -= bits }
   }
 
-  counts[listed.size] = escaped.count
+  counts[listed.size] = escaped_count
   var symbols = listed.map(candidate => Operand.value(candidate.value))
   symbols.push(:escape)
-  order = number.cheapest_order(escaped.bits)
+  order = number.cheapest_order(escaped_sizes)
   codes = code_table.derive(symbols, counts)
   code_bits = codes.sum(code => {
     code.length
       * counts[symbols.find(code.symbol) else panic("each code is for one of the symbols")]
   })
 
-  Coding { codes, order, operand_bits: code_bits + escaped.bits[order] }
+  Coding { codes, order, operand_bits: code_bits + escaped_sizes[order] }
 }
 
-// Gives the fitter a table of just these candidates, or no table if there are none.
-pub fn Census.list(self, take fitter: Fitter, values: [u32]) -> Fitter {
+// The same fitter, but with a table of just these candidates, or no table if there are none.
+pub fn with_values(take fitter: Fitter, census: Census, values: [u32]) -> Fitter {
   from fitter
   claim result.coder.operations == (old fitter).coder.operations
   claim every slot, codes in result.coder.operand_tables.slots {
-    slot == @slot or codes == (old fitter).coder.operand_tables.slots[slot]
+    slot == census.slot or codes == (old fitter).coder.operand_tables.slots[slot]
   }
 
-  claim every code in result.coder.operand_tables.slots[@slot] {
+  claim every code in result.coder.operand_tables.slots[census.slot] {
     if code.symbol is :value(value) { values.has(value) }
   }
 
-  claim if values.is_empty() { result.coder.operand_tables.slots[@slot].is_empty() }
+  claim if values.is_empty() { result.coder.operand_tables.slots[census.slot].is_empty() }
 
-  Coding { codes, order, .. } = @coding(values)
-  fitter.with_table(@slot, codes, order)
+  Coding { codes, order, .. } = census.coding(values)
+  fitter.with_table(census.slot, codes, order)
 }
 
-// Derives the fitter's table again, without one of its values.
-pub fn Census.unlist(self, take fitter: Fitter, value: u32) -> Fitter {
+pub fn without_table(take fitter: Fitter, census: Census) -> Fitter {
+  from fitter
+
+  with_values(fitter, census, [])
+}
+
+// The same fitter, but with its table derived again without one value.
+pub fn without_value(take fitter: Fitter, census: Census, value: u32) -> Fitter {
   from fitter
   claim result.coder.operations == (old fitter).coder.operations
-  claim every code in result.coder.operand_tables.slots[@slot] { code.symbol != :value(value) }
+  claim every code in result.coder.operand_tables.slots[census.slot] {
+    code.symbol != :value(value)
+  }
 
-  others = fitter.coder.operand_tables.values(@slot).filter(other => other != value)
-  @list(fitter, others)
+  others = fitter.coder.operand_tables.values(census.slot).filter(other => other != value)
+  with_values(fitter, census, others)
 }
 
-// Returns as many of each ranking's first values as look best, and at least one. It ignores what a
-// table does to distances and addresses, so the whole image has the last word.
+// The tables that are worth trying: one of the commonest values, and one of the costliest.
 pub fn Census.proposals(self) -> List<List<u32>> {
-  var proposals = @rankings.filter_map(values => {
-    estimates = List.filled_by(values.size, last => @estimate(values[..=last]))
-    last = try estimates.find_min_by(bits => bits)
-    copy values[..=last]
-  })
-
-  proposals.dedup()
+  var proposals = List<List<u32>>()
+  if @best_few(@commonest) is some(values) { proposals.push(values) }
+  if @best_few(@costliest) is some(values) { proposals.push_unique(values) }
   proposals
+}
+
+// Returns as many of the first values as look best, and at least one. It ignores what a table does
+// to distances and addresses, so the whole image has the last word.
+fn Census.best_few(self, values: [u32]) -> List<u32>? {
+  estimates = List.filled_by(values.size, last => @estimate(values[..=last]))
+  last = try estimates.find_min_by(bits => bits)
+  copy values[..=last]
 }
 
 fn Census.estimate(self, values: [u32]) -> Int {

@@ -4,6 +4,7 @@
 import random
 import /tests/sources
 import ./buffer { Buffer }
+import ./census { without_table, without_value }
 import ./context { Owners, context_of }
 import ./image { Image }
 import ./machine { Machine }
@@ -195,10 +196,11 @@ test "operand tables and their values pay, once the codes are fitted without the
   (owners, orders) = (owners_of(image), orders_of(image))
   for reported in image.operand_tables {
     census = chosen.censuses[slot_of(reported.opcode) else panic("its opcode has a slot")]
-    without = fitted_bits(sketch_of(census.list(copy chosen.fitter, []).coder, owners), orders)
+    without =
+      fitted_bits(sketch_of(without_table(copy chosen.fitter, census).coder, owners), orders)
     expect without - image.bits.total() >= reported.saved_bits - reported.occupied_bits
     for value in chosen.fitter.coder.operand_tables.values(census.slot) {
-      unlisted = sketch_of(census.unlist(copy chosen.fitter, value).coder, owners)
+      unlisted = sketch_of(without_value(copy chosen.fitter, census, value).coder, owners)
       expect fitted_bits(unlisted, orders) > image.bits.total()
     }
   }

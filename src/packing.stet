@@ -1,6 +1,6 @@
 // Chooses a packed image's operand tables, and the values in them.
 
-import ./census { Census, MaxValues }
+import ./census { Census, MaxValues, with_values, without_table, without_value }
 import ./choice { Choice }
 import ./fitter { Fitter }
 import ./operand_table { slot_count }
@@ -50,9 +50,10 @@ fn with_best_proposal(census: Census, take fitter: Fitter, choice: Choice) -> Fi
   claim result.coder.operations == (old fitter).coder.operations
 
   proposals = census.proposals()
-  best = proposals.find_min_by(values => census.list(copy fitter, values).image_bits(choice))
-    else return fitter
-  census.list(fitter, proposals[best])
+  best = proposals.find_min_by(
+    values => with_values(copy fitter, census, values).image_bits(choice)
+  ) else return fitter
+  with_values(fitter, census, proposals[best])
 }
 
 // Whether the image would be longer without this table, or with any one of its values unlisted.
@@ -61,9 +62,9 @@ pub spec fn pays(census: Census, fitter: Fitter, choice: Choice) -> Bool {
 
   bits = fitter.image_bits(choice)
   fitter.coder.operand_tables.slots[census.slot].is_empty()
-    or (census.list(fitter, []).image_bits(choice) > bits
+    or (without_table(fitter, census).image_bits(choice) > bits
       and every value in fitter.coder.operand_tables.values(census.slot) {
-        census.unlist(fitter, value).image_bits(choice) > bits
+        without_value(fitter, census, value).image_bits(choice) > bits
       })
 }
 
@@ -128,16 +129,16 @@ fn prune(census: Census, edit fitter: Fitter, choice: Choice) -> Bool {
       or (identical(fitter, old fitter)
         and best == fitter.image_bits(choice)
         and every other in values[done..] {
-          census.unlist(fitter, other).image_bits(choice) > best
+          without_value(fitter, census, other).image_bits(choice) > best
         })
 
-    candidate = census.unlist(fitter, value)
+    candidate = without_value(fitter, census, value)
     bits = candidate.image_bits(choice)
     if bits <= best { (fitter, best, has_changed) = (candidate, bits, true) }
   }
 
-  without_table = census.list(fitter, [])
-  if without_table.image_bits(choice) > best { return has_changed }
-  fitter = without_table
+  unlisted = without_table(fitter, census)
+  if unlisted.image_bits(choice) > best { return has_changed }
+  fitter = unlisted
   true
 }

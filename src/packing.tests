@@ -124,11 +124,11 @@ test "an image written without any one table or value is larger" (
 
   for reported in packed.operand_tables {
     census = censuses[operand_table.slot_of(reported.opcode) else panic("its opcode has a slot")]
-    expect written_bits(census.list(fitter, []), choice)
+    expect written_bits(without_table(fitter, census), choice)
       == bits - reported.occupied_bits + reported.saved_bits
     values = fitter.coder.operand_tables.values(census.slot).sorted()
     for value in values {
-      without = census.unlist(fitter, value)
+      without = without_value(fitter, census, value)
       expect without.coder.operand_tables.values(census.slot).sorted()
         == values.filter(other => other != value)
       expect written_bits(without, choice) > bits
@@ -145,7 +145,7 @@ test "settling removes values and tables that don't pay, and extra tables too" {
   var choice = Choice { ..fitter.baseline, owners: [true; opcode.opcode_count] }
   plain = fitter.fit(fitter.baseline)
   censuses = List.filled_by(slot_count, slot => Census.new(fitter.coder, plain, slot, 32))
-  for census in censuses { fitter = census.list(fitter, [1 << 31, 1, 2]) }
+  for census in censuses { fitter = with_values(fitter, census, [1 << 31, 1, 2]) }
   settle(censuses, edit fitter, edit choice)
   expect fitter.coder.operand_tables.values(0) == [1 << 31]
     and fitter.coder.operand_tables.values(1) == []

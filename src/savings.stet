@@ -1,6 +1,7 @@
 // Reports each of an image's tables, with what it occupies and what it saves. That's measured
 // against the image that would be written without it.
 
+import ./census { without_table, without_value }
 import ./choice { Choice }
 import ./encoder
 import ./fitter { Fitter }
@@ -42,7 +43,7 @@ pub spec fn operand_tables_pay(tables: [OperandTable], packing: Packing) -> Bool
   every each in tables {
     slot_of(each.opcode) is some(slot)
       and censuses.get(slot) is some(census)
-      and if written(census.list(fitter, []), choice) returns without {
+      and if written(without_table(fitter, census), choice) returns without {
         pays_as_reported(without, fitter.image_bits(choice), each.occupied_bits, each.saved_bits)
       }
   }
@@ -53,7 +54,7 @@ pub spec fn values_pay(packing: Packing) -> Bool {
   Packing { fitter, choice, censuses } = packing
   every slot, census in censuses {
     every value in fitter.coder.operand_tables.values(slot) {
-      if written(census.unlist(fitter, value), choice) returns without {
+      if written(without_value(fitter, census, value), choice) returns without {
         without.plan.size() > fitter.image_bits(choice)
       }
     }
@@ -108,7 +109,7 @@ pub fn operand_tables(packing: Packing) -> List<OperandTable> {
     if codes.is_empty() { continue }
     opcode = slot_opcodes[slot]
     occupied_bits = header.operand_table_bits(chosen.stored_tables.slots[slot])
-    bits_without = censuses[slot].list(copy fitter, []).image_bits(choice)
+    bits_without = without_table(copy fitter, censuses[slot]).image_bits(choice)
     tables.push(OperandTable {
       opcode,
       values: report.value_codes(opcode, codes),
