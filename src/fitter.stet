@@ -60,8 +60,8 @@ pub fn Fitter.fit(self, choice: Choice) -> Layout {
   claim result.choice.owners == choice.owners and result.plan(@coder).is_sound()
   claim result.bits.total() == result.plan(@coder).size()
   claim is_fitted(@coder, result)
-  claim result.bits.total() == unfitted_bits(@coder, result.choice)
-  claim result.bits.total() <= unfitted_bits(@coder, choice)
+  claim result.bits.total() == bits_with(@coder, result.choice)
+  claim result.bits.total() <= bits_with(@coder, choice)
 
   // Fitting a second time changes nothing, so a caller never has to repeat it.
   claim @is_final(result.choice)
@@ -75,7 +75,7 @@ pub fn Fitter.fit(self, choice: Choice) -> Layout {
       and best.plan(@coder).is_sound()
       and best.bits.total() == best.plan(@coder).size()
     invariant best == Layout.new(@coder, outline, best.choice.distance_orders)
-    invariant best.bits.total() <= unfitted_bits(@coder, choice)
+    invariant best.bits.total() <= bits_with(@coder, choice)
     invariant is_unbeaten_by(@coder, outline, best, tried)
     invariant rivals == @rivals_of(best)
     invariant if @is_final(choice) { best.choice == choice }
@@ -125,7 +125,7 @@ fn fitted_orders(coder: Coder, distances: [u32]) -> List<DistanceOrders> {
 }
 
 // The size of the image that has just this choice's orders.
-pub spec fn unfitted_bits(coder: Coder, choice: Choice) -> Int {
+pub spec fn bits_with(coder: Coder, choice: Choice) -> Int {
   opaque
 
   Layout.new(coder, Outline.new(coder, choice.owners), choice.distance_orders).bits.total()

@@ -106,7 +106,7 @@ pub fn Image.dense(program: Program) -> Image {
   claim result.encodes(program) and result.is_written_with(plain, choice)
 
   // Rule 3: each table pays.
-  claim extra_tables_pay(result.extra_tables, plain, choice)
+  claim extra_tables_pay(result.extra_tables, result.bits.total(), plain, choice)
 
   // No one more table would make it shorter, and nor would having none.
   claim every owner in 0..opcode_count {
@@ -129,9 +129,9 @@ pub fn Image.packed(program: Program, max_values: MaxValues = 32) -> Image {
   claim result.encodes(program) and result.is_written_with(packed.fitter, packed.choice)
 
   // Rule 3: each table pays, and so does each listed value.
-  claim extra_tables_pay(result.extra_tables, packed.fitter, packed.choice)
-  claim operand_tables_pay(result.operand_tables, packed)
-  claim values_pay(packed)
+  claim extra_tables_pay(result.extra_tables, result.bits.total(), packed.fitter, packed.choice)
+  claim operand_tables_pay(result.operand_tables, result.bits.total(), packed)
+  claim values_pay(result.bits.total(), packed)
 
   // No one more extra table would make it shorter.
   claim selection.is_settled(packed.fitter, packed.choice)
@@ -146,6 +146,7 @@ pub fn Image.packed(program: Program, max_values: MaxValues = 32) -> Image {
   }
 
   chosen = packing.choose(program.operations, max_values)
+  proof savings.pruned_values_pay(chosen)
   coded_image(chosen.fitter, chosen.choice, program.labels, savings.operand_tables(chosen))
 }
 
@@ -177,7 +178,7 @@ fn coded_image(
   claim if fitter.fit(choice).choice == choice { result.is_written_with(fitter, choice) }
 
   // Rule 3: each extra table pays.
-  claim extra_tables_pay(result.extra_tables, fitter, choice)
+  claim extra_tables_pay(result.extra_tables, result.bits.total(), fitter, choice)
 
   // Rule 11: fitting its number codes again, to the distances that it holds, wouldn't shorten it.
   claim result.form is :coded(image)
@@ -237,7 +238,6 @@ pub fn Image.run_from(
   claim if fails Refused(refused) { refused.label == label and Form.run never called }
 
   // Rules 1 and 9: the results and any fault are those of the program, started at that label.
-  claim if index is some(named) { found is :label(own) and own.index == named }
   claim if succeeds { expected.is_reported_as(result.results, none, machine) }
   claim if fails Stopped(stopped) {
     expected.is_reported_as(stopped.outcome.results, stopped.fault, machine)

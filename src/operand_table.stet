@@ -81,7 +81,7 @@ pub fn OperandTables.empty() -> OperandTables {
   OperandTables { slots: [OperandCodes(); slot_count] }
 }
 
-pub fn OperandTables.with_table(self, slot: Slot, take codes: OperandCodes) -> OperandTables {
+pub fn OperandTables.with_table(take self, slot: Slot, take codes: OperandCodes) -> OperandTables {
   proved require codes.is_empty() or code_table.is_canonical(codes)
 
   var slots = @slots

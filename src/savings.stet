@@ -10,7 +10,7 @@ import ./header
 import ./layout { Layout }
 import ./opcode { Opcode }
 import ./operand_table { slot_count, slot_of, slot_opcodes }
-import ./packing { Packing }
+import ./packing { Packing, pays }
 import ./report { ExtraTable, OperandTable, are_codes_of, are_reported }
 
 // The image that these tables would give. Only claims call this.
@@ -30,46 +30,69 @@ spec fn pays_as_reported(
   without.plan.size() > bits and without.plan.size() == bits - occupied_bits + saved_bits
 }
 
-pub spec fn extra_tables_pay(tables: [ExtraTable], fitter: Fitter, choice: Choice) -> Bool {
+pub spec fn extra_tables_pay(
+  tables: [ExtraTable],
+  bits: Int,
+  fitter: Fitter,
+  choice: Choice,
+) -> Bool {
   every each in tables {
     if written(fitter, choice.toggled(Int(each.after))) returns without {
-      pays_as_reported(without, fitter.image_bits(choice), each.occupied_bits, each.saved_bits)
+      pays_as_reported(without, bits, each.occupied_bits, each.saved_bits)
     }
   }
 }
 
-pub spec fn operand_tables_pay(tables: [OperandTable], packing: Packing) -> Bool {
+pub spec fn operand_tables_pay(tables: [OperandTable], bits: Int, packing: Packing) -> Bool {
   Packing { fitter, choice, censuses } = packing
   every each in tables {
     slot_of(each.opcode) is some(slot)
       and censuses.get(slot) is some(census)
       and if written(without_table(fitter, census), choice) returns without {
-        pays_as_reported(without, fitter.image_bits(choice), each.occupied_bits, each.saved_bits)
+        pays_as_reported(without, bits, each.occupied_bits, each.saved_bits)
       }
   }
 }
 
-// Whether the image would be longer with any one value unlisted.
-pub spec fn values_pay(packing: Packing) -> Bool {
+// Whether the image would be longer than `bits` with any one value unlisted.
+pub spec fn values_pay(bits: Int, packing: Packing) -> Bool {
   Packing { fitter, choice, censuses } = packing
   every slot, census in censuses {
     every value in fitter.coder.operand_tables.values(slot) {
-      if written(without_value(fitter, census, value), choice) returns without {
-        without.plan.size() > fitter.image_bits(choice)
+      if without_value(fitter, census, value) returns others
+          and written(others, choice) returns without {
+        without.plan.size() > bits
       }
     }
   }
 }
 
+// Pruning judges an image by its layout, which has the size that it would be written in.
+pub proof fn pruned_values_pay(packing: Packing) {
+  require every slot, census in packing.censuses {
+    census.slot == slot and pays(census, packing.fitter, packing.choice)
+  }
+
+  claim if packing.fitter.image_bits(packing.choice) returns bits { values_pay(bits, packing) }
+
+  Packing { fitter, choice, censuses } = packing
+  prove every slot, census in censuses {
+    every value in fitter.coder.operand_tables.values(slot) {
+      without_value(fitter, census, value).image_bits(choice) > fitter.image_bits(choice)
+    }
+  } by {
+    unfold pays(census, fitter, choice)
+  }
+}
+
 // `chosen` is the choice's layout, which takes too long to work out again.
 pub fn extra_tables(fitter: Fitter, choice: Choice, chosen: Layout) -> List<ExtraTable> {
-  proved require chosen.bits.total() == fitter.image_bits(choice)
   claim every owner, is_owner in chosen.choice.owners {
     is_owner == result.any(extra => Int(extra.after) == owner)
   }
 
   claim every extra in result { are_codes_of(extra.codes, chosen.codebook, extra.after) }
-  claim extra_tables_pay(result, fitter, choice)
+  claim extra_tables_pay(result, chosen.bits.total(), fitter, choice)
 
   var extras = List<ExtraTable>()
   for owner, after in Opcode.all {
@@ -78,7 +101,7 @@ pub fn extra_tables(fitter: Fitter, choice: Choice, chosen: Layout) -> List<Extr
     }
 
     invariant every extra in extras { are_codes_of(extra.codes, chosen.codebook, extra.after) }
-    invariant extra_tables_pay(extras, fitter, choice)
+    invariant extra_tables_pay(extras, chosen.bits.total(), fitter, choice)
 
     if not chosen.choice.owners[owner] { continue }
     codes = report.opcode_codes(chosen.codebook, after)
@@ -93,7 +116,7 @@ pub fn extra_tables(fitter: Fitter, choice: Choice, chosen: Layout) -> List<Extr
 
 pub fn operand_tables(packing: Packing) -> List<OperandTable> {
   claim are_reported(packing.fitter.coder.operand_tables, result)
-  claim operand_tables_pay(result, packing)
+  claim operand_tables_pay(result, packing.fitter.image_bits(packing.choice), packing)
 
   Packing { fitter, choice, censuses } = packing
   chosen = fitter.fit(choice)
@@ -104,7 +127,7 @@ pub fn operand_tables(packing: Packing) -> List<OperandTable> {
         == tables.any(reported => reported.opcode == slot_opcodes[other])
     }
 
-    invariant operand_tables_pay(tables, packing)
+    invariant operand_tables_pay(tables, chosen.bits.total(), packing)
 
     if codes.is_empty() { continue }
     opcode = slot_opcodes[slot]

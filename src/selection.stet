@@ -1,25 +1,26 @@
 // Chooses which opcodes get a table of their own.
 
 import ./choice { Choice }
-import ./fitter { Fitter, unfitted_bits }
+import ./fitter { Fitter, bits_with }
 import ./opcode { opcode_count }
 
 pub fn choose(fitter: Fitter) -> Choice {
   claim is_settled(fitter, result)
 
   // Asking for extra tables never costs memory.
-  claim fitter.image_bits(result) <= fitter.image_bits(fitter.baseline)
+  claim bits_with(fitter.coder, result) <= fitter.image_bits(fitter.baseline)
 
   improve(fitter, fitter.baseline)
 }
 
 // Without any one of the chosen tables the image would be larger, and no other would shrink it.
 pub spec fn is_settled(fitter: Fitter, choice: Choice) -> Bool {
-  choice == fitter.fit(choice).choice and every owner in 0..opcode_count {
+  bits = bits_with(fitter.coder, choice)
+  fitter.is_final(choice) and every owner in 0..opcode_count {
     if choice.owners[owner] {
-      fitter.image_bits(choice.toggled(owner)) > fitter.image_bits(choice)
+      fitter.image_bits(choice.toggled(owner)) > bits
     } else {
-      fitter.image_bits(choice.toggled(owner)) >= fitter.image_bits(choice)
+      fitter.image_bits(choice.toggled(owner)) >= bits
     }
   }
 }
@@ -30,17 +31,17 @@ pub spec fn is_settled(fitter: Fitter, choice: Choice) -> Bool {
 // be kept just because it happened to lead to better ones.
 pub fn improve(fitter: Fitter, first: Choice) -> Choice {
   claim is_settled(fitter, result)
-  claim fitter.image_bits(result) <= fitter.image_bits(first)
+  claim bits_with(fitter.coder, result) <= fitter.image_bits(first)
 
   fitted = fitter.fit(first)
   var choice = fitted.choice, best = fitted.bits.total()
   loop {
-    invariant fitter.is_final(choice) and best == unfitted_bits(fitter.coder, choice)
+    invariant fitter.is_final(choice) and best == bits_with(fitter.coder, choice)
     invariant best <= fitter.image_bits(first)
 
     var has_changed = false
     for owner in 0..opcode_count {
-      invariant fitter.is_final(choice) and best == unfitted_bits(fitter.coder, choice)
+      invariant fitter.is_final(choice) and best == bits_with(fitter.coder, choice)
       invariant best <= fitter.image_bits(first)
       invariant has_changed or every tried in 0..owner {
         fitter.image_bits(choice.toggled(tried)) >= best + Int(choice.owners[tried])

@@ -11,6 +11,11 @@ pub data Label { position: Size, index: Size }
 
 // Returns none if no instruction has that label.
 pub inline fn Start.at_label(labels: Labels, name: Str) -> Start? {
+  claim match labels.value.get(name) {
+    some(index) => result is some(:label(label)) and label.index == index
+    none => result is none
+  }
+
   position = try labels.value.position(name)
   :label(Label { position, index: labels.value.value_at(position) })
 }
