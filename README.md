@@ -1,41 +1,62 @@
 # bitcore
-What would the densest instruction encoding cost your firmware in speed? Build a program by calls, and bitcore gives its commonest opcodes the shortest codes, with separate tables for what follows different opcodes. It can give common operands short codes too. An invented processor then runs those bits through a small refill buffer, jumping to bit addresses. You get the results, the stalls, and the size with the tables included.
+This package is for firmware authors who have very little program memory, and who wonder what the densest instruction encoding would cost in speed. You build a program by calls, and bitcore encodes it in four ways. An invented 32-bit stack processor then runs each encoding straight from its bits. You get the program's results, its size in bytes and its time in cycles.
 
-## Using it
-Add this folder to your project with `stet add DIR local/bitcore`.
+An encoded program is called an *image*. Most images begin with *tables*, which give short codes to whatever the program writes most often. An image's size includes its tables.
+
+| Encoding | How it writes a program |
+|-|-|
+| `Image.fixed_width` | Every instruction has 5 bits of opcode, and room for the program's widest operand. There are no tables. |
+| `Image.single_table` | One table, the *base table*, gives the commonest opcodes the shortest codes. |
+| `Image.dense` | It adds *extra tables*. Each belongs to one opcode, and codes whichever opcode comes next. If `add` always follows `dup`, it can take no bits there. |
+| `Image.packed` | It adds *operand tables* as well, which give short codes to common constants, addresses and called routines. |
+
+An extra table or an operand table is kept only if it *pays*, which means that the whole image would be longer without it. A tiny program can still be smallest in fixed-width form, since the other three always carry a base table.
+
+## Comparing the four encodings
+Add this folder to your project with `stet add DIR local/bitcore`, and run this as its src/main.stet.
 
 ```stet
-import local/bitcore { Builder, Image, Machine }
+import local/bitcore { Builder, Image }
 
 fn main() {
-  // Adds n + (n - 1) + … + 1 to the word at address 0.
+  // Scales and offsets each of 24 readings in memory, as many times as the argument says.
   var code = Builder.new()
   code.label("again")
-  code.emit([:dup, :get(0), :add, :set(0)])
-  code.emit([:push(1), :subtract, :dup, :jump_if_not_zero("again")])
+  for channel in 0..24 {
+    code.emit([:get(u32(channel)), :call("scale"), :push(1_000), :add, :set(u32(channel))])
+  }
 
-  image = Image.dense(code.finish())
-  outcome = image.run([100], memory: [0], machine: Machine { bus_bits: 8 })
-  Console.print("sum {outcome.results.memory[0]}, {image.bytes().size} bytes")
-  Console.print("{outcome.cycles()} cycles, {outcome.stalls.total()} of them stalls")
+  code.emit([:push(1), :subtract, :dup, :jump_if_not_zero("again"), :halt])
+  code.label("scale")
+  code.emit([:push(3), :multiply, :push(2), :shift_right, :ret])
+  program = code.finish()
+
+  images = [
+    ("fixed width", Image.fixed_width(program)),
+    ("single table", Image.single_table(program)),
+    ("dense", Image.dense(program)),
+    ("packed", Image.packed(program)),
+  ]
+
+  for (name, image) in images {
+    outcome = image.run([10], memory: List.filled(24, i32(0)))
+    Console.print("{name}: {image.bytes().size} bytes, {outcome.cycles()} cycles")
+  }
 }
 ```
 
-| Call | What it does |
-|-|-|
-| `code.emit(instructions)`, `code.label(name)` | Adds instructions, or names the next one. |
-| `code.finish()` | Resolves the labels, and adds a halt if the program could run past its end. A program has at most 2^24 instructions, so that a jump's distance fits in a word. |
-| `Image.packed(program, max_values)` | Codes its opcodes as `dense` does, and adds operand tables that pay for themselves. Each lists at most `max_values` values, from 0 to the default of 32. |
-| `Image.dense(program)` | Codes its opcodes with every extra table that pays for itself. |
-| `Image.single_table(program)` | Codes them with only the base table. |
-| `Image.fixed_width(program)` | Gives each instruction 5 bits of opcode, and room for the program's widest operand. |
-| `image.bytes()`, `image.bits` | The whole image, and how many bits go to tables, opcodes, operands and markers. |
-| `image.base_table`, `image.extra_tables` | The codes, and what each extra table occupies and saves. |
-| `image.operand_tables` | Each operand table's opcode, values and codes, any escape's code, and what it occupies and saves. A routine is given as the number of its first instruction, counting from 0. |
-| `image.run(arguments, memory, machine)` | Runs to a halt, and returns the stack, memory, instruction count and stalls. On a fault it fails with `Stopped`, which has the same so far. |
-| `image.run_from(label, arguments, memory, machine)` | Does the same from a label, and also ends at a ret with no call to go back to. It fails with `Refused` if no instruction has that label. |
+It prints:
 
-The processor is a 32-bit stack machine, whose 31 instructions are listed in [src/instruction.stet](src/instruction.stet). By default a `Machine` allows 256 words of stack, 256 nested calls and a billion instructions. Both stacks are allocated in full, so a limit that's too large for the host ends your program. [src/format.stet](src/format.stet) gives the image's format.
+```text
+fixed width: 260 bytes, 2931 cycles
+single table: 170 bytes, 3682 cycles
+dense: 137 bytes, 2931 cycles
+packed: 72 bytes, 2931 cycles
+```
+
+So this program's packed image is less than a third of its fixed-width size, and just as fast. Other programs pay for their bytes in cycles, as the demo below does.
+
+[src/instruction.stet](src/instruction.stet) lists the processor's 31 instructions.
 
 ## Timing one routine
 Name a routine's or a handler's label, and you get what it costs with the codes of your real image. Any label will do, even one that nothing jumps to or calls.
@@ -59,28 +80,50 @@ fn main() {
     return
   }
 
-  Console.print("{outcome.results.stack} in {outcome.cycles()} cycles")  // [42] in 4 cycles
+  Console.print("{outcome.results.stack} in {outcome.cycles()} cycles")
 }
 ```
 
-The run starts with no call in progress, and that costs one jump stall. The ret that ends it counts as an instruction, but costs no jump stall. With `run`, such a ret is a fault.
+It prints:
 
-A name that the program has no label for is refused, and so is a label that no instruction of the finished program follows. Nothing runs then. The processor is told where to start with each run, so names take no room in the image's bytes.
+```text
+[42] in 4 cycles
+```
 
-## Operand tables
-In a packed image, each of push, get, set and call may have a table of values, whose codes are written in place of those operands. A call's value is its routine, wherever it's called from. Any other operand is written as an escape code and then as a number, and jumps keep their distances. The tables count among `bits.tables`, and their codes among `bits.operands`. If no table pays, the packed image is the dense one, byte for byte.
+That's three instructions, and the one cycle that any run takes to start. No call is in progress, so a ret with no call to go back to ends the run, and costs no more than any other instruction. With `run`, such a ret is a fault.
 
-**What's tried** as an opcode's table is its n commonest values, and its n costliest, for every n up to `max_values`. A value's cost is the bits that its uses after the first take in the dense image, and that also breaks ties between equally common values. The best n of each kind is found by the bits of the table and its operands alone. Of those two tables, the one that gives the shorter image is taken, and then any value or table that doesn't pay is removed.
+A name that the program has no label for is refused, and so is a label that no instruction of the finished program follows. Nothing runs then. The processor is told where to start with each run, so a label that nothing jumps to or calls takes no room in the image.
 
-**That can miss** a better table that mixes the two kinds, such as a common 0 with a rare but wide constant, or that has a value of neither kind. It can also miss an n that's only better for how it shortens jumps and calls, or tables that only pay together. So a higher `max_values` may now and then give a larger image.
+## The calls
+| Call | What it does |
+|-|-|
+| `code.emit(instructions)`, `code.label(name)` | These add instructions, or name the next one. |
+| `code.finish()` | It resolves the labels, and adds a halt if the program could run past its end. |
+| `Image.fixed_width(program)`, `Image.single_table(program)`, `Image.dense(program)` | Each makes that image of the program. |
+| `Image.packed(program, max_values)` | It makes the packed image. Each operand table lists at most `max_values` values, from 0 to the default of 32. |
+| `image.bytes()`, `image.bits` | These give the whole image, and what its bits are spent on. |
+| `image.base_table`, `image.extra_tables`, `image.operand_tables` | These give each table's codes, and the bits that an extra table or an operand table occupies and saves. [src/report.stet](src/report.stet) describes their fields. |
+| `image.run(arguments, memory, machine)` | It runs to a halt, with the arguments on the stack, and returns the stack, memory, instruction count and lost cycles. On a fault it fails with `Stopped`, which has the same so far. |
+| `image.run_from(label, arguments, memory, machine)` | It does the same from a label, and fails with `Refused` if no instruction has that label. |
 
-## Distances and savings
-In every coded image, each kind of jump has its own number code, and so do calls. These are fitted to the distances that this image writes. A code and its distances affect each other, so the fit may not be the best possible. It stops when fitting all the codes once more, to the distances that the image holds, wouldn't make it shorter.
+A `Machine` describes the processor, as in `Machine { bus_bits: 8 }`. By default it allows 256 words of stack, 256 nested calls and a billion instructions.
 
-A table, or a value in one, is judged against the image without it, with all of that image's codes derived again. The fit of its distances' codes starts from your image's. That's also what `saved_bits` is measured against. A saving is judged in bits, and needn't come to a whole byte.
+## Where the cycles go
+The processor reads its image through a small *refill buffer*. At the start of each cycle, that gets one aligned word of the machine's `bus_bits` (16 by default), if the word fits within `buffer_bits` (32). The decoder resolves `decode_bits` (4) of a code in each cycle. Loading the tables, switching between them and looking up a value are free.
 
-## The demo
-`stet build demo/main.stet -o tmp/demo && tmp/demo` compares the four encodings on three programs, and prints one's tables. This is its controller of 2,767 instructions:
+An instruction has to decode the same way however it's reached, so every target of a jump or a call is coded with the base table. If the opcode before a target has an extra table, the image has a *marker* between them. That's a code that does nothing but switch back to the base table, and jumps land after it. A return selects the table that follows `call`, as falling through would. A run from a label starts after any marker, and is given the table that its first instruction is coded with.
+
+An instruction takes one cycle. Any other cycle is a *stall*, and `outcome.stalls` counts five kinds:
+
+| Stall | When it happens |
+|-|-|
+| `refill` | The decoder has used all that's in the buffer, and waits for another word. |
+| `jump` | A taken jump, a call, a return to a caller or the start of a run empties the buffer, and fetches the word that the target is in. |
+| `long_code` | An opcode's code stalls once for each further `decode_bits`, or part of that. These cycles come after the whole code has been taken from the buffer, and before its operand is. Fixed-width opcodes never stall this way. |
+| `rejoin` | The decoder reads a marker. |
+| `operand_code` | A code from an operand table stalls in the same way as a long opcode's. It's taken whole, when the operand would have been, and these cycles come before anything that follows it is taken. Only a packed image has them. |
+
+`stet build demo/main.stet -o tmp/demo && tmp/demo` compares the four encodings on three programs, and prints one's tables. These are the bytes, stalls and cycles of its controller, which has 2,767 instructions:
 
                   bytes  refill    jump  long code  rejoin  operand code   cycles  on an 8-bit bus
     fixed width   5,880  13,104  38,003          0       0             0  353,425          668,545
@@ -88,53 +131,66 @@ A table, or a value in one, is judged against the image without it, with all of 
     dense         2,434   1,300  38,003          0       0             0  341,621          344,922
     packed        2,089     100  38,003          0       0        94,513  434,934          435,935
 
-So packing saves 14% of its bytes, and costs 27% more cycles. Most of its 32 addresses get codes of 5 bits, which is one more than the default decoder resolves in a cycle. Tables are chosen by size alone.
+So packing saves 14% of the dense image's bytes, and costs 27% more cycles. Most of the controller's 32 addresses get codes of 5 bits, which is one more than the default decoder resolves in a cycle. Tables are chosen by size alone.
 
-A tiny program can be larger when it's coded, since it still carries a base table.
+## How the codes are chosen
+**Number codes.** In a single-table, dense or packed image, an operand that no table lists is written in a *number code*, which takes more bits for a larger number. Each opcode gets the one of 32 such codes that suits its operands. The number that a jump or a call writes is its *distance*, which is how many bits away its target is. [src/format.stet](src/format.stet) gives the whole format.
 
-bench/main.stet times the package itself. On one Xeon core it runs 100 to 190 million coded instructions a second. `Image.dense` takes about 40 ms for 56,000 instructions, and 25 to 30 s for 16.7 million. `Image.packed` measures the whole image again for each value that it lists, so its time also grows in proportion to the program: about 0.3 s for 56,000 instructions, 3 s for 560,000 and two minutes for 16.7 million. Repetitive code in which the branches keep lengthening each other has taken up to 30 times as long for its size.
+**Distances.** A number code and its distances affect each other, so they're *fitted* by working out each in turn. That stops when fitting all the codes once more, to the distances that the image holds, wouldn't make it shorter.
 
-## Timing
-An instruction takes one cycle. At the start of each cycle, the buffer gets one aligned word of `bus_bits` (16 by default) if that fits within `buffer_bits` (32). Loading the tables, switching between them and looking up a value are free. Each stall is one more cycle:
+**Operand tables.** In a packed image, each of push, get, set and call may have a table of values, whose codes are written in place of those operands. A call's value is its routine, wherever it's called from, and is reported as the number of its first instruction, counting from 0. An operand that the table doesn't list is written as a code called the *escape*, and then as a number. Jumps keep their distances. The tables count among `bits.tables`, and their codes among `bits.operands`.
 
-| Stall | When |
-|-|-|
-| `refill` | The decoder has used all that's in the buffer, and waits for another word. |
-| `jump` | A taken jump, a call, a return or the start empties the buffer, and fetches the word that the target is in. |
-| `long_code` | Once for each further `decode_bits` (4) of an opcode's code, or part of that. These cycles come after the whole code has been taken from the buffer, and before its operand is. Fixed-width opcodes never stall this way. |
-| `rejoin` | The decoder reads a marker. |
-| `operand_code` | Once for each further `decode_bits` of an operand's code, or part of that. The code is taken whole, when the operand would have been. These cycles come after that, and before an escaped operand is taken. Only a packed image has them. |
+**What's tried.** An opcode's table is tried with its n commonest values, and with its n costliest, for every n up to `max_values`. A value's cost is the bits that its uses after the first take in the dense image, and that also breaks ties between equally common values. The best n of each kind is found by the bits of the table and its operands alone. Of those two tables, the one that gives the shorter image is taken, and then any value or table that doesn't pay is removed.
 
-Markers are how an instruction decodes the same however it's reached. Every target of a jump or a call is coded with the base table. If the opcode before it has a table of its own, a marker between them switches back to the base one. A return selects the table that follows `call`, as falling through would. A run from a label starts after any marker, and is given the table that its first instruction is coded with.
+**Savings.** Tables and values are judged one at a time. Each is measured against the image without it, with the others kept and all of that image's codes derived again. The fit of its distances' codes starts from your image's. That's also what a table's `saved_bits` is measured against. A saving is judged in bits, and needn't come to a whole byte.
 
-## What's proved, and what isn't
-**Proved,** for every program and machine. The proofs say nothing of stalls or cycles, or of whether encoding or running could panic or hang. Those are only tested.
-- **Results match.** All four encodings give the same stack, memory, instruction count and fault. They're those of the unencoded program, as [src/meaning.stet](src/meaning.stet) defines them. Which opcode stands for each instruction is only tested.
+## What's proved
+These hold for every program and machine, whenever the calls return. The proofs don't rule out a panic or a hang, and they say nothing of stalls or cycles.
+- **Results match.** All four encodings give the same stack, memory, instruction count and fault. They're those that [src/meaning.stet](src/meaning.stet) defines for the program's opcodes and operands.
 - **A run from a label begins with the instruction that the label names.** In all four encodings, it gives the results and fault of the unencoded program started there. It's refused just when no instruction of the finished program has that label. A refusal gives the name, and nothing runs.
 - **A finished program has the instructions that you emitted,** in order, and at most a halt more. Each jump and call leads to the instruction that followed its label. `finish` accepts any program of fewer than 2^24 instructions whose labels are all placed.
-- **An instruction decodes the same way** whether it's reached by a jump, a call, a return or falling through ([src/decoder.stet](src/decoder.stet)). Each jump and call lands on its target's first bit, and each opcode, operand and table reads back as it was written.
-- **Each extra table pays.** A dense or packed image would be longer without any one of them, by that table's `saved_bits` less its `occupied_bits`. No one more extra table would make it shorter, and a dense image is never longer than a single-table one.
-- **Each operand table pays, and so does each value in it.** A packed image would be longer without any one operand table, by that table's `saved_bits` less its `occupied_bits`. It would also be longer with any one value unlisted.
-- **Fitting the distances' codes once more wouldn't make a coded image shorter.** That a fit picks the codes that suit the distances best is only tested.
+- **An instruction decodes the same way** whether it's reached by a jump, a call, a return or falling through. Each jump and call lands on its target's first bit, and each opcode, operand and table reads back as it was written.
+- **Each extra table and operand table pays.** The image that this package would write without any one of them is longer, by that table's `saved_bits` less its `occupied_bits`. The image that it would write with any one value unlisted is longer too.
+- **No one more extra table would shorten** a dense or packed image, and a dense image is never longer than the single-table one.
 - **A packed image is never larger than the dense one.** It has fewer bits if it has an operand table, and otherwise the same bytes.
-- **The size is all the program memory that's needed.** `image.bits.total()` counts from the first bit of the tables to the last bit of the last instruction, and every table in the bytes is reported. The size leaves out a fixed-width image's operand width, and where a run from a label starts. The values and codes in an operand table's report are only tested.
-- **A commoner opcode, value or escape never has a longer code** than a rarer one in the same table. Counting how often each is written is only tested.
+- **One more round of this package's fit** wouldn't make an image shorter.
+- **The size is all the program memory that's needed.** `image.bits.total()` counts from the first bit of the tables to the last bit of the last instruction, and every table in the bytes is reported.
+- **An opcode, value or escape with a higher count never has a longer code** than one with a lower count in the same table.
 
-The two rules about paying are proved against the image that this package would write without that table or value. Its distances' codes are proved to be fitted too. That it loses nothing else, and that its other codes suit it, is only tested.
+## What's checked
+**The compiler checks that a run doesn't expand the program.** `Image.run` and `Image.run_from` allocate their stacks first, without the image. Loading the tables, making the decoder and executing then allocate nothing, and no other part of a run may open a refill buffer. That wouldn't stop new code that read the bytes some other way.
 
-**Checked by the compiler: a run doesn't expand the program.** `Image.run` and `Image.run_from` allocate their stacks first, without the image. Loading the tables, making the decoder and executing then allocate nothing, and no other part of a run may open a refill buffer. That wouldn't stop new code that read the bytes some other way. It doesn't count the host's stack either, where the decoder's lookup arrays take the same room for every program: 16 KB for opcodes, and 256 entries for each of the four operand tables.
+**Each image is checked as it's made.** Each table has to leave no code unused, and have one for every opcode or operand that's written with it. Each distance and routine's address has to fit in a word. The proofs rely on those checks, which would panic. The number of bytes is also checked against the reported bits.
 
-**Checked whenever an image is made:** each table leaves no code unused and has one for every opcode or operand that's written with it, and each distance and routine's address fits in a word. The proofs rely on those checks, which would panic. The number of bytes is also checked against the reported bits.
-
-**Only tested,** against separate plain models, on generated programs from one instruction to thousands of mixed ones with far calls and jumps:
-- Each instruction computes what [src/instruction.stet](src/instruction.stet) says, on edge values too.
-- The stalls match those of a front end that reads the image's bytes a bit at a time. For a run from a label, in programs of up to 400 instructions, it finds the start by reading all that comes before.
-- The tables fit how often each opcode and operand is written, and the bits are rightly split among tables, opcodes, operands and markers. That includes each table's `occupied_bits`.
+## What's only tested
+Most of these are tested against separate plain models, on generated programs from one instruction to thousands of mixed ones with far calls and jumps.
+- Each instruction gets the right opcode, and computes what [src/instruction.stet](src/instruction.stet) says, on edge values too.
+- The stalls match those of a model that reads the image's bytes a bit at a time. For a run from a label, in programs of up to 400 instructions, it finds the start by reading all that comes before.
+- The counts that a table is derived from are how often each opcode and operand is written.
+- The bits are rightly split among tables, opcodes, operands and markers. That includes each table's `occupied_bits`.
+- An operand table's report has the values and codes that are in the bytes.
 - An operand table lists at most `max_values` values, and has an escape only if it needs one. In programs of nothing but gets, listing just the values that are written at least so many times, within that limit, never gives a shorter image.
-- Fitting the distances' codes again never shortens an image, whether or not the fit counts the bits that name each code. Each table saves at least what's reported, and each value pays, once the codes are fitted without it. These use programs of up to 200 instructions.
-- Distances' codes grow only until they fit, and long chains of branches that lengthen each other are encoded in good time.
+- A round of the fit picks the codes that suit the distances best, whether or not it counts the bits that name each code. This uses programs of up to 200 instructions.
+- The image without a table or a value loses nothing else, and its other codes suit it. In programs of up to 200 instructions, each table saves at least what's reported, and each value pays, once a model has fitted the codes without it.
 - For generated counts, no code of up to 8 bits would be shorter in total.
+- Encoding and running end without a panic, even on a program of the largest size. Distances' codes grow only until they fit, and long chains of jumps that lengthen each other are encoded in good time.
 
-test/largest.stet also runs a program of the largest size in each encoding, with and without a label. Two checks take too long for the gate:
-- slow/largest_packed.stet packs one with four full tables.
-- `slow/importers.sh` proves, releases and runs new projects that add this package, with each example above and with a program that makes every call. Run it after changing a claim or a proof, since one can pass here and fail there.
+## Limits
+- **A program has at most 2^24 instructions,** so that a jump's distance fits in a word.
+- **Both stacks are allocated in full** before a run, so a machine's limit that's too large for the host ends your program.
+- **The size leaves out** a fixed-width image's operand width, which such a processor has wired in, and where a run from a label starts. Nor does it count the memory that the tables are loaded into. On the host's stack, that takes the same room for every program: 16 KB for opcodes, and 256 entries for each of the four operand tables.
+- **An image may not be the smallest possible.** The fit can miss the best number codes. The search can miss an operand table that mixes the two kinds of value, such as a common 0 with a rare but wide constant, or that has a value of neither kind. It can also miss an n that's only better for how it shortens jumps and calls, or tables that only pay together. So a higher `max_values` may now and then give a larger image.
+- **Encoding a large program takes time.** On one Xeon core, `Image.dense` takes about 40 ms for 56,000 instructions, and 25 to 30 s for 16.7 million. `Image.packed` measures the whole image again for each value that it lists, and takes about 0.3 s for 56,000 instructions, 3 s for 560,000 and two minutes for 16.7 million. Repetitive code in which the jumps keep lengthening each other has taken up to 30 times as long for its size. A coded image runs at 100 to 190 million instructions a second.
+
+## Working on the package
+NOTES.md has the rules that a change has to keep. It also has to pass `stet prove --thorough` and `stet test --thorough --scripts`.
+
+Start reading at [src/image.stet](src/image.stet). To encode a program, packing.stet and selection.stet choose its tables, fitter.stet fits a layout to each choice, and encoder.stet writes the one that wins. To run an image, processor.stet executes what fixed.stet or coded.stet decodes.
+
+| Place | What belongs there |
+|-|-|
+| x.tests, beside x.stet | These test one module, and can see its private names. bitcore.tests has small cases of the public calls. |
+| tests/ | These test the package through its public calls. helpers.tests has what worked cases share, sources.tests and large_sources.tests generate programs, and model.tests is a plain interpreter. |
+| test/ | These are programs that `stet test --scripts` builds and runs, for inputs that are too large for a test. largest.stet runs a program of the largest size in each encoding. |
+| slow/ | These checks take minutes, so you run them by hand. largest_packed.stet packs a program of nearly the largest size, with four full tables. `slow/importers.sh` proves, releases and runs each example above in a new project, and also a program that makes every call. Run it after changing a claim or a proof, since one can pass here and fail there. |
+| demo/, bench/ | The demo has sample firmware, and bench/main.stet times the package itself on that. |

@@ -7,7 +7,7 @@ package=$(cd "$(dirname "$0")/.." && pwd)
 scratch=$(mktemp -d)
 trap 'rm -rf "$scratch"' EXIT
 
-# Takes a project's name and the start of what it should print, and reads its program.
+# Takes a project's name and what it should print, and reads its program.
 expect_release() {
   cat > "$scratch/$1.stet"
 
@@ -20,18 +20,26 @@ expect_release() {
   stet prove
   stet release
   printed=$(out/main)
-  case $printed in
-    "$2"*) echo "$1: passed" ;;
-    *) echo "$1: expected $2, but it printed $printed" >&2; exit 1 ;;
-  esac
+  if [ "$printed" != "$2" ]; then
+    echo "$1: expected $2, but it printed $printed" >&2
+    exit 1
+  fi
+
+  echo "$1: passed"
 }
 
-readme_example() {
-  awk -v wanted="$1" '/^```/ { inside = /stet/ && ++count == wanted; next } inside' "$package/README.md"
+# Takes a language and n, and prints README.md's nth block in that language.
+readme_block() {
+  awk -v language="$1" -v wanted="$2" '
+    /^```/ { inside = substr($0, 4) == language && ++count == wanted; next }
+    inside' "$package/README.md"
 }
 
-readme_example 1 | expect_release sum "sum 5050,"
-readme_example 2 | expect_release routine "[42] in"
+# Each example is a stet block, and is followed by a text block of what it prints.
+example_count=$(grep -c '^```stet$' "$package/README.md")
+for n in $(seq "$example_count"); do
+  readme_block stet "$n" | expect_release "example$n" "$(readme_block text "$n")"
+done
 
 # An importer proves just the claims that its own calls rely on, so this one makes every call.
 expect_release everything "4 of 4 agree" <<'END'
