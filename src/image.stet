@@ -6,7 +6,7 @@ import ./choice { Choice }
 import ./coded { CodedDecoder }
 import ./context { base }
 import ./encoder
-import ./fitter { Fitter, is_fitted }
+import ./fitter { Fitter, bits_with, is_fitted }
 import ./fixed { FixedDecoder, FixedImage }
 import ./format { CodedImage }
 import ./header { Header }
@@ -161,7 +161,7 @@ spec fn Image.is_written_with(self, fitter: Fitter, choice: Choice) -> Bool {
     and image.plan.operand_tables == fitter.coder.operand_tables
     and image.plan.owners == choice.owners
     and image.plan.orders == fitter.coder.header_orders(choice.distance_orders)
-    and @bits.total() == fitter.image_bits(choice)
+    and @bits.total() == bits_with(fitter.coder, choice)
 }
 
 fn coded_image(
@@ -175,7 +175,7 @@ fn coded_image(
   claim result.operand_tables == old operand_tables and identical(result.labels, labels)
   claim result.form.operations() == fitter.coder.operations
   claim result.bits.total() == fitter.image_bits(choice)
-  claim if fitter.fit(choice).choice == choice { result.is_written_with(fitter, choice) }
+  claim result.is_written_with(fitter, fitter.fit(choice).choice)
 
   // Rule 3: each extra table pays.
   claim extra_tables_pay(result.extra_tables, result.bits.total(), fitter, choice)

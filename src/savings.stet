@@ -54,7 +54,8 @@ pub spec fn operand_tables_pay(tables: [OperandTable], bits: Int, packing: Packi
   }
 }
 
-// Whether the image would be longer than `bits` with any one value unlisted.
+// Whether the image would be longer than `bits` with any one value unlisted. A proof doesn't
+// suppose that a spec function's calls return, so each call here says `returns`.
 pub spec fn values_pay(bits: Int, packing: Packing) -> Bool {
   Packing { fitter, choice, censuses } = packing
   every slot, census in censuses {
