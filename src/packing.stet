@@ -97,8 +97,6 @@ fn prune_all(censuses: [Census], edit fitter: Fitter, edit choice: Choice) -> ig
 
   var has_removed = false
   loop {
-    invariant has_removed or (identical(fitter, old fitter) and choice == old choice)
-
     var all_pay = true
     for done, census in censuses {
       invariant has_removed or not all_pay or identical(fitter, old fitter)

@@ -106,6 +106,8 @@ inline fn Core.execute<D: Decoder>(edit self, edit decoder: D, start: Start) -> 
   var state: ProofOnly<State> = proof_only(first)
   while @budget > 0 {
     invariant decoder.listing() == (old decoder).listing() and @machine == old @machine
+
+    // The core keeps in step with the unencoded program, so the two end alike.
     invariant @is_in(state, decoder)
     invariant state.run(operations, start, @budget, @machine)
       == first.run(operations, start, old @budget, @machine)

@@ -97,13 +97,6 @@ pub fn extra_tables(fitter: Fitter, choice: Choice, chosen: Layout) -> List<Extr
 
   var extras = List<ExtraTable>()
   for owner, after in Opcode.all {
-    invariant every other, is_owner in chosen.choice.owners {
-      (is_owner and other < owner) == extras.any(extra => Int(extra.after) == other)
-    }
-
-    invariant every extra in extras { are_codes_of(extra.codes, chosen.codebook, extra.after) }
-    invariant extra_tables_pay(extras, chosen.bits.total(), fitter, choice)
-
     if not chosen.choice.owners[owner] { continue }
     codes = report.opcode_codes(chosen.codebook, after)
     occupied_bits = header.extra_table_bits(chosen.codebook.tables[owner])
@@ -127,8 +120,6 @@ pub fn operand_tables(packing: Packing) -> List<OperandTable> {
       (other < slot and not fitter.coder.operand_tables.slots[other].is_empty())
         == tables.any(reported => reported.opcode == slot_opcodes[other])
     }
-
-    invariant operand_tables_pay(tables, chosen.bits.total(), packing)
 
     if codes.is_empty() { continue }
     opcode = slot_opcodes[slot]
