@@ -10,7 +10,7 @@ pub type Start = beginning | label(Label)
 pub data Label { position: Size, index: Size }
 
 // Returns none if no instruction has that label.
-pub inline fn Start.at_label(labels: Labels, name: Str) -> Start? {
+pub fn Start.at_label(labels: Labels, name: Str) -> Start? {
   claim match labels.value.get(name) {
     some(index) => result is some(:label(label)) and label.index == index
     none => result is none
